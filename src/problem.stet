@@ -1,0 +1,2 @@
+// A mistake in what the engineer supplied, in words for them.
+pub data Problem { message: Text }

@@ -1,0 +1,85 @@
+// Reads curves from CSV files whose first column is the wavelength in nanometers.
+import csv
+import ./problem { Problem }
+import ./spectrum { Curve, Observer, Sample }
+
+// `columns` and `headings` leave out the wavelength. There are no headings if the first row is
+// data.
+type Sheet { headings: List<Text>, columns: List<Curve> }
+
+type Line { number: Int, cells: List<Text> }
+
+fn read_lines(text: Str, separator: csv.Separator) -> List<Line> {
+  var reader = csv.reader(text, separator), lines = List<Line>()
+  while reader.next() {
+    lines.push(Line { number: reader.line, cells: reader.row.map(cell => Text(cell.trim())) })
+  }
+
+  lines
+}
+
+// A spreadsheet with Swedish settings puts semicolons between cells, and writes 0.5 as 0,5.
+fn parse_number(cell: Str, separator: csv.Separator) -> F64? {
+  if separator == ',' { cell.to_float() } else { cell.replace(",", ".").to_float() }
+}
+
+fn Line.problem(self, message: Str) -> Problem { Problem { message: "line {@number}: {message}" } }
+
+fn read_sheet(text: Str) -> Sheet {
+  separator = csv.guess_separator(text)
+  lines = read_lines(text, separator) catch e { fail Problem { message: "{e}" } }
+  first = lines.first() else fail Problem { message: "the file is empty" }
+  has_header = parse_number(first.cells[0], separator) is none
+  body = if has_header { lines[1..] } else { lines[..] }
+  if body.size < 2 {
+    fail Problem { message: "at least two wavelengths are needed" }
+  }
+
+  var columns = List.filled(first.cells.size - 1, List<Sample>()), previous = 0.0
+  for line in body {
+    if line.cells.size != first.cells.size {
+      fail line.problem("expected {first.cells.size} cells, but found {line.cells.size}")
+    }
+
+    numbers = line.cells.map(
+      cell => parse_number(cell, separator) else fail line.problem("\"{cell}\" isn't a number")
+    )
+    nanometers = numbers[0]
+    if nanometers <= previous { fail line.problem("wavelengths must be above 0, and rising") }
+    previous = nanometers
+    for i, value in numbers[1..] { columns[i].push(Sample { nanometers, value }) }
+  }
+
+  Sheet {
+    headings: if has_header { copy first.cells[1..] } else { [] },
+    columns: columns.map(samples => Curve { samples }),
+  }
+}
+
+// The columns go by position, since the CIE publishes its tables without a header.
+pub fn read_observer(text: Str) -> Observer {
+  sheet = read_sheet(text)
+  [x, y, z] = sheet.columns
+    else fail Problem { message: "expected four columns: the wavelength, x, y and z" }
+
+  // On any other scale the colors would be right, and every brightness wrong.
+  peak = y.samples.map(sample => sample.value).max() else panic("a curve has samples")
+  if not (0.9 <= peak <= 1.1) {
+    fail Problem { message: "the y column must peak near 1, but peaks at {peak}" }
+  }
+
+  Observer { x, y, z }
+}
+
+// Returns the spectrum under each of the names, in the order of `names`.
+pub fn read_spectra(text: Str, names: [Text]) -> List<Curve> {
+  sheet = read_sheet(text)
+  names.map(name => {
+    index = sheet.headings.find(name) else fail Problem { message: "no column is named {name}" }
+    if sheet.headings[index + 1..].has(name) {
+      fail Problem { message: "more than one column is named {name}" }
+    }
+
+    sheet.columns[index]
+  })
+}

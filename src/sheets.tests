@@ -1,0 +1,50 @@
+import ./color { Color }
+
+const observer_file: [u8] = embed "../example/observer.csv"
+
+fn refusal(text: Str) -> Text {
+  _ = read_spectra(text, ["red"]) catch problem { return problem.message }
+  "accepted"
+}
+
+test "black bodies have their published colors" {
+  (kelvin, x, y) =
+    each((2856.0, 0.4476, 0.4074), (4000.0, 0.3805, 0.3768), (6500.0, 0.3135, 0.3237))
+  found = read_observer(observer_file.utf8_lossy()).black_body(kelvin) else panic("it glows")
+  expect found.distance(Color.from_xy(x, y) else panic("it's a color")) < 0.0002
+}
+
+test "spectra are found by name" {
+  spectra = read_spectra("nm, blue, spare, red\n400,1,9,2\n410,3,9,4\n", ["red", "blue"])
+  expect spectra.map(curve => curve.area()) == [30.0, 20.0]
+}
+
+test "a Swedish spreadsheet's file is read" {
+  spectra = read_spectra("\u{feff}våglängd;röd\r\n400,5;0,25\r\n402,5;7,5E-1\r\n", ["röd"])
+  expect spectra[0].area() == 1.0
+}
+
+test "an observer needs no header" {
+  expect read_observer("\u{feff}500,0,1,0\n600,0,1,0\n").y.area() == 100.0
+}
+
+test "an observer of the wrong shape or scale is refused" {
+  expect read_observer("500,0,1\n600,0,1\n") fails Problem {
+    message: "expected four columns: the wavelength, x, y and z",
+  }
+
+  expect read_observer("500,0,100,0\n600,0,1,0\n") fails Problem {
+    message: "the y column must peak near 1, but peaks at 100",
+  }
+}
+
+test "a mistake in a sheet is named" {
+  expect refusal("") == "the file is empty"
+  expect refusal("nm,red\n400,1\n") == "at least two wavelengths are needed"
+  expect refusal("nm,red\n400,1\n\n410\n") == "line 4: expected 2 cells, but found 1"
+  expect refusal("nm,red\n400,1\n410,nan\n") == "line 3: \"nan\" isn't a number"
+  expect refusal("nm,red\n400,1\n400,1\n") == "line 3: wavelengths must be above 0, and rising"
+  expect refusal("nm,red\n0,1\n400,1\n") == "line 2: wavelengths must be above 0, and rising"
+  expect refusal("nm,rod\n400,1\n410,1\n") == "no column is named red"
+  expect refusal("nm,red,red\n400,1,1\n410,1,1\n") == "more than one column is named red"
+}
