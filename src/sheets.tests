@@ -1,6 +1,5 @@
 import ./color { Color }
-
-const observer_file: [u8] = embed "../example/observer.csv"
+import ./samples
 
 fn refusal(text: Str) -> Text {
   _ = read_spectra(text, ["red"]) catch problem { return problem.message }
@@ -10,7 +9,7 @@ fn refusal(text: Str) -> Text {
 test "black bodies have their published colors" {
   (kelvin, x, y) =
     each((2856.0, 0.4476, 0.4074), (4000.0, 0.3805, 0.3768), (6500.0, 0.3135, 0.3237))
-  found = read_observer(observer_file.utf8_lossy()).black_body(kelvin) else panic("it glows")
+  found = samples.observer().black_body(kelvin) else panic("it glows")
   expect found.distance(Color.from_xy(x, y) else panic("it's a color")) < 0.0002
 }
 

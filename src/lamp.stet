@@ -1,0 +1,63 @@
+// The lamp's physics: what each channel gives at a temperature, and how hot a mix makes the lamp.
+import arrays
+import ./color { Light }
+
+pub const channel_count = 5
+
+pub type MaxLevel = Int where 1 <= it <= 4_294_967_295  // a driver of up to 32 bits
+
+// Each channel's share of full drive, from 0 to 1.
+pub type Duties = [F64; channel_count]
+
+// `heat` is the part of the electrical `watts` that doesn't leave as radiation.
+pub data Output { light: Light = Light {}, watts: F64 = 0.0, heat: F64 = 0.0 }
+
+// One color at full drive, at the two temperatures where it was measured.
+pub data Channel { name: Text, cool: Output, hot: Output }
+
+pub data Lamp {
+  channels: [Channel; channel_count],
+  cool_celsius: F64,
+  hot_celsius: F64,
+  ambient_celsius: F64,
+  max_celsius: F64,
+  kelvins_per_watt: F64,
+  max_level: MaxLevel,
+}
+
+fn Output.plus(self, other: Output) -> Output {
+  Output { light: @light.plus(other.light), watts: @watts + other.watts, heat: @heat + other.heat }
+}
+
+fn Output.times(self, factor: F64) -> Output {
+  Output { light: @light.times(factor), watts: @watts * factor, heat: @heat * factor }
+}
+
+// Each channel at full drive. An Output is linear in the spectrum, so blending two of them is the
+// same as blending their spectra.
+pub fn Lamp.channels_at(self, celsius: F64) -> [Output; channel_count] {
+  share = (celsius - @cool_celsius) / (@hot_celsius - @cool_celsius)
+  arrays.map(@channels, channel => channel.cool.times(1.0 - share).plus(channel.hot.times(share)))
+}
+
+pub fn Lamp.output(self, duties: Duties, celsius: F64) -> Output {
+  var total = Output {}
+  for i, channel in @channels_at(celsius) { total = total.plus(channel.times(duties[i])) }
+  total
+}
+
+// The temperature that the housing reaches if it has to shed this many watts.
+pub fn Lamp.warmed_by(self, heat: F64) -> F64 { @ambient_celsius + @kelvins_per_watt * heat }
+
+// The temperature at which the housing sheds just the heat that these duties make. Returns none if
+// the lamp would pass its limit, which includes thermal runaway.
+pub fn Lamp.steady_celsius(self, duties: Duties) -> F64? {
+  span = @max_celsius - @ambient_celsius
+  cold_rise = @kelvins_per_watt * @output(duties, @ambient_celsius).heat
+  hot_rise = @kelvins_per_watt * @output(duties, @max_celsius).heat
+  if hot_rise > span { return none }
+
+  // The heat is linear in the temperature, so this is where two straight lines cross.
+  celsius = @ambient_celsius + span * (cold_rise / (cold_rise + (span - hot_rise)))
+  if celsius <= @max_celsius { celsius } else { none }
+}

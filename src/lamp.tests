@@ -1,0 +1,31 @@
+import ./samples { example_lamp }
+
+test "heat dims red, and shifts its color" {
+  lamp = example_lamp()
+  (cool, warm, hot) =
+    (lamp.channels_at(25.0)[0], lamp.channels_at(55.0)[0], lamp.channels_at(85.0)[0])
+  expect cool == lamp.channels[0].cool and hot == lamp.channels[0].hot
+  expect hot.light.lumens() < 0.6 * cool.light.lumens()
+  expect warm.light.lumens().is_near((cool.light.lumens() + hot.light.lumens()) / 2.0, 1e-9)
+  expect (hot.light.color()?.u else 0.0) > (cool.light.color()?.u else 1.0)
+}
+
+test "the steady temperature is where a warming lamp ends up" (levels: [u8; 5]) {
+  lamp = example_lamp()
+  duties = arrays.map(levels, level => F64(level) / 255.0)
+  var celsius = 25.0
+  for _ in 0..200 {
+    celsius = 25.0 + 9.0 * lamp.output(duties, min(celsius, 85.0)).heat
+  }
+
+  match lamp.steady_celsius(duties) {
+    some(steady) => expect steady.is_near(celsius, 1e-9)
+    none => expect celsius > 85.0
+  }
+}
+
+test "a dark lamp stays at ambient, and one in runaway has no steady temperature" {
+  expect example_lamp().steady_celsius([0.0; 5]) == 25.0
+  insulated = Lamp { ..example_lamp(), kelvins_per_watt: 1e6 }
+  expect insulated.steady_celsius([1.0, 0.0, 0.0, 0.0, 0.0]) is none
+}
