@@ -17,7 +17,7 @@ pub fn Light.times(self, factor: F64) -> Light {
 }
 
 // How strongly this light pulls a mix toward its own color. It's the divisor in u′ and v′.
-fn Light.weight(self) -> F64 { @x + 15.0 * @y + 3.0 * @z }
+pub fn Light.weight(self) -> F64 { @x + 15.0 * @y + 3.0 * @z }
 
 // Darkness has no color.
 pub fn Light.color(self) -> Color? {
