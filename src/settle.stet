@@ -1,0 +1,121 @@
+// Lets a mix and the temperature that it causes settle on each other.
+import arrays
+import ./color { Color }
+import ./lamp { Duties, Lamp, channel_count }
+import ./mix { lowest_power, noise }
+
+// After this many rounds of plain repetition, the search halves its range instead, which ends even
+// if the mix keeps flipping. Sixty halvings use up an F64's precision.
+const plain_rounds = 30
+const halving_rounds = 60
+
+// The search for the brightest temperature tries this many parts of its range, and then zooms in.
+const search_parts = 8
+const search_zooms = 16
+
+// What keeps a setting from being as bright as was asked.
+pub type Limit = heat | drive
+
+// An exact mix, at the temperature that it keeps the lamp at.
+pub data Mix { duties: Duties, celsius: F64, lumens: F64, limit: Limit? }
+
+// A color that the lamp can mix. `ceiling_celsius` is where it's brightest. That's below the lamp's
+// limit if more heat would cost more light than the power adds, or put the color out of reach.
+pub type Target { pub readonly color: Color, ceiling_celsius: F64 }
+
+// The best mix for a temperature that was guessed, and the temperature that its heat leads to.
+type Trial { celsius: F64, duties: Duties, leads_to: F64 }
+
+fn heat_budget(lamp: Lamp, celsius: F64) -> F64 {
+  (celsius - lamp.ambient_celsius) / lamp.kelvins_per_watt
+}
+
+// The most light of this color at this temperature, from a mix that makes the lamp no hotter.
+fn most_lumens(lamp: Lamp, color: Color, celsius: F64) -> F64 {
+  duties =
+    lowest_power(lamp, celsius, color, F64.infinity(), heat_budget(lamp, celsius)) else return 0.0
+  lamp.output(duties, celsius).light.lumens()
+}
+
+// Returns none if the channels can't mix the color at any temperature that's tried.
+pub fn Target.of(lamp: Lamp, color: Color) -> Target? {
+  var low = lamp.ambient_celsius, high = lamp.max_celsius
+  var best_celsius = low, best_lumens = 0.0
+  for _ in 0..search_zooms {
+    step = (high - low) / F64(search_parts)
+    for i in 0..=search_parts {
+      celsius = min(low + step * F64(i), high)
+      lumens = most_lumens(lamp, color, celsius)
+      if lumens > best_lumens { (best_celsius, best_lumens) = (celsius, lumens) }
+    }
+
+    (low, high) = (max(low, best_celsius - step), min(high, best_celsius + step))
+  }
+
+  if best_lumens > 0.0 { Target { color, ceiling_celsius: best_celsius } } else { none }
+}
+
+fn Target.try_at(self, lamp: Lamp, lumens: F64, celsius: F64) -> Trial? {
+  duties = try lowest_power(lamp, celsius, @color, lumens, heat_budget(lamp, @ceiling_celsius))
+
+  // The budget keeps the heat under the ceiling, apart from floating-point rounding.
+  leads_to = min(lamp.warmed_by(lamp.output(duties, celsius).heat), @ceiling_celsius)
+  Trial { celsius, duties, leads_to }
+}
+
+fn Trial.drift(self) -> F64 { @leads_to - @celsius }
+
+fn Trial.has_settled(self, previous: Trial, lamp: Lamp) -> Bool {
+  @drift().abs() <= noise * (lamp.max_celsius - lamp.ambient_celsius)
+    and every i in 0..channel_count {
+      @duties[i].is_near(previous.duties[i], noise * @duties.sum())
+    }
+}
+
+// At a temperature where two mixes draw the same power, one may warm the lamp and the other cool
+// it. Any blend of them has the same color and power, and one blend holds the temperature still.
+fn Trial.blend(self, cooling: Trial) -> Trial {
+  share = @drift() / (@drift() - cooling.drift())
+  duties: Duties = arrays.filled_by(i => @duties[i] + share * (cooling.duties[i] - @duties[i]))
+  Trial { celsius: @celsius, duties, leads_to: @celsius }
+}
+
+fn Trial.mix(self, lamp: Lamp, wanted_lumens: F64) -> Mix {
+  lumens = lamp.output(@duties, @celsius).light.lumens()
+  has_headroom = lamp.max_celsius - @celsius > 1e-6 * (lamp.max_celsius - lamp.ambient_celsius)
+  is_at_full_drive = @duties.any(duty => duty > 1.0 - 1e-6)
+  limit: Limit? = if lumens >= wanted_lumens * (1.0 - 1e-6) {
+    none
+  } else if is_at_full_drive and has_headroom {
+    :drive
+  } else {
+    :heat
+  }
+
+  Mix { duties: @duties, celsius: @celsius, lumens, limit }
+}
+
+// Finds the lowest-power mix, recomputes the temperature, and repeats until neither changes.
+// Returns none if only a warm lamp can mix the color, and this brightness leaves it too cold.
+pub fn Target.settle(self, lamp: Lamp, lumens: F64) -> Mix? {
+  // The answer's temperature is always between `low` and that of `cooling`.
+  var cooling = try @try_at(lamp, lumens, @ceiling_celsius)
+  var low = lamp.ambient_celsius, warming: Trial? = none
+  var previous = cooling, celsius = low
+  for round in 0..plain_rounds + halving_rounds {
+    var next: F64? = none
+    if @try_at(lamp, lumens, celsius) is some(trial) {
+      if trial.has_settled(previous, lamp) { return trial.mix(lamp, lumens) }
+      if trial.drift() > 0.0 { (low, warming) = (celsius, trial) } else { cooling = trial }
+      if round < plain_rounds and low <= trial.leads_to <= cooling.celsius { next = trial.leads_to }
+      previous = trial
+    } else {
+      // The color can be mixed at the ceiling, so the lamp is too cold for it here.
+      (low, warming) = (celsius, none)
+    }
+
+    celsius = next else (low + cooling.celsius) / 2.0
+  }
+
+  (try warming).blend(cooling).mix(lamp, lumens)
+}

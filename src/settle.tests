@@ -1,0 +1,89 @@
+import ./lamp { Output }
+import ./samples { example_lamp, white }
+
+type Kelvin = Int where 1800 <= it <= 10_000
+
+fn settled(lamp: Lamp, color: Color, lumens: F64) -> Mix? {
+  (try Target.of(lamp, color)).settle(lamp, lumens)
+}
+
+// Checks that the mix has the color, at a temperature that it really brings the lamp to.
+fn checked(lamp: Lamp, color: Color, lumens: F64) -> Mix {
+  found = settled(lamp, color, lumens) else panic("the color should be reachable")
+  output = lamp.output(found.duties, found.celsius)
+  expect lamp.warmed_by(output.heat).is_near(found.celsius, 1e-5)
+  expect found.celsius <= lamp.max_celsius
+  expect (output.light.color() else panic("it's lit")).distance(color) < 1e-7
+  expect (found.limit is none) == (output.light.lumens() / lumens).is_near(1.0, 1e-6)
+  found
+}
+
+// Two neighboring channels make a color on the edge of the gamut at this temperature.
+fn edge_color(lamp: Lamp, celsius: F64, duties: Duties) -> Color {
+  lamp.output(duties, celsius).light.color() else panic("it's lit")
+}
+
+test "every white settles on the lowest-power mix for its temperature" (
+  kelvin: Kelvin,
+  brightness: u8,
+  resistance: u8,
+) {
+  lamp = Lamp { ..example_lamp(), kelvins_per_watt: 0.1 + F64(resistance) / 8.0 }
+  found = checked(lamp, white(kelvin), 0.01 + 10.0 * F64(brightness))
+  if found.limit is none {
+    best = lowest_power(lamp, found.celsius, white(kelvin), found.lumens, heat_budget(lamp, 85.0))
+      else panic("it was mixed")
+    expect lamp.output(found.duties, found.celsius).watts
+      <= lamp.output(best, found.celsius).watts * (1.0 + 1e-6)
+  }
+}
+
+test "a small housing is limited by heat, and a large one by the driver" {
+  small = checked(example_lamp(), white(3000), 5000.0)
+  expect small.limit == :heat and small.celsius.is_near(85.0, 1e-5)
+
+  large = checked(Lamp { ..example_lamp(), kelvins_per_watt: 1.0 }, white(3000), 5000.0)
+  expect large.limit == :drive and large.lumens > small.lumens
+}
+
+test "a lamp isn't driven past the point where more power gives less light" {
+  var lamp = Lamp { ..example_lamp(), kelvins_per_watt: 40.0 }
+  for edit channel in lamp.channels {
+    channel.hot = Output { ..channel.cool, light: channel.cool.light.times(0.25) }
+  }
+
+  // The light is in proportion to rise * (1 - 0.75 * rise / 60), which peaks at a rise of 40.
+  found = checked(lamp, white(3000), 5000.0)
+  expect found.limit == :heat and found.celsius.is_near(65.0, 0.001)
+  expect checked(lamp, white(3000), found.lumens * 0.9999).celsius < 65.0
+}
+
+test "a color that heat puts out of reach is dimmed" {
+  lamp = example_lamp()
+  color = edge_color(lamp, 40.0, [0.0, 0.0, 0.0, 1.0, 0.1])
+  found = checked(lamp, color, 5000.0)
+  expect found.limit == :heat and found.celsius <= 40.001
+}
+
+test "a color that needs a warm lamp is reachable only when it's bright" {
+  lamp = example_lamp()
+  color = edge_color(lamp, 40.0, [1.0, 0.0, 0.0, 0.0, 0.05])
+  expect settled(lamp, color, 150.0) is none  // This warms the lamp to only 35 °C.
+  expect checked(lamp, color, 250.0).celsius > 40.0
+}
+
+test "a color that's always out of reach has no target" {
+  expect Target.of(example_lamp(), Color.from_xy(0.05, 0.4) else panic("it's a color")) is none
+}
+
+test "a mix that flips with the temperature settles on a blend" {
+  // Two limes give the same light. Below 50 °C, the one that makes more heat draws less power.
+  var lamp = example_lamp()
+  var cooler = lamp.channels[2]
+  (cooler.cool.watts, cooler.hot.watts) = (cooler.cool.watts + 0.25, cooler.hot.watts - 0.35)
+  (cooler.cool.heat, cooler.hot.heat) = (1.0, 1.0)
+  lamp.channels[3] = cooler
+
+  found = checked(lamp, white(4000), 800.0)
+  expect found.celsius.is_near(50.0, 1e-5) and found.duties[2] > 0.0 and found.duties[3] > 0.0
+}
