@@ -55,6 +55,10 @@ pub fn Target.of(lamp: Lamp, color: Color) -> Target? {
   if best_lumens > 0.0 { Target { color, ceiling_celsius: best_celsius } } else { none }
 }
 
+pub fn Target.kept_below(self, celsius: F64) -> Target {
+  Target { ..self, ceiling_celsius: min(celsius, @ceiling_celsius) }
+}
+
 fn Target.try_at(self, lamp: Lamp, lumens: F64, celsius: F64) -> Trial? {
   duties = try lowest_power(lamp, celsius, @color, lumens, heat_budget(lamp, @ceiling_celsius))
 

@@ -1,0 +1,81 @@
+// Solves all the brightness steps of one white, and judges each.
+import ./color { Color }
+import ./lamp { Lamp }
+import ./rounding { Rounded, Tolerances }
+import ./setting { Setting, duties_of }
+import ./settle { Limit, Target }
+
+// How far the color moves between two steps. The housing warms slowly, so the eye first sees the
+// new levels at the old temperature. `instant` is that move, in the worse of the two directions.
+pub data Shift { settled: F64, instant: F64 }
+
+// `color_error` is none if the lamp is off. `shift` is from the dimmer step before this one, and is
+// none unless both are lit.
+pub data Step { setting: Setting, limit: Limit?, color_error: F64?, shift: Shift? }
+
+// There's no step if the color is unreachable.
+pub data Row { wanted_lumens: F64, step: Step? }
+
+pub type Flag = unreachable | heat_limited | drive_limited | off_color | off_brightness | jump
+
+// The move at the moment when the levels change from one setting to another.
+fn instant_shift(lamp: Lamp, from: Setting, to: Setting) -> F64? {
+  seen = try lamp.output(duties_of(lamp, to.levels), from.celsius).light.color()
+  seen.distance(try from.color())
+}
+
+fn shift_between(lamp: Lamp, a: Setting, b: Setting) -> Shift? {
+  Shift {
+    settled: (try a.color()).distance(try b.color()),
+    instant: max(try instant_shift(lamp, a, b), try instant_shift(lamp, b, a)),
+  }
+}
+
+// Rounding can leave a step dimmer than the one before it, which is then used again.
+fn next_step(lamp: Lamp, color: Color, before: Setting?, rounded: Rounded) -> Step {
+  var setting = rounded.setting, shift: Shift? = none
+  if before is some(dimmer) {
+    if setting.lumens() < dimmer.lumens() { setting = dimmer }
+    shift = shift_between(lamp, dimmer, setting)
+  }
+
+  Step { setting, limit: rounded.limit, color_error: setting.color()?.distance(color), shift }
+}
+
+// `brightnesses` are in lumens, from the dimmest to the brightest.
+pub fn solve(lamp: Lamp, color: Color, brightnesses: [F64], tolerances: Tolerances) -> List<Row> {
+  target = Target.of(lamp, color)
+  var rows = List<Row>(), before: Setting? = none
+  for wanted_lumens in brightnesses {
+    var step: Step? = none
+    if target is some(reachable)
+        and rounding.solve(lamp, reachable, wanted_lumens, tolerances) is some(rounded) {
+      next = next_step(lamp, color, before, rounded)
+      before = next.setting
+      step = next
+    }
+
+    rows.push(Row { wanted_lumens, step })
+  }
+
+  rows
+}
+
+pub fn Shift.largest(self) -> F64 { max(@settled, @instant) }
+
+pub fn Row.has(self, flag: Flag, tolerances: Tolerances) -> Bool {
+  step = @step else return flag == :unreachable
+  match flag {
+    :unreachable => false
+    :heat_limited => step.limit == :heat
+    :drive_limited => step.limit == :drive
+    :off_color => step.color_error is some(error) and error > tolerances.color
+    :off_brightness =>
+      step.limit is none and not tolerances.allows_lumens(step.setting.lumens(), @wanted_lumens)
+    :jump => step.shift is some(shift) and shift.largest() > tolerances.jump
+  }
+}
+
+pub fn Row.flags(self, tolerances: Tolerances) -> List<Flag> {
+  Flag.all.filter(flag => @has(flag, tolerances))
+}

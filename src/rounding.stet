@@ -1,0 +1,69 @@
+// Turns an exact mix into whole-number drive levels.
+import ./color { Color }
+import ./lamp { Lamp, channel_count }
+import ./setting { Levels, Setting, duties_of }
+import ./settle { Limit, Mix, Target }
+
+// `color` and `jump` are distances in u′v′, and `brightness` is a share of what was asked for.
+pub data Tolerances { color: F64 = 0.003, jump: F64 = 0.002, brightness: F64 = 0.05 }
+
+pub data Rounded { setting: Setting, limit: Limit? }
+
+pub fn Tolerances.allows_lumens(self, lumens: F64, wanted: F64) -> Bool {
+  (lumens - wanted).abs() <= @brightness * wanted
+}
+
+// Every way to round each channel up or down.
+fn roundings(lamp: Lamp, mix: Mix) -> List<Levels> {
+  var found: List<Levels> = [[0; channel_count]]
+  for channel, duty in mix.duties {
+    exact = duty * F64(lamp.max_level)
+    down = exact.floor().to_int(0, lamp.max_level) else panic("a duty is from 0 to 1")
+    for edit levels in found { levels[channel] = down }
+    if F64(down) < exact {
+      for lower in copy found {
+        var raised = lower
+        raised[channel] = down + 1
+        found.push(raised)
+      }
+    }
+  }
+
+  found
+}
+
+// Picks the rounding with the least color error, from those within both tolerances if there are
+// any. Overheating doesn't count against one, so that heat can never be the reason for a worse
+// color.
+fn best_rounding(lamp: Lamp, color: Color, mix: Mix, tolerances: Tolerances) -> Levels {
+  candidates = roundings(lamp, mix)
+  candidates.min_by(levels => {
+    duties = duties_of(lamp, levels)
+    light = lamp.output(duties, lamp.steady_celsius(duties) else lamp.max_celsius).light
+    error = light.color()?.distance(color) else F64.infinity()
+    is_good = error <= tolerances.color and tolerances.allows_lumens(light.lumens(), mix.lumens)
+    (not is_good, error)
+  }) else panic("there's always a rounding")
+}
+
+// Finds the levels for one brightness. If the best rounding would overheat the lamp, it settles
+// again with less heat to spend. Returns none if the color can't be mixed at this brightness.
+pub fn solve(lamp: Lamp, target: Target, lumens: F64, tolerances: Tolerances) -> Rounded? {
+  var mix = try target.settle(lamp, lumens)
+  var limit = mix.limit, levels_to_drop = 0.5
+  loop {
+    levels = best_rounding(lamp, target.color, mix, tolerances)
+    if Setting.of(lamp, levels) is some(setting) { return Rounded { setting, limit } }
+
+    top_level = (mix.duties.max() else panic("there are channels")) * F64(lamp.max_level)
+    if top_level < 1.0 { break }
+    heat = lamp.output(mix.duties, mix.celsius).heat * max(1.0 - levels_to_drop / top_level, 0.5)
+    mix = try target.kept_below(lamp.warmed_by(heat)).settle(lamp, lumens)
+    limit = if mix.limit is none { none } else { :heat }
+    levels_to_drop *= 2.0
+  }
+
+  // Even the lowest levels that show the color are too hot, so the lamp stays off.
+  off = Setting.of(lamp, [0; channel_count]) else panic("a lamp that's off stays at ambient")
+  Rounded { setting: off, limit: :heat }
+}

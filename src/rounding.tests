@@ -1,0 +1,62 @@
+import ./samples { example_lamp, white }
+
+type Kelvin = Int where 1800 <= it <= 10_000
+type Bits = Int where 1 <= it <= 32
+
+fn solved(lamp: Lamp, kelvin: Int, lumens: F64) -> Rounded {
+  target = Target.of(lamp, white(kelvin)) else panic("it's a white")
+  solve(lamp, target, lumens, Tolerances {}) else panic("it's a white")
+}
+
+fn Rounded.error(self, kelvin: Int) -> F64 {
+  (@setting.color() else panic("it's lit")).distance(white(kelvin))
+}
+
+test "a channel that's off or at full drive has one rounding, and the others have two" {
+  mix = Mix { duties: [0.0, 1.0, 0.25, 0.0, 0.01], celsius: 25.0, lumens: 1.0, limit: none }
+  expect roundings(Lamp { ..example_lamp(), max_level: 10 }, mix).sorted()
+    == [[0, 10, 2, 0, 0], [0, 10, 2, 0, 1], [0, 10, 3, 0, 0], [0, 10, 3, 0, 1]]
+}
+
+test "any driver gets levels in its range that don't overheat the lamp" (
+  kelvin: Kelvin,
+  bits: Bits,
+  brightness: u8,
+  resistance: u8,
+) {
+  kelvins_per_watt = 0.1 + F64(resistance) / 4.0
+  lamp = Lamp { ..example_lamp(), max_level: (1 << bits) - 1, kelvins_per_watt }
+  levels = solved(lamp, kelvin, 0.01 + 10.0 * F64(brightness)).setting.levels
+  expect levels.all(level => 0 <= level <= lamp.max_level)
+  expect lamp.warmed_by(lamp.output(duties_of(lamp, levels), 85.0).heat) <= 85.0 + 1e-9
+}
+
+test "at the heat limit, the lamp is dimmed a little and keeps its color" (kelvin: Kelvin) {
+  rounded = solved(Lamp { ..example_lamp(), kelvins_per_watt: 12.0 }, kelvin, 5000.0)
+  expect rounded.limit == :heat and 84.0 < rounded.setting.celsius <= 85.0
+  expect rounded.error(kelvin) < 0.001
+}
+
+test "a finer driver has less error" {
+  coarse = solved(Lamp { ..example_lamp(), max_level: 255 }, 4000, 20.0)
+  fine = solved(Lamp { ..example_lamp(), max_level: 65_535 }, 4000, 20.0)
+  expect coarse.error(4000) > 0.001 and fine.error(4000) < 0.0001
+  expect fine.limit is none and fine.setting.lumens().is_near(20.0, 0.05)
+}
+
+test "less light than one level gives still lights the lamp" {
+  expect solved(example_lamp(), 4000, each(1e-300, 0.001)).setting.lumens() > 0.0
+}
+
+test "a lamp that overheats on its lowest levels stays off" {
+  rounded = solved(Lamp { ..example_lamp(), max_level: 1, kelvins_per_watt: 100.0 }, 4000, 100.0)
+  expect rounded.setting.levels == [0; 5] and rounded.limit == :heat
+}
+
+// Here a slightly dimmer mix swaps red for amber, and is just as hot.
+test "making room for rounding costs under half a percent of the light" {
+  lamp = Lamp { ..example_lamp(), kelvins_per_watt: 12.0 }
+  target = Target.of(lamp, white(4336)) else panic("it's a white")
+  exact = target.settle(lamp, 5000.0) else panic("it's a white")
+  expect solved(lamp, 4336, 5000.0).setting.lumens() > 0.995 * exact.lumens
+}

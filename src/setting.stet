@@ -1,0 +1,31 @@
+// Whole-number drive levels, and what the lamp does on them.
+import arrays
+import ./color { Color }
+import ./lamp { Duties, Lamp, Output, channel_count }
+
+pub type Levels = [Int; channel_count]
+
+// Only `Setting.of` makes one, so its figures always belong to its levels.
+pub type Setting {
+  pub readonly levels: Levels,
+  pub readonly celsius: F64,
+  pub readonly output: Output,
+}
+
+pub fn duties_of(lamp: Lamp, levels: Levels) -> Duties {
+  arrays.map(levels, level => F64(level) / F64(lamp.max_level))
+}
+
+// Lets the lamp warm up on these levels. Returns none if it would overheat.
+pub fn Setting.of(lamp: Lamp, levels: Levels) -> Setting? {
+  require every level in levels { 0 <= level <= lamp.max_level }
+
+  duties = duties_of(lamp, levels)
+  celsius = try lamp.steady_celsius(duties)
+  Setting { levels, celsius, output: lamp.output(duties, celsius) }
+}
+
+pub fn Setting.lumens(self) -> F64 { @output.light.lumens() }
+
+// A lamp that's off has no color.
+pub fn Setting.color(self) -> Color? { @output.light.color() }
