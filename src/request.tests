@@ -1,0 +1,38 @@
+import ./samples { observer, white }
+
+test "whites are temperatures, ranges or colors" {
+  found = whites(["4000", "2700K..2900K+100", "0.3127:0.3290"], observer())
+  expect found.map(each_white => each_white.name)
+    == ["4000K", "2700K", "2800K", "2900K", "0.3127:0.3290"]
+  expect found[2].color == white(2800)
+  expect Color.from_xy(0.3127, 0.3290) == found[4].color
+}
+
+test "a malformed white is refused" {
+  text = each(
+    "",
+    "warm",
+    "0K",
+    "-2700K",
+    "2700K..6500K",
+    "2700K..6500K+0",
+    "6500K..2700K+100",
+    "2700K..6500K+1000",
+    "0.7:0.7",
+    "0.3:",
+    "1K",
+    "1..9223372036854775807+1",
+  )
+  expect whites([text], observer()) fails Problem { .. }
+}
+
+test "brightnesses are sorted, and a range has equal ratios and exact ends" {
+  found = brightnesses(["500", "0.1..1000/5", "1000", "500"])
+  expect found.map(lumens => lumens.round_to(9)) == [0.1, 1.0, 10.0, 100.0, 500.0, 1000.0]
+  expect found.first() == 0.1 and found.last() == 1000.0
+}
+
+test "a malformed brightness is refused" {
+  text = each("", "0", "-1", "nan", "1e999", "2,5", "5..800", "5..800/1", "800..5/4", "0..5/4")
+  expect brightnesses([text]) fails Problem { .. }
+}
