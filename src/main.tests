@@ -1,0 +1,79 @@
+// These tests run the real main on a simulated machine that holds the example's files.
+import server/scenarios { CommandResult, check_all_or_nothing, read_file, run_command, write_file }
+import ./samples
+
+const inputs = "--lamp lamp.json --cool cool.csv --hot hot.csv --observer observer.csv"
+
+fn with_example(scene: fn()) {
+  scenarios.run(main, autostart: false, () => {
+    write_file("lamp.json", samples.lamp_json)
+    write_file("cool.csv", samples.cool_csv)
+    write_file("hot.csv", samples.hot_csv)
+    write_file("observer.csv", samples.observer_csv)
+    scene()
+  })
+}
+
+fn refused(message: Str) -> CommandResult {
+  CommandResult { exit_code: 2, stderr: "lampmix: {message}\n" }
+}
+
+test "the table has a row for each white and brightness" with scenarios {
+  with_example(() => {
+    result = run_command("{inputs} --white 2700K --white 0.05:0.4 --lumens 1500 --lumens 2")
+    expect result.exit_code == 0
+    expect result.stdout.lines() == [
+      "white,wanted_lumens,status,level_red,level_amber,level_lime,level_green,level_blue,"
+        + "lumens,watts,celsius,u_prime,v_prime,color_error,settled_shift,instant_shift",
+      "2700K,2.000,off_color+off_brightness,2,0,2,0,0,2.923,0.020,25.11,0.26742,0.54628,0.01952,,",
+      "2700K,1500.000,heat_limited+jump,1023,223,813,0,137,1137.124,10.262,84.98,"
+        + "0.26253,0.52743,0.00006,0.01948,0.02664",
+      "0.05:0.4,2.000,unreachable,,,,,,,,,,,,,",
+      "0.05:0.4,1500.000,unreachable,,,,,,,,,,,,,",
+    ]
+  })
+}
+
+test "the tolerances decide what's flagged" with scenarios {
+  with_example(() => {
+    loose = "--max-error 0.1 --max-jump 0.1 --max-lumens-error 60"
+    table_text = run_command("{inputs} --white 2700K --lumens 2..1000/4 {loose}").stdout
+    expect table_text.count(",ok,") == 4
+  })
+}
+
+test "--out saves the table, but never over an input" with scenarios {
+  with_example(() => {
+    command = "{inputs} --white 4000K --lumens 500"
+    expect run_command("{command} --out table.csv").stdout == ""
+    expect read_file("table.csv") == run_command(command).stdout
+    expect run_command("{command} --out ./hot.csv") == refused("--out is one of the input files")
+    expect run_command("{command} --out missing/table.csv").exit_code == 3
+  })
+}
+
+test "a crash leaves the old table or the new one" with scenarios {
+  with_example(() => {
+    write_file("table.csv", "old")
+    check_all_or_nothing("{inputs} --white 4000K --lumens 500 --out table.csv")
+  })
+}
+
+test "a mistake in a file is reported with the file's name" with scenarios {
+  with_example(() => {
+    command = "{inputs} --white 4000K --lumens 500"
+    expect run_command(command.replace("hot.csv", "x.csv"))
+      == refused("x.csv: no such file or folder")
+    write_file("hot.csv", "nm,red\n400,1\n410,x\n")
+    expect run_command(command) == refused(`hot.csv: line 3: "x" isn't a number`)
+  })
+}
+
+test "a wrong command line exits with 2, and prints no table" with scenarios {
+  with_example(() => {
+    for options in ["--lumens 5", "--white 4000K", "--white 4000K --lumens 5 --max-jump 0"] {
+      result = run_command("{inputs} {options}")
+      expect result.exit_code == 2 and result.stdout == ""
+    }
+  })
+}
