@@ -80,6 +80,7 @@ fn run(options: Options) {
   })
 
   io.save_or_print(options.out?.path(), add => add(report.lookup_table(lamp, sections, tolerances)))
+  for line in report.summary(sections, tolerances).lines() { io.print_error(line) }
 }
 
 fn main() -> u8 {

@@ -77,3 +77,17 @@ test "a wrong command line exits with 2, and prints no table" with scenarios {
     }
   })
 }
+
+test "the summary shows where the jumps and other faults are" with scenarios {
+  with_example(() => {
+    result = run_command("{inputs} --white 2700K --white 0.05:0.4 --lumens 2..1500/24 --out t.csv")
+    expect result.stderr.lines() == [
+      "2700K: dimmed by heat: 1500.000 lm",
+      "2700K: color is off after rounding: 2.000 to 6.325 lm, 14.999 lm",
+      "2700K: brightness is off after rounding: 2.000 to 6.325 lm, 11.247 to 14.999 lm",
+      "2700K: visible color jumps: 3.557 to 26.672 lm, 474.330 to 1124.834 lm",
+      "0.05:0.4: unreachable: 2.000 to 1500.000 lm",
+    ]
+    expect run_command("{inputs} --white 2700K --lumens 100..200/3").stderr == ""
+  })
+}

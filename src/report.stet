@@ -1,6 +1,6 @@
-// Writes the lookup table.
+// Writes the lookup table, and a summary for the engineer.
 import csv
-import ./dimming { Row }
+import ./dimming { Flag, Row }
 import ./lamp { Lamp }
 import ./rounding { Tolerances }
 
@@ -57,4 +57,51 @@ pub fn lookup_table(lamp: Lamp, sections: [Section], tolerances: Tolerances) -> 
   }
 
   writer.take_text()
+}
+
+// Describes each run of neighboring rows that have the flag, as in "2.000 to 8.434 lm". A jump
+// starts at the step before the row that has its flag.
+fn stretches(rows: [Row], flag: Flag, tolerances: Tolerances) -> List<Text> {
+  var found = List<Text>(), previous_lit: F64? = none
+  for run in rows.chunks_by(row => row.has(flag, tolerances)) {
+    if run[0].has(flag, tolerances) {
+      first = if flag == :jump and previous_lit is some(lumens) {
+        lumens
+      } else {
+        run[0].wanted_lumens
+      }
+
+      last = run[run.size - 1].wanted_lumens
+      start = if first == last { "" } else { "{lumens_text(first)} to " }
+      found.push("{start}{lumens_text(last)} lm")
+    }
+
+    previous_lit = run.last_where(row => row.step is not none)?.wanted_lumens else previous_lit
+  }
+
+  found
+}
+
+table describe(flag: Flag) -> Str {
+  :unreachable    => "unreachable"
+  :heat_limited   => "dimmed by heat"
+  :drive_limited  => "dimmed by the driver's range"
+  :off_color      => "color is off after rounding"
+  :off_brightness => "brightness is off after rounding"
+  :jump           => "visible color jumps"
+}
+
+// Has a line for each white and each flag that it has, and is empty if all is well.
+pub fn summary(sections: [Section], tolerances: Tolerances) -> Text {
+  var text = ""
+  for section in sections {
+    for flag in Flag.all {
+      places = stretches(section.rows, flag, tolerances)
+      if not places.is_empty() {
+        text.add("{section.white}: {describe(flag)}: {places.join(", ")}\n")
+      }
+    }
+  }
+
+  text
 }
