@@ -69,11 +69,12 @@ fn Target.try_at(self, lamp: Lamp, lumens: F64, celsius: F64) -> Trial? {
 
 fn Trial.drift(self) -> F64 { @leads_to - @celsius }
 
-fn Trial.has_settled(self, previous: Trial, lamp: Lamp) -> Bool {
+fn Trial.is_steady(self, lamp: Lamp) -> Bool {
   @drift().abs() <= noise * (lamp.max_celsius - lamp.ambient_celsius)
-    and every i in 0..channel_count {
-      @duties[i].is_near(previous.duties[i], noise * @duties.sum())
-    }
+}
+
+fn Trial.has_mix_of(self, other: Trial) -> Bool {
+  every i in 0..channel_count { @duties[i].is_near(other.duties[i], noise * @duties.sum()) }
 }
 
 // At a temperature where two mixes draw the same power, one may warm the lamp and the other cool
@@ -102,14 +103,20 @@ fn Trial.mix(self, lamp: Lamp, wanted_lumens: F64) -> Mix {
 // Finds the lowest-power mix, recomputes the temperature, and repeats until neither changes.
 // Returns none if only a warm lamp can mix the color, and this brightness leaves it too cold.
 pub fn Target.settle(self, lamp: Lamp, lumens: F64) -> Mix? {
+  // If even the brightest mix falls short, it's the answer. A cold start might settle on a dimmer
+  // one.
+  hottest = try @try_at(lamp, lumens, @ceiling_celsius)
+  brightest = hottest.mix(lamp, lumens)
+  if hottest.is_steady(lamp) and brightest.limit is not none { return brightest }
+
   // The answer's temperature is always between `low` and that of `cooling`.
-  var cooling = try @try_at(lamp, lumens, @ceiling_celsius)
+  var cooling = hottest
   var low = lamp.ambient_celsius, warming: Trial? = none
   var previous = cooling, celsius = low
   for round in 0..plain_rounds + halving_rounds {
     var next: F64? = none
     if @try_at(lamp, lumens, celsius) is some(trial) {
-      if trial.has_settled(previous, lamp) { return trial.mix(lamp, lumens) }
+      if trial.is_steady(lamp) and trial.has_mix_of(previous) { return trial.mix(lamp, lumens) }
       if trial.drift() > 0.0 { (low, warming) = (celsius, trial) } else { cooling = trial }
       if round < plain_rounds and low <= trial.leads_to <= cooling.celsius { next = trial.leads_to }
       previous = trial

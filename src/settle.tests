@@ -1,4 +1,5 @@
-import ./lamp { Output }
+import ./color { Light }
+import ./lamp { Channel, Output }
 import ./samples { example_lamp, white }
 
 type Kelvin = Int where 1800 <= it <= 10_000
@@ -86,4 +87,50 @@ test "a mix that flips with the temperature settles on a blend" {
 
   found = checked(lamp, white(4000), 800.0)
   expect found.celsius.is_near(50.0, 1e-5) and found.duties[2] > 0.0 and found.duties[3] > 0.0
+}
+
+fn output(x: F64, y: F64, z: F64, watts: F64, heat: F64) -> Output {
+  Output { light: Light { x, y, z }, watts, heat }
+}
+
+// From a cold start, this lamp settles at 62 °C and 281 lm, with red at full drive. A hotter amber
+// needs less red, and gives 319 lm.
+test "a dimmed setting is the brighter of two that would settle" {
+  channels = [
+    Channel {
+      name: "blue",
+      cool: output(499.6, 135.6, 2781.3, 5.93, 2.91),
+      hot: output(449.5, 124.0, 2506.1, 5.72, 3.00),
+    },
+    Channel {
+      name: "cyan",
+      cool: output(14.6, 100.4, 83.1, 3.14, 2.79),
+      hot: output(14.6, 105.0, 59.5, 2.98, 2.67),
+    },
+    Channel {
+      name: "green",
+      cool: output(329.2, 454.2, 14.5, 4.89, 4.09),
+      hot: output(275.1, 328.5, 6.6, 4.83, 4.24),
+    },
+    Channel {
+      name: "amber",
+      cool: output(681.9, 637.4, 11.9, 4.44, 3.03),
+      hot: output(385.9, 342.2, 5.2, 4.16, 3.37),
+    },
+    Channel {
+      name: "red",
+      cool: output(127.8, 74.3, 0.2, 1.67, 1.33),
+      hot: output(79.7, 43.3, 0.1, 1.66, 1.41),
+    },
+  ]
+  lamp = Lamp {
+    ..example_lamp(),
+    channels,
+    kelvins_per_watt: 20.0,
+    ambient_celsius: 1.6,
+    max_celsius: 95.7,
+  }
+
+  expect checked(lamp, Color.from_xy(0.5253, 0.4221) else panic("it's a color"), 400.0).lumens
+    > 315.0
 }
