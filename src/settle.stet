@@ -26,6 +26,9 @@ pub type Target { pub readonly color: Color, ceiling_celsius: F64 }
 // The best mix for a temperature that was guessed, and the temperature that its heat leads to.
 type Trial { celsius: F64, duties: Duties, leads_to: F64 }
 
+// The search ended at a temperature where the color can't be mixed.
+type OutOfReach { celsius: F64 }
+
 fn heat_budget(lamp: Lamp, celsius: F64) -> F64 {
   (celsius - lamp.ambient_celsius) / lamp.kelvins_per_watt
 }
@@ -39,7 +42,11 @@ fn most_lumens(lamp: Lamp, color: Color, celsius: F64) -> F64 {
 
 // Returns none if the channels can't mix the color at any temperature that's tried.
 pub fn Target.of(lamp: Lamp, color: Color) -> Target? {
-  var low = lamp.ambient_celsius, high = lamp.max_celsius
+  Target.up_to(lamp, color, lamp.max_celsius)
+}
+
+fn Target.up_to(lamp: Lamp, color: Color, max_celsius: F64) -> Target? {
+  var low = lamp.ambient_celsius, high = max_celsius
   var best_celsius = low, best_lumens = 0.0
   for _ in 0..search_zooms {
     step = (high - low) / F64(search_parts)
@@ -101,11 +108,11 @@ fn Trial.mix(self, lamp: Lamp, wanted_lumens: F64) -> Mix {
 }
 
 // Finds the lowest-power mix, recomputes the temperature, and repeats until neither changes.
-// Returns none if only a warm lamp can mix the color, and this brightness leaves it too cold.
-pub fn Target.settle(self, lamp: Lamp, lumens: F64) -> Mix? {
+fn Target.search(self, lamp: Lamp, lumens: F64) -> Mix {
   // If even the brightest mix falls short, it's the answer. A cold start might settle on a dimmer
   // one.
-  hottest = try @try_at(lamp, lumens, @ceiling_celsius)
+  hottest = @try_at(lamp, lumens, @ceiling_celsius)
+    else fail OutOfReach { celsius: @ceiling_celsius }
   brightest = hottest.mix(lamp, lumens)
   if hottest.is_steady(lamp) and brightest.limit is not none { return brightest }
 
@@ -121,12 +128,21 @@ pub fn Target.settle(self, lamp: Lamp, lumens: F64) -> Mix? {
       if round < plain_rounds and low <= trial.leads_to <= cooling.celsius { next = trial.leads_to }
       previous = trial
     } else {
-      // The color can be mixed at the ceiling, so the lamp is too cold for it here.
+      // The color can be mixed at the ceiling, so look above this temperature.
       (low, warming) = (celsius, none)
     }
 
     celsius = next else (low + cooling.celsius) / 2.0
   }
 
-  (try warming).blend(cooling).mix(lamp, lumens)
+  (warming else fail OutOfReach { celsius: low }).blend(cooling).mix(lamp, lumens)
+}
+
+// Returns none if only a warm lamp can mix the color, and this brightness leaves it too cold.
+pub fn Target.settle(self, lamp: Lamp, lumens: F64) -> Mix? {
+  @search(lamp, lumens) catch gap {
+    // A color at the gamut's edge can be out of reach in a band of temperatures. Dim it to below.
+    cooler = try Target.up_to(lamp, @color, gap.celsius)
+    cooler.search(lamp, lumens) catch _ { return none }
+  }
 }

@@ -134,3 +134,45 @@ test "a dimmed setting is the brighter of two that would settle" {
   expect checked(lamp, Color.from_xy(0.5253, 0.4221) else panic("it's a color"), 400.0).lumens
     > 315.0
 }
+
+test "a color that's out of reach only between cold and hot is dimmed to below the gap" {
+  channels = [
+    Channel {
+      name: "blue",
+      cool: output(601.21, 276.67, 3780.99, 7.92, 3.64),
+      hot: output(187.36, 155.25, 1302.63, 7.40, 5.59),
+    },
+    Channel {
+      name: "cyan",
+      cool: output(96.70, 187.87, 117.98, 1.28, 0.79),
+      hot: output(82.64, 153.46, 74.01, 1.22, 0.85),
+    },
+    Channel {
+      name: "green",
+      cool: output(224.23, 509.15, 45.53, 2.25, 1.34),
+      hot: output(217.62, 442.24, 28.92, 2.17, 1.40),
+    },
+    Channel {
+      name: "amber",
+      cool: output(887.70, 577.72, 1.07, 7.35, 5.75),
+      hot: output(653.61, 396.34, 0.59, 7.23, 6.00),
+    },
+    Channel {
+      name: "red",
+      cool: output(967.96, 523.80, 0.50, 3.56, 1.72),
+      hot: output(877.74, 465.87, 0.42, 3.28, 1.57),
+    },
+  ]
+  lamp = Lamp {
+    ..example_lamp(),
+    channels,
+    kelvins_per_watt: 20.0,
+    ambient_celsius: 6.9,
+    max_celsius: 88.7,
+  }
+
+  color = Color.from_xy(0.1947, 0.3098) else panic("it's a color")
+  in_gap = checked(lamp, color, 200.0)
+  expect in_gap.limit == :heat and 12.0 < in_gap.celsius < 15.0
+  expect checked(lamp, color, 1000.0).celsius > 80.0
+}
