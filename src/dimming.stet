@@ -31,11 +31,29 @@ fn shift_between(lamp: Lamp, a: Setting, b: Setting) -> Shift? {
   }
 }
 
+// The step's setting is sound, and its error is measured from the color that the levels give.
+spec fn Step.is_sound(self, lamp: Lamp, wanted: Color) -> Bool {
+  @setting.is_sound(lamp) and identical(@color_error, @setting.color()?.distance(wanted))
+}
+
+spec fn is_dimmer(a: Step?, b: Step?) -> Bool {
+  a is some(first) and b is some(second) and first.setting.lumens() < second.setting.lumens()
+}
+
 // Rounding can leave a step dimmer than the one before it, which is then used again.
 fn next_step(lamp: Lamp, color: Color, before: Setting?, rounded: Rounded) -> Step {
+  claim if rounded.setting.is_sound(lamp)
+      and (if before is some(dimmer) { dimmer.is_sound(lamp) }) {
+    result.is_sound(lamp, color)
+  }
+
+  claim if before is some(dimmer) {
+    identical(result.setting, dimmer) or result.setting.lumens() >= dimmer.lumens()
+  }
+
   var setting = rounded.setting, shift: Shift? = none
   if before is some(dimmer) {
-    if setting.lumens() < dimmer.lumens() { setting = dimmer }
+    if not (setting.lumens() >= dimmer.lumens()) { setting = dimmer }
     shift = shift_between(lamp, dimmer, setting)
   }
 
@@ -44,9 +62,26 @@ fn next_step(lamp: Lamp, color: Color, before: Setting?, rounded: Rounded) -> St
 
 // `brightnesses` are in lumens, from the dimmest to the brightest.
 pub fn solve(lamp: Lamp, color: Color, brightnesses: [F64], tolerances: Tolerances) -> List<Row> {
+  claim result.size == brightnesses.size
+  claim every row in result {
+    if row.step is some(step) { step.is_sound(lamp, color) }
+  }
+
+  // Asking for more light never gives less.
+  claim every later in 0..result.size {
+    every earlier in 0..later { not is_dimmer(result[later].step, result[earlier].step) }
+  }
+
   target = Target.of(lamp, color)
   var rows = List<Row>(), before: Setting? = none
   for wanted_lumens in brightnesses {
+    invariant if before is some(last) { last.is_sound(lamp) }
+    invariant every row in rows {
+      if row.step is some(earlier) {
+        before is some(last) and not (last.lumens() < earlier.setting.lumens())
+      }
+    }
+
     var step: Step? = none
     if target is some(reachable)
         and rounding.solve(lamp, reachable, wanted_lumens, tolerances) is some(rounded) {
@@ -77,5 +112,14 @@ pub fn Row.has(self, flag: Flag, tolerances: Tolerances) -> Bool {
 }
 
 pub fn Row.flags(self, tolerances: Tolerances) -> List<Flag> {
+  claim result.has(:unreachable) == (@step is none)
+
+  // A row with no flags hides no limit, no color error and no jump.
+  claim if result.is_empty() and @step is some(step) {
+    step.limit is none
+      and not (step.color_error is some(error) and error > tolerances.color)
+      and not (step.shift is some(shift) and shift.largest() > tolerances.jump)
+  }
+
   Flag.all.filter(flag => @has(flag, tolerances))
 }

@@ -49,6 +49,8 @@ fn best_rounding(lamp: Lamp, color: Color, mix: Mix, tolerances: Tolerances) -> 
 // Finds the levels for one brightness. If the best rounding would overheat the lamp, it settles
 // again with less heat to spend. Returns none if the color can't be mixed at this brightness.
 pub fn solve(lamp: Lamp, target: Target, lumens: F64, tolerances: Tolerances) -> Rounded? {
+  claim if result is some(rounded) { rounded.setting.is_sound(lamp) }
+
   var mix = try target.settle(lamp, lumens)
   var limit = mix.limit, levels_to_drop = 0.5
   loop {

@@ -16,9 +16,19 @@ pub fn duties_of(lamp: Lamp, levels: Levels) -> Duties {
   arrays.map(levels, level => F64(level) / F64(lamp.max_level))
 }
 
+// The driver accepts the levels, they don't overheat the lamp, and the figures are theirs.
+pub spec fn Setting.is_sound(self, lamp: Lamp) -> Bool {
+  (every level in @levels { 0 <= level <= lamp.max_level })
+    and @celsius <= lamp.max_celsius
+    and lamp.steady_celsius(duties_of(lamp, @levels)) is some(steady)
+    and identical(@celsius, steady)
+    and identical(@output, lamp.output(duties_of(lamp, @levels), @celsius))
+}
+
 // Lets the lamp warm up on these levels. Returns none if it would overheat.
 pub fn Setting.of(lamp: Lamp, levels: Levels) -> Setting? {
   require every level in levels { 0 <= level <= lamp.max_level }
+  claim if result is some(setting) { setting.levels == levels and setting.is_sound(lamp) }
 
   duties = duties_of(lamp, levels)
   celsius = try lamp.steady_celsius(duties)
