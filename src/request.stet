@@ -44,7 +44,7 @@ pub fn whites(texts: [Text], observer: Observer) -> List<White> {
 
 fn parse_lumens(text: Str) -> F64? {
   lumens = try text.to_float()
-  if lumens > 0.0 { lumens } else { none }
+  if lumens >= F64.smallest_normal() { lumens } else { none }  // Anything less is as good as 0.
 }
 
 // Reads 800, or a range such as 5..800/32. Its steps have equal ratios, which look evenly spaced.

@@ -33,6 +33,7 @@ test "brightnesses are sorted, and a range has equal ratios and exact ends" {
 }
 
 test "a malformed brightness is refused" {
-  text = each("", "0", "-1", "nan", "1e999", "2,5", "5..800", "5..800/1", "800..5/4", "0..5/4")
+  text =
+    each("", "0", "-1", "nan", "1e999", "5e-324", "2,5", "5..800", "5..800/1", "800..5/4", "0..5/4")
   expect brightnesses([text]) fails Problem { .. }
 }
