@@ -11,6 +11,9 @@ The spec is a short brief, so these were decided without the owner.
   straight line through the two measurements.
 - **Does color rendering matter?** The spec asks only for the lowest power, which usually lights three
   of the five colors. Such a white may render objects poorly, and nothing reports that.
+- **Lowest power at what temperature?** As the spec says, mixes are compared at the temperature where the
+  lamp settles. A mix that loses there can run cooler and so draw slightly less. In trials that was
+  rare, and 1.4% at most.
 - **How large is a visible jump?** The default is 0.002 in CIE 1976 u′v′, and an option changes it.
 
 ## Rules that must always hold
@@ -20,6 +23,26 @@ The spec is a short brief, so these were decided without the owner.
 3. No setting runs the lamp above its temperature limit. When heat is the limit, the lamp gets dimmer
    and keeps its color.
 4. A color that the channels can't mix is marked unreachable, and gets no levels.
-5. Before rounding, no other mix gives the same light for less power at the settled temperature.
+5. Before rounding, no other mix that's cool enough gives the same light for less power at the settled
+   temperature.
 6. Asking for more light never gives less.
 7. Every dimming step with a visible color jump is marked, and no other is.
+
+## Other rules
+- Heat is the electrical power less the radiated power, which is the area under the spectrum.
+- A lamp is refused if a channel gives no light, or radiates all that it draws, at a measured
+  temperature or anywhere from ambient to the limit. So is an observer whose ȳ doesn't peak near 1.
+- A white in kelvins is always a black body. Give a daylight white, such as D65, as x:y.
+- A color just outside the gamut is unreachable, even if it's within `--max-error` of the edge.
+- A color that only a warm lamp can mix is unreachable at the brightnesses that leave it too cold.
+- A lamp is also `heat_limited` below its temperature limit, if more heat would give less light or put
+  the color out of reach.
+- Each channel is rounded up or down, and one that the mix leaves off stays off. The rounding with the
+  least color error wins, from those within the color and brightness tolerances if there are any.
+- If that rounding would overheat the lamp, the mix is made cooler and rounded again. A worse rounding
+  is never taken for being cooler. If even the lowest levels overheat it, the lamp is off, and
+  `heat_limited`. Otherwise it's always lit, even if that's brighter than was asked.
+- A row that would be dimmer than the row before it repeats that row's levels.
+- A row that's limited is never `off_brightness`.
+- Whites are listed in the order given, and brightnesses from the dimmest up, each once.
+- `--out` replaces its file all at once, and can't name an input.

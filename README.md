@@ -1,3 +1,71 @@
 # Lamp Channel Mixer
 
-A command that solves the drive levels for the whites of a five-color lamp. SPEC.md has the brief.
+`lampmix` makes lookup tables for a lamp with five colors of LED. For each white and brightness, it
+finds the lowest-power mix, recomputes the lamp's temperature, and repeats until both settle. It
+rounds the mix to whole drive levels, measures the color that those give, and shows where a dimming
+step would cause a visible color jump.
+
+## Running it
+`stet build` writes the program to tmp/main. This tries it on the lamp in example/:
+
+    tmp/main --lamp example/lamp.json --cool example/cool.csv --hot example/hot.csv \
+      --observer example/observer.csv --white 2700K --white 0.05:0.4 --lumens 2..1500/24 \
+      --out tmp/table.csv
+
+The table goes to `--out`, or else to standard output. A summary goes to standard error:
+
+    2700K: dimmed by heat: 1500.000 lm
+    2700K: color is off after rounding: 2.000 to 6.325 lm, 14.999 lm
+    2700K: brightness is off after rounding: 2.000 to 6.325 lm, 11.247 to 14.999 lm
+    2700K: visible color jumps: 3.557 to 26.672 lm, 474.330 to 1124.834 lm
+    0.05:0.4: unreachable: 2.000 to 1500.000 lm
+
+It exits with 0 once the table is written, whatever its rows say, with 2 for a mistake in the input,
+and with 3 if the table couldn't be written.
+
+## Input
+| Option | What it takes |
+|-|-|
+| `--lamp` | JSON like example/lamp.json: the housing's thermal resistance, the ambient temperature, the highest that's allowed, the two at which the spectra were measured, the driver's highest level, and each channel's name and electrical watts at full drive |
+| `--cool`, `--hot` | CSV with the wavelength in nm, and then a column under each channel's name, in W/nm at full drive |
+| `--observer` | CSV with the wavelength in nm, x̄, ȳ and z̄. A header is optional |
+| `--white` | A black body (`2700K`), a range of them (`2700K..6500K+100`), or an x:y color (`0.3127:0.3290`). Can be repeated |
+| `--lumens` | A brightness (`800`), or a number of steps of equal ratio (`5..800/32`). Can be repeated |
+| `--max-error`, `--max-jump` | Distances in CIE 1976 u′v′, by default 0.003 and 0.002 |
+| `--max-lumens-error` | A percentage, by default 5 |
+
+The CSV files are UTF-8, may use semicolons and decimal commas, and needn't share their wavelengths.
+The example's spectra are made up, and its observer is a coarse 10 nm table of CIE 1931, so use your
+own for real work.
+
+## The table
+Each row has the five levels, and the `lumens`, `watts`, `celsius`, color and `color_error` of the lamp
+once it has warmed up on them. Two columns say how far the color moves from the step before.
+`settled_shift` compares the warmed-up colors. `instant_shift` is what's seen at the moment of the step,
+up or down, while the housing is still at its old temperature. More steps reduce that.
+
+`status` is `ok`, or some of these, joined by `+`:
+
+| Status | Meaning |
+|-|-|
+| `unreachable` | The channels can't mix this color. The rest of the row is empty |
+| `heat_limited` | The lamp was dimmed because of heat, and kept its color |
+| `drive_limited` | The same, because a channel is at full drive |
+| `off_color` | Whole levels leave an error above `--max-error` |
+| `off_brightness` | Whole levels miss the brightness by more than `--max-lumens-error` |
+| `jump` | One of the two shifts is above `--max-jump` |
+
+## What's proved, and what's tested
+Proved, of every row that the solver returns:
+- Its figures are what the lamp's model gives for its whole-number levels, and its color error is
+  measured from those. The model's physics is only tested.
+- It's no dimmer than an earlier row of the same white. Sorting the brightnesses is only tested.
+- It's flagged `unreachable` exactly when it has no levels. If it has no flags, it wasn't limited, and
+  its color error and shifts aren't above the tolerances.
+
+Checked on every call, with a proof that no row skips the check: each level is within the driver's
+range, and the modeled temperature is within the limit.
+
+Only tested: that a mix has the lowest power and settles, that heat costs brightness and not color,
+which colors are unreachable, the sizes of the shifts, and all reading and writing. test/model.py
+compares the built program with a separate, plain model on random lamps.
