@@ -1,5 +1,4 @@
 // The lamp's physics: what each channel gives at a temperature, and how hot a mix makes the lamp.
-import arrays
 import ./color { Light }
 
 pub const channel_count = 5
@@ -25,6 +24,10 @@ pub data Lamp {
   max_level: MaxLevel,
 }
 
+pub fn per_channel<T: Owned>(value_for: fn(Int) -> T) -> [T; channel_count] {
+  [value_for(0), value_for(1), value_for(2), value_for(3), value_for(4)]
+}
+
 fn Output.plus(self, other: Output) -> Output {
   Output { light: @light.plus(other.light), watts: @watts + other.watts, heat: @heat + other.heat }
 }
@@ -37,7 +40,7 @@ fn Output.times(self, factor: F64) -> Output {
 // same as blending their spectra.
 pub fn Lamp.channels_at(self, celsius: F64) -> [Output; channel_count] {
   share = (celsius - @cool_celsius) / (@hot_celsius - @cool_celsius)
-  arrays.map(@channels, channel => channel.cool.times(1.0 - share).plus(channel.hot.times(share)))
+  per_channel(i => @channels[i].cool.times(1.0 - share).plus(@channels[i].hot.times(share)))
 }
 
 pub fn Lamp.output(self, duties: Duties, celsius: F64) -> Output {

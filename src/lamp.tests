@@ -12,7 +12,7 @@ test "heat dims red, and shifts its color" {
 
 test "the steady temperature is where a warming lamp ends up" (levels: [u8; 5]) {
   lamp = example_lamp()
-  duties = arrays.map(levels, level => F64(level) / 255.0)
+  duties = per_channel(i => F64(levels[i]) / 255.0)
   var celsius = 25.0
   for _ in 0..200 {
     celsius = 25.0 + 9.0 * lamp.output(duties, min(celsius, 85.0)).heat

@@ -1,7 +1,6 @@
 // Reads the lamp's description, and joins it with the measured spectra.
-import arrays
 import json { Json }
-import ./lamp { Channel, Lamp, MaxLevel, Output, channel_count }
+import ./lamp { Channel, Lamp, MaxLevel, Output, channel_count, per_channel }
 import ./problem { Problem }
 import ./spectrum { Curve, Observer }
 
@@ -68,7 +67,7 @@ pub fn LampFile.lamp(self, observer: Observer, cool: [Curve], hot: [Curve]) -> L
   require cool.size == channel_count, hot.size == channel_count
 
   lamp = Lamp {
-    channels: arrays.filled_by(i => Channel {
+    channels: per_channel(i => Channel {
       name: @channels[i].name,
       cool: measure(observer, cool[i], @channels[i].cool_watts),
       hot: measure(observer, hot[i], @channels[i].hot_watts),

@@ -2,9 +2,8 @@
 //
 // This is a linear program in five duties. The color fixes two of them, so the mixes that are
 // allowed form a solid in three dimensions, and it's quick to try all its corners.
-import arrays
 import ./color { Color }
-import ./lamp { Duties, Lamp, Output, channel_count }
+import ./lamp { Duties, Lamp, Output, channel_count, per_channel }
 import ./polyhedron { Face, Vector, dot }
 
 // Two amounts that differ by less than this share differ only by floating-point rounding.
@@ -26,7 +25,7 @@ fn Pull.cross(self, other: Pull) -> F64 { @u * other.v - @v * other.u }
 // Any three channels can be set freely if the other two cancel their pulls. The pair that spans the
 // largest area does that with the least loss of precision. Returns none if all pull along one line.
 fn space_of(channels: [Output; channel_count], color: Color) -> Space? {
-  pulls = arrays.map(channels, channel => pull(channel, color))
+  pulls = per_channel(i => pull(channels[i], color))
   var first = 0, second = 0, area = 0.0
   for i in 0..channel_count {
     for j in 0..i {
@@ -61,15 +60,14 @@ fn Space.total(self, amounts: [F64; channel_count]) -> Vector {
 
 // A channel that's off or at full drive is made exactly so, or rounding might light it.
 fn Space.duties(self, point: Vector) -> Duties {
-  duties = arrays.map(@axes, axis => dot(axis, point))
+  var duties = per_channel(i => dot(@axes[i], point))
   total = duties.sum()
-  arrays.map(duties, duty => if duty <= noise * total {
-    0.0
-  } else if duty >= 1.0 - noise {
-    1.0
-  } else {
-    duty
-  })
+  for edit duty in duties {
+    if duty <= noise * total { duty = 0.0 }
+    if duty >= 1.0 - noise { duty = 1.0 }
+  }
+
+  duties
 }
 
 // Of the mixes of this color that come closest to `lumens` from below, and make no more than
@@ -78,9 +76,9 @@ fn Space.duties(self, point: Vector) -> Duties {
 pub fn lowest_power(lamp: Lamp, celsius: F64, color: Color, lumens: F64, max_heat: F64) -> Duties? {
   channels = lamp.channels_at(celsius)
   space = try space_of(channels, color)
-  light = space.total(arrays.map(channels, channel => channel.light.lumens()))
-  heat = space.total(arrays.map(channels, channel => channel.heat))
-  power = space.total(arrays.map(channels, channel => channel.watts))
+  light = space.total(per_channel(i => channels[i].light.lumens()))
+  heat = space.total(per_channel(i => channels[i].heat))
+  power = space.total(per_channel(i => channels[i].watts))
 
   var faces: List<Face> = [
     Face { normal: light, limit: lumens },
@@ -88,7 +86,7 @@ pub fn lowest_power(lamp: Lamp, celsius: F64, color: Color, lumens: F64, max_hea
   ]
   for axis in space.axes {
     faces.push(Face { normal: axis, limit: 1.0 })
-    faces.push(Face { normal: arrays.map(axis, part => -part), limit: 0.0 })
+    faces.push(Face { normal: [-axis[0], -axis[1], -axis[2]], limit: 0.0 })
   }
 
   corners = polyhedron.corners(faces)

@@ -6,7 +6,7 @@ const unlimited = F64.infinity()
 test "no mix gives the same light for less power" (levels: [u8; 5], warmth: u8, limits_heat: Bool) {
   lamp = example_lamp()
   celsius = 25.0 + 60.0 * F64(warmth) / 255.0
-  rival = lamp.output(arrays.map(levels, level => F64(level) / 255.0), celsius)
+  rival = lamp.output(per_channel(i => F64(levels[i]) / 255.0), celsius)
   color = rival.light.color() else return
   max_heat = if limits_heat { rival.heat } else { unlimited }
 
@@ -42,6 +42,6 @@ test "a color outside the channels' gamut has no mix" {
 
 test "five channels of one color can't mix a white" {
   var lamp = example_lamp()
-  lamp.channels = arrays.map(lamp.channels, _ => lamp.channels[0])
+  lamp.channels = per_channel(_ => lamp.channels[0])
   expect lowest_power(lamp, 25.0, white(4000), 100.0, unlimited) is none
 }

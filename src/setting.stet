@@ -1,7 +1,6 @@
 // Whole-number drive levels, and what the lamp does on them.
-import arrays
 import ./color { Color }
-import ./lamp { Duties, Lamp, Output, channel_count }
+import ./lamp { Duties, Lamp, Output, channel_count, per_channel }
 
 pub type Levels = [Int; channel_count]
 
@@ -13,7 +12,7 @@ pub type Setting {
 }
 
 pub fn duties_of(lamp: Lamp, levels: Levels) -> Duties {
-  arrays.map(levels, level => F64(level) / F64(lamp.max_level))
+  per_channel(i => F64(levels[i]) / F64(lamp.max_level))
 }
 
 // The driver accepts the levels, they don't overheat the lamp, and the figures are theirs.

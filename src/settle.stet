@@ -1,7 +1,6 @@
 // Lets a mix and the temperature that it causes settle on each other.
-import arrays
 import ./color { Color }
-import ./lamp { Duties, Lamp, channel_count }
+import ./lamp { Duties, Lamp, channel_count, per_channel }
 import ./mix { lowest_power, noise }
 
 // After this many rounds of plain repetition, the search halves its range instead, which ends even
@@ -88,7 +87,7 @@ fn Trial.has_mix_of(self, other: Trial) -> Bool {
 // it. Any blend of them has the same color and power, and one blend holds the temperature still.
 fn Trial.blend(self, cooling: Trial) -> Trial {
   share = @drift() / (@drift() - cooling.drift())
-  duties: Duties = arrays.filled_by(i => @duties[i] + share * (cooling.duties[i] - @duties[i]))
+  duties = per_channel(i => @duties[i] + share * (cooling.duties[i] - @duties[i]))
   Trial { celsius: @celsius, duties, leads_to: @celsius }
 }
 
