@@ -30,6 +30,8 @@ The spec is a short brief, so these were decided without the owner.
 
 ## Other rules
 - Heat is the electrical power less the radiated power, which is the area under the spectrum.
+- A spectrum is straight between its wavelengths, and zero outside them. Its light is added up by the
+  trapezoid rule, at both its own wavelengths and the observer's.
 - A lamp is refused if a channel gives no light, or radiates all that it draws, at a measured
   temperature or anywhere from ambient to the limit. So is an observer whose ȳ doesn't peak near 1.
 - A white in kelvins is always a black body. Give a daylight white, such as D65, as x:y.

@@ -3,6 +3,7 @@
 
 SEED and LAMPS choose other lamps, and more of them.
 """
+import bisect
 import csv
 import io
 import itertools
@@ -11,26 +12,35 @@ import math
 import os
 import random
 import subprocess
+from collections import namedtuple
 from pathlib import Path
 
 EXAMPLE = Path(__file__).resolve().parent.parent / "example"
 
-
-def read_columns(path):
-    rows = list(csv.reader(open(path)))
-    return {name: [float(row[i]) for row in rows[1:]] for i, name in enumerate(rows[0])}
+Tolerances = namedtuple("Tolerances", "color jump percent")
+DEFAULTS = Tolerances(0.003, 0.002, 5)
 
 
-OBSERVER = read_columns(EXAMPLE / "observer.csv")
+def read_curves(path):
+    """Each column, as a list of (wavelength, value)."""
+    names, *rows = csv.reader(open(path))
+    return {name: [(float(row[0]), float(row[i])) for row in rows] for i, name in enumerate(names)}
 
 
-def eye(axis, nm):
-    index, rest = divmod(int(nm) - 380, 10)
-    return OBSERVER[axis][index] * (1 - rest / 10) + OBSERVER[axis][index + 1] * rest / 10
+def value_at(curve, nm):
+    index = max(bisect.bisect_left(curve, (nm,)), 1)
+    (left, low), (right, high) = curve[index - 1:index + 1]
+    return (low * (right - nm) + high * (nm - left)) / (right - left)
 
 
-def integral(values):
-    return 5 * (sum(values) - (values[0] + values[-1]) / 2)  # The spectra have 5 nm steps.
+def area(curve):
+    return sum((right - left) * (a + b) / 2 for (left, a), (right, b) in zip(curve, curve[1:]))
+
+
+def area_of_product(a, b):
+    first, last = max(a[0][0], b[0][0]), min(a[-1][0], b[-1][0])
+    shared = sorted({nm for nm, _ in a + b if first <= nm <= last})
+    return area([(nm, value_at(a, nm) * value_at(b, nm)) for nm in shared])
 
 
 def uv(x, y, z):
@@ -45,15 +55,27 @@ class Lamp:
     def __init__(self, folder):
         self.folder = folder
         self.spec = json.load(open(folder / "lamp.json"))
+        self.observer = read_curves(folder / "observer.csv")
         self.measured = []
         for state in ("cool", "hot"):
-            sheet = read_columns(folder / f"{state}.csv")
+            sheet = read_curves(folder / f"{state}.csv")
             self.measured.append([])
             for channel in self.spec["channels"]:
                 spectrum, watts = sheet[channel["name"]], channel[f"{state}_watts"]
-                light = [683 * integral([p * eye(axis, nm) for nm, p in zip(sheet["nm"], spectrum)])
-                         for axis in "xyz"]
-                self.measured[-1].append(light + [watts, watts - integral(spectrum)])
+                self.measured[-1].append(self.see(spectrum) + [watts, watts - area(spectrum)])
+
+    def see(self, spectrum):
+        return [683 * area_of_product(spectrum, self.observer[axis]) for axis in "xyz"]
+
+    def white(self, name):
+        """X, Y and Z of one lumen of a white, such as 2700K or 0.3127:0.3290."""
+        if name.endswith("K"):
+            light = self.see([(nm, nm**-5 / (math.exp(1.4388e7 / nm / int(name[:-1])) - 1))
+                              for nm, _ in self.observer["y"]])
+        else:
+            x, y = map(float, name.split(":"))
+            light = [x, y, 1 - x - y]
+        return [value / light[1] for value in light]
 
     def channels(self, celsius):
         """X, Y, Z, watts and heat for each channel."""
@@ -83,23 +105,23 @@ class Lamp:
                 yield duties
 
     def run(self, *options):
-        files = [f"--{name}={self.folder / name}.csv" for name in ("cool", "hot")]
-        files += [f"--lamp={self.folder}/lamp.json", f"--observer={EXAMPLE}/observer.csv"]
+        files = [f"--{name}={self.folder / name}.csv" for name in ("cool", "hot", "observer")]
+        files += [f"--lamp={self.folder}/lamp.json"]
         done = subprocess.run([os.environ["PROGRAM"], *files, *options], capture_output=True, text=True)
         assert done.returncode == 0, done.stderr
         return list(csv.DictReader(io.StringIO(done.stdout)))
 
 
-def check_curve(lamp, rows, seen):
-    x, y = map(float, rows[0]["white"].split(":"))
-    white = uv(x, y, 1 - x - y)
+def check_curve(lamp, rows, brightnesses, tolerances, seen):
+    one_lumen = lamp.white(rows[0]["white"])
+    white = uv(*one_lumen)
     ambient, limit, top = (lamp.spec[k] for k in ("ambient_celsius", "max_celsius", "max_level"))
 
     def mixes(lumens, celsius):
-        return list(lamp.three_color_mixes([lumens * x / y, lumens, lumens * (1 - x - y) / y], celsius))
+        return list(lamp.three_color_mixes([lumens * value for value in one_lumen], celsius))
 
     before = None
-    for row in rows:
+    for row, wanted in zip(rows, brightnesses, strict=True):
         flags = row["status"].split("+")
         seen.update(flags)
         cells = [row[f"level_{channel['name']}"] for channel in lamp.spec["channels"]]
@@ -112,12 +134,15 @@ def check_curve(lamp, rows, seen):
         duties = [int(cell) / top for cell in cells]
         celsius = lamp.warm_up(duties)
         *light, watts, heat = lamp.output(duties, celsius)
-        color, lumens, wanted = uv(*light), light[1], float(row["wanted_lumens"])
+        color, lumens = uv(*light), light[1]
         error = math.dist(color, white)
         assert celsius <= limit + 1e-9, row
-        assert ("off_color" in flags) == (error > 0.003), row
+        assert ("off_color" in flags) == (error > tolerances.color), row
+        is_limited = "heat_limited" in flags or "drive_limited" in flags
+        misses = abs(lumens - wanted) > wanted * tolerances.percent / 100
+        assert ("off_brightness" in flags) == (misses and not is_limited), row
         expected = dict(celsius=celsius, lumens=lumens, watts=watts, color_error=error,
-                        u_prime=color[0], v_prime=color[1])
+                        u_prime=color[0], v_prime=color[1], wanted_lumens=wanted)
 
         shifts = [0]
         if before:
@@ -127,7 +152,9 @@ def check_curve(lamp, rows, seen):
                           math.dist(uv(*lamp.output(old_duties, celsius)[:3]), color))
             shifts = [math.dist(color, old_color), instant]
             expected.update(settled_shift=shifts[0], instant_shift=shifts[1])
-        assert ("jump" in flags) == (max(shifts) > 0.002), row
+        else:
+            assert row["settled_shift"] == row["instant_shift"] == "", row
+        assert ("jump" in flags) == (max(shifts) > tolerances.jump), row
         before = duties, celsius, color, lumens
 
         for name, value in expected.items():
@@ -138,7 +165,7 @@ def check_curve(lamp, rows, seen):
         if top < 2**24:
             continue
         assert error < 1e-5, row
-        if "heat_limited" in flags or "drive_limited" in flags:
+        if is_limited:
             assert lumens < wanted, row
             for trial in (ambient + (limit - ambient) * i / 40 for i in range(41)):
                 for rival in mixes(1, trial):
@@ -157,42 +184,87 @@ def check_curve(lamp, rows, seen):
                     assert watts <= rival_watts * 1.0005, ("could draw less", row)
 
 
+def random_wavelengths(rng, start, end):
+    """An even grid such as an instrument gives, or an uneven one."""
+    step, found = rng.choice([1, 2.5, 5, 10, 3.37, None]), [start]
+    while (nm := found[-1] + (step or rng.uniform(0.5, 9))) <= end:
+        found.append(nm)
+    return found
+
+
+def write_sheet(path, wavelengths, columns):
+    with open(path, "w") as file:
+        rows = [[nm] + [column(nm) for _, column in columns] for nm in wavelengths]
+        csv.writer(file).writerows([["nm"] + [name for name, _ in columns], *rows])
+
+
+def bell(peak, width, height):
+    return lambda nm: height * math.exp(-((nm - peak) / width) ** 2 / 2)
+
+
 def random_lamp(rng):
+    """Each of its three sheets has its own wavelengths, and the spectra come in any order."""
     folder = Path("random")
     folder.mkdir(exist_ok=True)
-    wavelengths = range(400, 725, 5)
-    sheets, channels = {"cool": [wavelengths], "hot": [wavelengths]}, []
+    eye = read_curves(EXAMPLE / "observer.csv")
+    write_sheet(folder / "observer.csv",
+                random_wavelengths(rng, rng.choice([380, 400]), rng.choice([700, 780])),
+                [(axis, lambda nm, axis=axis: value_at(eye[axis], nm)) for axis in "xyz"])
+
+    sheets, channels = {"cool": [], "hot": []}, []
     for i, middle in enumerate((455, 505, 550, 595, 630)):
         peak, width, watts = middle + rng.uniform(-15, 15), rng.uniform(8, 45), rng.uniform(1, 8)
         height = watts * rng.uniform(0.1, 0.55) / (width * math.sqrt(2 * math.pi))
         for state, shift, kept in (("cool", 0, 1), ("hot", rng.uniform(0, 9), rng.uniform(0.4, 1))):
-            sheets[state].append([kept * height * math.exp(-((nm - peak - shift) / width) ** 2 / 2)
-                                  for nm in wavelengths])
+            sheets[state].append((f"c{i}", bell(peak + shift, width, kept * height)))
         channels.append(dict(name=f"c{i}", cool_watts=watts, hot_watts=watts * rng.uniform(0.92, 1)))
     for state, columns in sheets.items():
-        with open(folder / f"{state}.csv", "w") as file:
-            csv.writer(file).writerows([["nm"] + [c["name"] for c in channels], *zip(*columns)])
+        wavelengths = random_wavelengths(rng, rng.uniform(350, 420), rng.uniform(690, 830))
+        write_sheet(folder / f"{state}.csv", wavelengths, rng.sample(columns, 5))
     (folder / "lamp.json").write_text(json.dumps(dict(
         kelvins_per_watt=rng.choice([0.5, 3, 8, 20]), ambient_celsius=rng.uniform(-10, 40),
-        max_celsius=rng.uniform(60, 100), cool_celsius=25, hot_celsius=85,
-        max_level=rng.choice([255, 4095, 2**24, 2**32 - 1]), channels=channels)))
+        max_celsius=rng.uniform(60, 100), cool_celsius=rng.uniform(15, 30),
+        hot_celsius=rng.uniform(85, 105), max_level=rng.choice([255, 4095, 2**24, 2**32 - 1]),
+        channels=rng.sample(channels, 5))))
     return Lamp(folder)
 
 
+def check_lamp(lamp, rng, seen):
+    whites = ["0.4599:0.4106", "0.3127:0.3290", f"{rng.randint(1000, 20000)}K"]
+    whites += [f"{rng.uniform(0.1, 0.55):.4f}:{rng.uniform(0.15, 0.45):.4f}" for _ in range(4)]
+    options = [f"--white={white}" for white in whites]
+    first, step = rng.randrange(1800, 3100, 100), rng.randrange(100, 2100, 100)
+    options.append(f"--white={first}K..{first + 2 * step}K+{step}")
+    whites += [f"{first + i * step}K" for i in range(3)]
+
+    options.append("--lumens=3..4000/30")
+    brightnesses = [3 * (4000 / 3) ** (i / 29) for i in range(30)]
+
+    tolerances = DEFAULTS
+    if rng.random() < 0.6:
+        tolerances = Tolerances(*(default * 10 ** rng.uniform(-1, 1) for default in DEFAULTS))
+        options += [f"--max-error={tolerances.color}", f"--max-jump={tolerances.jump}",
+                    f"--max-lumens-error={tolerances.percent}"]
+
+    rows = lamp.run(*options)
+    assert [row["white"] for row in rows] == [white for white in whites for _ in range(30)]
+    for start in range(0, len(rows), 30):
+        check_curve(lamp, rows[start:start + 30], brightnesses, tolerances, seen)
+
+
 def main():
-    rng, seen = random.Random(os.environ.get("SEED", "1")), set()
+    seed, seen = os.environ.get("SEED", "1"), set()
     for number in range(int(os.environ.get("LAMPS", 40))):
-        lamp = random_lamp(rng) if number else Lamp(EXAMPLE)
-        whites = ["0.4599:0.4106", "0.3127:0.3290"]
-        whites += [f"{rng.uniform(0.1, 0.55):.4f}:{rng.uniform(0.15, 0.45):.4f}" for _ in range(4)]
-        rows = lamp.run(*[f"--white={white}" for white in whites], "--lumens=3..4000/30")
-        assert [row["white"] for row in rows] == [white for white in whites for _ in range(30)]
-        for start in range(0, len(rows), 30):
-            check_curve(lamp, rows[start:start + 30], seen)
+        rng = random.Random(f"{seed} {number}")
+        try:
+            check_lamp(random_lamp(rng) if number else Lamp(EXAMPLE), rng, seen)
+        except AssertionError as failure:
+            raise AssertionError(f"lamp {number} of seed {seed}") from failure
     assert len(seen) == 7, f"some statuses were never tried: {seen}"
 
     large = Lamp(EXAMPLE).run("--white=1800K..10000K+100", "--lumens=1..1500/1024")
     assert len(large) == 83 * 1024
 
 
-main()
+if __name__ == "__main__":
+    main()
