@@ -5,6 +5,7 @@ SEED and LAMPS choose other lamps, and more of them.
 """
 import bisect
 import csv
+import functools
 import io
 import itertools
 import json
@@ -19,6 +20,10 @@ EXAMPLE = Path(__file__).resolve().parent.parent / "example"
 
 Tolerances = namedtuple("Tolerances", "color jump percent")
 DEFAULTS = Tolerances(0.003, 0.002, 5)
+FINEST = 2**32 - 1
+
+# What the lamp does on some whole levels, once it has warmed up. `error` is from the wanted white.
+Setting = namedtuple("Setting", "levels lumens error is_cool")
 
 
 def read_curves(path):
@@ -52,9 +57,9 @@ def determinant(a, b, c):
 
 
 class Lamp:
-    def __init__(self, folder):
+    def __init__(self, folder, **changes):
         self.folder = folder
-        self.spec = json.load(open(folder / "lamp.json"))
+        self.spec = json.load(open(folder / "lamp.json")) | changes
         self.observer = read_curves(folder / "observer.csv")
         self.measured = []
         for state in ("cool", "hot"):
@@ -77,6 +82,7 @@ class Lamp:
             light = [x, y, 1 - x - y]
         return [value / light[1] for value in light]
 
+    @functools.lru_cache
     def channels(self, celsius):
         """X, Y, Z, watts and heat for each channel."""
         cool, hot = self.spec["cool_celsius"], self.spec["hot_celsius"]
@@ -87,11 +93,23 @@ class Lamp:
         return [sum(d * v for d, v in zip(duties, values)) for values in zip(*self.channels(celsius))]
 
     def warm_up(self, duties):
-        celsius = self.spec["ambient_celsius"]
+        ambient = celsius = self.spec["ambient_celsius"]
+        heat, warmer_heat = (self.output(duties, ambient + rise)[4] for rise in (0, 1))
         for _ in range(60):
-            heat = self.output(duties, celsius)[4]
-            celsius = self.spec["ambient_celsius"] + self.spec["kelvins_per_watt"] * heat
+            shed = heat + (warmer_heat - heat) * (celsius - ambient)
+            celsius = ambient + self.spec["kelvins_per_watt"] * shed
         return celsius
+
+    def levels(self, row):
+        return [int(row[f"level_{channel['name']}"]) for channel in self.spec["channels"]]
+
+    def setting(self, levels, white):
+        """Levels that would overheat the lamp are judged at its limit."""
+        duties = [level / self.spec["max_level"] for level in levels]
+        celsius, limit = self.warm_up(duties), self.spec["max_celsius"]
+        light = self.output(duties, min(celsius, limit))[:3]
+        error = math.dist(uv(*light), white) if any(levels) else math.inf
+        return Setting(list(levels), light[1], error, celsius <= limit)
 
     def three_color_mixes(self, light, celsius):
         """Every way to make this light from three channels, whatever the driver's range."""
@@ -106,8 +124,9 @@ class Lamp:
 
     def run(self, *options):
         files = [f"--{name}={self.folder / name}.csv" for name in ("cool", "hot", "observer")]
-        files += [f"--lamp={self.folder}/lamp.json"]
-        done = subprocess.run([os.environ["PROGRAM"], *files, *options], capture_output=True, text=True)
+        Path("lamp.json").write_text(json.dumps(self.spec))
+        command = [os.environ["PROGRAM"], "--lamp=lamp.json", *files, *options]
+        done = subprocess.run(command, capture_output=True, text=True)
         assert done.returncode == 0, done.stderr
         return list(csv.DictReader(io.StringIO(done.stdout)))
 
@@ -117,6 +136,7 @@ def check_curve(lamp, rows, brightnesses, tolerances, seen):
     white = uv(*one_lumen)
     ambient, limit, top = (lamp.spec[k] for k in ("ambient_celsius", "max_celsius", "max_level"))
 
+    @functools.cache
     def mixes(lumens, celsius):
         return list(lamp.three_color_mixes([lumens * value for value in one_lumen], celsius))
 
@@ -184,6 +204,51 @@ def check_curve(lamp, rows, brightnesses, tolerances, seen):
                     assert watts <= rival_watts * 1.0005, ("could draw less", row)
 
 
+def best_rounding(lamp, exact_levels, lumens, white, tolerances):
+    """The rule in NOTES.md, tried on every way to round each channel up or down."""
+    choices = [{math.floor(level), math.ceil(level)} for level in exact_levels]
+    settings = [lamp.setting(levels, white) for levels in itertools.product(*choices)]
+    good = [setting for setting in settings if setting.error <= tolerances.color
+            and abs(setting.lumens - lumens) <= lumens * tolerances.percent / 100]
+    return min(good or settings, key=lambda setting: setting.error)
+
+
+def rounding_error_bound(lamp, setting, white):
+    """How far the color could be from an exact mix's, if each lit channel is half a level out."""
+    duties = [level / lamp.spec["max_level"] for level in setting.levels]
+    channels = lamp.channels(lamp.warm_up(duties))
+    weights = [x + 15 * y + 3 * z for x, y, z, *_ in channels]
+    pulls = [weight * math.dist(uv(*channel[:3]), white) for weight, channel in zip(weights, channels)]
+    return (sum(pull for pull, level in zip(pulls, setting.levels) if level) / 2
+            / sum(weight * level for weight, level in zip(weights, setting.levels)))
+
+
+def check_rounding(lamp, rows, fine_lamp, fine_rows, tolerances, seen):
+    """Compares a real driver's levels with the exact mixes, which the finest driver's rows give."""
+    white, top = uv(*lamp.white(rows[0]["white"])), lamp.spec["max_level"]
+    before = None
+    for row, fine_row in zip(rows, fine_rows, strict=True):
+        assert (row["status"] == "unreachable") == (fine_row["status"] == "unreachable"), row
+        if row["status"] == "unreachable":
+            continue
+
+        found = lamp.setting(lamp.levels(row), white)
+        exact = fine_lamp.setting(fine_lamp.levels(fine_row), white)
+        exact_levels = [level * top / FINEST for level in exact.levels]
+        best = best_rounding(lamp, exact_levels, exact.lumens, white, tolerances)
+        if best.is_cool:
+            seen.update(["rounded"])
+            assert found == (before if before and best.lumens < before.lumens else best), (best, row)
+            for limit in ("heat_limited", "drive_limited"):
+                assert (limit in row["status"]) == (limit in fine_row["status"]), row
+        elif found != before:
+            # Cooling costs a few levels of light, and no more color than any rounding may.
+            seen.update(["cooled"])
+            assert found.lumens >= exact.lumens * (1 - 8 / max(exact_levels)), row
+            assert found.error <= max(tolerances.color, rounding_error_bound(lamp, found, white)), row
+        before = found
+
+
 def random_wavelengths(rng, start, end):
     """An even grid such as an instrument gives, or an uneven one."""
     step, found = rng.choice([1, 2.5, 5, 10, 3.37, None]), [start]
@@ -224,8 +289,8 @@ def random_lamp(rng):
     (folder / "lamp.json").write_text(json.dumps(dict(
         kelvins_per_watt=rng.choice([0.5, 3, 8, 20]), ambient_celsius=rng.uniform(-10, 40),
         max_celsius=rng.uniform(60, 100), cool_celsius=rng.uniform(15, 30),
-        hot_celsius=rng.uniform(85, 105), max_level=rng.choice([255, 4095, 2**24, 2**32 - 1]),
-        channels=rng.sample(channels, 5))))
+        hot_celsius=rng.uniform(85, 105), channels=rng.sample(channels, 5),
+        max_level=rng.choice([255, 255, 255, 1000, 4095, 65535, 2**24]))))
     return Lamp(folder)
 
 
@@ -246,10 +311,15 @@ def check_lamp(lamp, rng, seen):
         options += [f"--max-error={tolerances.color}", f"--max-jump={tolerances.jump}",
                     f"--max-lumens-error={tolerances.percent}"]
 
-    rows = lamp.run(*options)
+    fine_lamp = Lamp(lamp.folder, max_level=FINEST)
+    rows, fine_rows = lamp.run(*options), fine_lamp.run(*options)
     assert [row["white"] for row in rows] == [white for white in whites for _ in range(30)]
     for start in range(0, len(rows), 30):
-        check_curve(lamp, rows[start:start + 30], brightnesses, tolerances, seen)
+        curve, fine_curve = rows[start:start + 30], fine_rows[start:start + 30]
+        check_curve(lamp, curve, brightnesses, tolerances, seen)
+        check_curve(fine_lamp, fine_curve, brightnesses, tolerances, seen)
+        if lamp.spec["max_level"] < 2**16:
+            check_rounding(lamp, curve, fine_lamp, fine_curve, tolerances, seen)
 
 
 def main():
@@ -260,7 +330,7 @@ def main():
             check_lamp(random_lamp(rng) if number else Lamp(EXAMPLE), rng, seen)
         except AssertionError as failure:
             raise AssertionError(f"lamp {number} of seed {seed}") from failure
-    assert len(seen) == 7, f"some statuses were never tried: {seen}"
+    assert len(seen) == 9, f"some statuses or kinds of rounding were never tried: {seen}"
 
     large = Lamp(EXAMPLE).run("--white=1800K..10000K+100", "--lumens=1..1500/1024")
     assert len(large) == 83 * 1024
