@@ -21,6 +21,10 @@ EXAMPLE = Path(__file__).resolve().parent.parent / "example"
 Tolerances = namedtuple("Tolerances", "color jump percent")
 DEFAULTS = Tolerances(0.003, 0.002, 5)
 FINEST = 2**32 - 1
+SUMMARY_WORDS = dict(
+    unreachable="unreachable", heat_limited="dimmed by heat",
+    drive_limited="dimmed by the driver's range", off_color="color is off after rounding",
+    off_brightness="brightness is off after rounding", jump="visible color jumps")
 
 # What the lamp does on some whole levels, once it has warmed up. `error` is from the wanted white.
 Setting = namedtuple("Setting", "levels lumens error is_cool")
@@ -123,12 +127,32 @@ class Lamp:
                 yield duties
 
     def run(self, *options):
+        """The table's rows, once the summary has been checked against them."""
         files = [f"--{name}={self.folder / name}.csv" for name in ("cool", "hot", "observer")]
         Path("lamp.json").write_text(json.dumps(self.spec))
         command = [os.environ["PROGRAM"], "--lamp=lamp.json", *files, *options]
         done = subprocess.run(command, capture_output=True, text=True)
         assert done.returncode == 0, done.stderr
-        return list(csv.DictReader(io.StringIO(done.stdout)))
+        rows = list(csv.DictReader(io.StringIO(done.stdout)))
+        assert done.stderr.splitlines() == list(summary(rows)), done.stderr
+        return rows
+
+
+def summary(rows):
+    for white, curve in itertools.groupby(rows, lambda row: row["white"]):
+        curve = list(curve)
+        for flag, words in SUMMARY_WORDS.items():
+            stretches, last_lit, was_flagged = [], None, False
+            for row in curve:
+                lumens, is_flagged = row["wanted_lumens"], flag in row["status"].split("+")
+                if is_flagged and not was_flagged:
+                    stretches.append([last_lit if flag == "jump" else lumens, lumens])
+                elif is_flagged:
+                    stretches[-1][1] = lumens
+                was_flagged, last_lit = is_flagged, lumens if row["u_prime"] else last_lit
+            if stretches:
+                places = [f"{a} lm" if a == b else f"{a} to {b} lm" for a, b in stretches]
+                yield f"{white}: {words}: {', '.join(places)}"
 
 
 def check_curve(lamp, rows, brightnesses, tolerances, seen):
