@@ -3,9 +3,12 @@ import ./color { Color }
 import ./lamp { Duties, Lamp, channel_count, per_channel }
 import ./mix { lowest_power, noise }
 
-// After this many rounds of plain repetition, the search halves its range instead, which ends even
-// if the mix keeps flipping. Sixty halvings use up an F64's precision.
+// After some rounds of plain repetition, the search takes ever longer strides, and then halves its
+// range, which ends even if the mix keeps flipping. Halving at once could pass over the temperature
+// that the repetition is heading for, and find a hotter one. Sixty halvings use up an F64's
+// precision.
 const plain_rounds = 30
+const striding_rounds = 30
 const halving_rounds = 60
 
 // The search for the brightest temperature tries this many parts of its range, and then zooms in.
@@ -119,12 +122,18 @@ fn Target.search(self, lamp: Lamp, lumens: F64) -> Mix {
   var cooling = hottest
   var low = lamp.ambient_celsius, warming: Trial? = none
   var previous = cooling, celsius = low
-  for round in 0..plain_rounds + halving_rounds {
+  for round in 0..plain_rounds + striding_rounds + halving_rounds {
     var next: F64? = none
     if @try_at(lamp, lumens, celsius) is some(trial) {
       if trial.is_steady(lamp) and trial.has_mix_of(previous) { return trial.mix(lamp, lumens) }
       if trial.drift() > 0.0 { (low, warming) = (celsius, trial) } else { cooling = trial }
-      if round < plain_rounds and low <= trial.leads_to <= cooling.celsius { next = trial.leads_to }
+      if round < plain_rounds {
+        if low <= trial.leads_to <= cooling.celsius { next = trial.leads_to }
+      } else if trial.drift() > 0.0 {
+        stride = trial.drift() * 2.0.powi(round - plain_rounds)
+        next = min(low + stride, (low + cooling.celsius) / 2.0)
+      }
+
       previous = trial
     } else {
       // The color can be mixed at the ceiling, so look above this temperature.

@@ -176,3 +176,44 @@ test "a color that's out of reach only between cold and hot is dimmed to below t
   expect in_gap.limit == :heat and 12.0 < in_gap.celsius < 15.0
   expect checked(lamp, color, 1000.0).celsius > 80.0
 }
+
+// From cold, this lamp creeps up to 69 °C and 3.96 W. It would also settle at 82 °C, on 4.68 W.
+test "a mix that settles slowly isn't passed over for a hotter one" {
+  channels = [
+    Channel {
+      name: "blue",
+      cool: output(188.07, 142.73, 1045.22, 6.470, 4.977),
+      hot: output(168.70, 160.41, 931.20, 6.021, 4.657),
+    },
+    Channel {
+      name: "cyan",
+      cool: output(36.05, 283.54, 204.15, 2.025, 1.071),
+      hot: output(32.55, 252.77, 117.77, 1.961, 1.238),
+    },
+    Channel {
+      name: "green",
+      cool: output(136.47, 290.84, 15.52, 4.333, 3.836),
+      hot: output(67.84, 134.12, 5.87, 4.058, 3.832),
+    },
+    Channel {
+      name: "amber",
+      cool: output(936.63, 666.51, 1.38, 4.372, 2.810),
+      hot: output(443.14, 307.87, 0.60, 4.244, 3.502),
+    },
+    Channel {
+      name: "red",
+      cool: output(751.74, 363.82, 0.23, 5.135, 3.433),
+      hot: output(594.42, 280.35, 0.16, 4.803, 3.361),
+    },
+  ]
+  lamp = Lamp {
+    ..example_lamp(),
+    channels,
+    kelvins_per_watt: 20.0,
+    ambient_celsius: 7.71,
+    max_celsius: 87.43,
+  }
+
+  found = checked(lamp, Color.from_xy(0.51168, 0.36330) else panic("it's a color"), 324.04)
+  expect found.limit is none and found.celsius.is_near(69.2, 0.1)
+}

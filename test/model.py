@@ -126,6 +126,20 @@ class Lamp:
             if min(duties) >= 0:
                 yield duties
 
+    def settled_watts(self, light):
+        """The spec's repetition, from cold. None if it meets a limit, or doesn't settle."""
+        ambient = celsius = self.spec["ambient_celsius"]
+        for _ in range(300):
+            duties = min(self.three_color_mixes(light, celsius), default=None,
+                         key=lambda duties: self.output(duties, celsius)[3])
+            if duties is None or max(duties) > 1 or celsius > self.spec["max_celsius"]:
+                return None
+            *_, watts, heat = self.output(duties, celsius)
+            previous, celsius = celsius, ambient + self.spec["kelvins_per_watt"] * heat
+            if abs(celsius - previous) < 1e-5:
+                return watts
+        return None
+
     def run(self, *options):
         """The table's rows, once the summary has been checked against them."""
         files = [f"--{name}={self.folder / name}.csv" for name in ("cool", "hot", "observer")]
@@ -220,6 +234,8 @@ def check_curve(lamp, rows, brightnesses, tolerances, seen):
                         assert not lumens * 1.001 < steady <= wanted, ("could be brighter", row)
         else:
             assert abs(lumens - wanted) < 0.002, row
+            settled = lamp.settled_watts(light)
+            assert settled is None or watts <= settled * 1.0005, ("settles lower", settled, row)
             # A fourth channel is partly on only where a hotter mix isn't allowed.
             has_heat_to_spare = sum(0 < duty < 1 for duty in duties) <= 3
             for rival in mixes(lumens, celsius):
