@@ -253,13 +253,13 @@ def best_rounding(lamp, exact_levels, lumens, white, tolerances):
     return min(good or settings, key=lambda setting: setting.error)
 
 
-def rounding_error_bound(lamp, setting, white):
+def rounding_error_bound(lamp, setting, exact, white):
     """How far the color could be from an exact mix's, if each lit channel is half a level out."""
     duties = [level / lamp.spec["max_level"] for level in setting.levels]
     channels = lamp.channels(lamp.warm_up(duties))
     weights = [x + 15 * y + 3 * z for x, y, z, *_ in channels]
     pulls = [weight * math.dist(uv(*channel[:3]), white) for weight, channel in zip(weights, channels)]
-    return (sum(pull for pull, level in zip(pulls, setting.levels) if level) / 2
+    return (sum(pull for pull, *levels in zip(pulls, setting.levels, exact.levels) if any(levels)) / 2
             / sum(weight * level for weight, level in zip(weights, setting.levels)))
 
 
@@ -276,7 +276,9 @@ def check_rounding(lamp, rows, fine_lamp, fine_rows, tolerances, seen):
         exact = fine_lamp.setting(fine_lamp.levels(fine_row), white)
         exact_levels = [level * top / FINEST for level in exact.levels]
         best = best_rounding(lamp, exact_levels, exact.lumens, white, tolerances)
-        if best.is_cool:
+        if any(0 < level < top and abs(level - round(level)) < top / FINEST for level in exact_levels):
+            pass  # Even the finest driver doesn't show which side of a whole level the mix is on.
+        elif best.is_cool:
             seen.update(["rounded"])
             assert found == (before if before and best.lumens < before.lumens else best), (best, row)
             for limit in ("heat_limited", "drive_limited"):
@@ -285,7 +287,8 @@ def check_rounding(lamp, rows, fine_lamp, fine_rows, tolerances, seen):
             # Cooling costs a few levels of light, and no more color than any rounding may.
             seen.update(["cooled"])
             assert found.lumens >= exact.lumens * (1 - 8 / max(exact_levels)), row
-            assert found.error <= max(tolerances.color, rounding_error_bound(lamp, found, white)), row
+            bound = rounding_error_bound(lamp, found, exact, white)
+            assert found.error <= max(tolerances.color, bound), row
         before = found
 
 
