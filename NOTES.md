@@ -44,8 +44,10 @@ The spec is a short brief, so these were decided without the owner.
 - Each channel is rounded up or down, and one that the mix leaves off stays off. The rounding with the
   least color error wins, from those within the color and brightness tolerances if there are any.
 - If that rounding would overheat the lamp, the mix is made cooler and rounded again. A worse rounding
-  is never taken for being cooler. If even the lowest levels overheat it, the lamp is off, and
-  `heat_limited`. Otherwise it's always lit, even if that's brighter than was asked.
+  is never taken for being cooler. If a cooler lamp can't mix the color, all the channels are turned
+  down by the same share instead.
+- If even the lowest levels that show the color overheat the lamp, it's off, and `heat_limited`.
+  Otherwise it's always lit, even if that's brighter than was asked.
 - A row that would be dimmer than the row before it repeats that row's levels.
 - A row that's limited is never `off_brightness`.
 - Whites are listed in the order given, and brightnesses from the dimmest up, each once.

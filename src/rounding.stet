@@ -53,15 +53,22 @@ pub fn solve(lamp: Lamp, target: Target, lumens: F64, tolerances: Tolerances) ->
 
   var mix = try target.settle(lamp, lumens)
   var limit = mix.limit, levels_to_drop = 0.5, heat = F64.infinity()
-  while heat > 0.0 {
+  loop {
     levels = best_rounding(lamp, target.color, mix, tolerances)
     if Setting.of(lamp, levels) is some(setting) { return Rounded { setting, limit } }
 
     top_level = (mix.duties.max() else panic("there are channels")) * F64(lamp.max_level)
     if top_level < 1.0 { break }
-    heat = min(heat, lamp.output(mix.duties, mix.celsius).heat)
-    heat *= max(1.0 - levels_to_drop / top_level, 0.5)
-    mix = target.kept_below(lamp.warmed_by(heat)).settle(lamp, lumens) else break
+    share = max(1.0 - levels_to_drop / top_level, 0.5)
+    heat = min(heat, lamp.output(mix.duties, mix.celsius).heat) * share
+    cooler = if heat > 0.0 {
+      target.kept_below(lamp.warmed_by(heat)).settle(lamp, lumens)
+    } else {
+      none
+    }
+
+    // A cooler lamp may have the color just out of reach, and then the last mix is the nearest.
+    mix = cooler else mix.dimmed(lamp, share)
     limit = if mix.limit is none { none } else { :heat }
     levels_to_drop *= 2.0
   }

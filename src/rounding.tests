@@ -69,3 +69,13 @@ test "the search ends even if a channel's heat explodes with temperature" {
   rounded = solve(lamp, target, each(1e-30, 1.0, 10_000.0), Tolerances {}) else return
   expect rounded.setting.celsius <= 85.0
 }
+
+// Red and a little blue mix this color only above 84.9 °C, which leaves no room to cool the mix.
+test "a color that needs all of the lamp's heat is lit, even if rounding overheats it" {
+  lamp = Lamp { ..example_lamp(), kelvins_per_watt: 40.0, max_level: each(255, 256, 1000, 1023) }
+  color = lamp.output([1.0, 0.0, 0.0, 0.0, 0.05], 84.9).light.color() else panic("it's lit")
+  target = Target.of(lamp, color) else panic("it's mixed at the limit")
+  rounded = solve(lamp, target, 5000.0, Tolerances {}) else panic("it's mixed at the limit")
+  expect rounded.limit == :heat and rounded.setting.celsius > 84.0
+  expect (rounded.setting.color() else panic("it's lit")).distance(color) <= Tolerances {}.color
+}

@@ -31,6 +31,13 @@ type Trial { celsius: F64, duties: Duties, leads_to: F64 }
 // The search ended at a temperature where the color can't be mixed.
 type OutOfReach { celsius: F64 }
 
+// A share of every channel. This isn't settled again, so its color drifts as the lamp cools.
+pub fn Mix.dimmed(self, lamp: Lamp, share: F64) -> Mix {
+  duties = per_channel(i => @duties[i] * share)
+  celsius = lamp.steady_celsius(duties) else @celsius
+  Mix { duties, celsius, lumens: lamp.output(duties, celsius).light.lumens(), limit: :heat }
+}
+
 fn heat_budget(lamp: Lamp, celsius: F64) -> F64 {
   (celsius - lamp.ambient_celsius) / lamp.kelvins_per_watt
 }
