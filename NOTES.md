@@ -14,6 +14,9 @@ The spec is a short brief, so these were decided without the owner.
 - **Lowest power at what temperature?** As the spec says, mixes are compared at the temperature where the
   lamp settles. A mix that loses there can run cooler and so draw slightly less. In trials that was
   rare, and 1.4% at most.
+- **How much light may color cost at the heat limit?** The spec puts color first and gives no bound, so
+  there's none but the row before. With 8 bits it's usually a few percent, but a `--max-error` that
+  the driver can seldom meet can cost much more.
 - **How large is a visible jump?** The default is 0.002 in CIE 1976 u′v′, and an option changes it.
 
 ## Rules that must always hold
@@ -48,7 +51,10 @@ The spec is a short brief, so these were decided without the owner.
   down by the same share instead.
 - If even the lowest levels that show the color overheat the lamp, it's off, and `heat_limited`.
   Otherwise it's always lit, even if that's brighter than was asked.
-- A row that would be dimmer than the row before it repeats that row's levels.
+- If a `heat_limited` row would be `off_color`, up to 31 dimmer brightnesses are tried, and last the
+  levels of the row before. It takes the first that keeps the color, and if none does, it isn't dimmed.
+- A row that would be dimmer than the row before it repeats that row's levels, even if they're
+  `off_color`.
 - A row that's limited is never `off_brightness`.
 - Whites are listed in the order given, and brightnesses from the dimmest up, each once.
 - `--out` replaces its file all at once, and can't name an input.

@@ -85,7 +85,8 @@ pub fn solve(lamp: Lamp, color: Color, brightnesses: [F64], tolerances: Toleranc
     var step: Step? = none
     if target is some(reachable)
         and rounding.solve(lamp, reachable, wanted_lumens, tolerances) is some(rounded) {
-      next = next_step(lamp, color, before, rounded)
+      kept = rounding.keep_color(lamp, reachable, before, rounded, tolerances)
+      next = next_step(lamp, color, before, kept)
       before = next.setting
       step = next
     }

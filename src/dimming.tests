@@ -52,3 +52,39 @@ test "limits and unreachable colors are flagged" {
   expect flags_for(example_lamp(), cyan, [1.0, 5000.0]) == [[:unreachable], [:unreachable]]
   expect flags_for(example_lamp(), white(2700), []) == []
 }
+
+// A small housing on an 8-bit driver, whose levels at the heat limit are too coarse for some
+// whites.
+fn hot_rows(kelvin: Int, brightnesses: [F64], max_error: F64) -> List<Row> {
+  lamp = Lamp { ..example_lamp(), kelvins_per_watt: 40.0, max_level: 255 }
+  solve(lamp, white(kelvin), brightnesses, Tolerances { color: max_error })
+}
+
+fn Row.error(self) -> F64 { @lit().color_error else panic("it's lit") }
+
+fn Row.lumens(self) -> F64 { @lit().setting.lumens() }
+
+test "at the heat limit, a little more light is given up to keep the color" {
+  kelvin = each(1900, 2200, 2300)
+  brightest = hot_rows(kelvin, [5000.0], 0.003)[0]
+  expect brightest.error() > 0.001
+
+  rows = hot_rows(kelvin, [5000.0, 6000.0], 0.001)
+  expect rows[0].flags(Tolerances { color: 0.001 }) == [:heat_limited]
+  expect 0.95 < rows[0].lumens() / brightest.lumens() < 1.0
+  expect rows[1].lit().setting.levels == rows[0].lit().setting.levels
+}
+
+test "if no dimmer levels keep the color, no light is given up" {
+  row = hot_rows(1900, [5000.0], 1e-9)[0]
+  expect row.flags(Tolerances { color: 1e-9 }) == [:heat_limited, :off_color]
+  expect row.lumens() == hot_rows(1900, [5000.0], 0.003)[0].lumens()
+}
+
+test "at the heat limit, the row before is repeated if nothing brighter keeps the color" {
+  // The levels for 232 lm happen to be closer to the color than any brighter ones.
+  max_error = hot_rows(3000, [232.0], 0.003)[0].error()
+  rows = hot_rows(3000, [232.0, 5000.0], max_error)
+  expect rows.map(row => row.flags(Tolerances { color: max_error })) == [[], [:heat_limited]]
+  expect rows[1].lit().setting.levels == rows[0].lit().setting.levels
+}

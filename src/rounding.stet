@@ -4,6 +4,9 @@ import ./lamp { Lamp, channel_count }
 import ./setting { Levels, Setting, duties_of }
 import ./settle { Limit, Mix, Target }
 
+// The search for levels that keep the color gives up i² 1024ths of the light on its i-th try.
+const dimming_tries = 32
+
 // `color` and `jump` are distances in u′v′, and `brightness` is a share of what was asked for.
 pub data Tolerances { color: F64 = 0.003, jump: F64 = 0.002, brightness: F64 = 0.05 }
 
@@ -11,6 +14,11 @@ pub data Rounded { setting: Setting, limit: Limit? }
 
 pub fn Tolerances.allows_lumens(self, lumens: F64, wanted: F64) -> Bool {
   (lumens - wanted).abs() <= @brightness * wanted
+}
+
+// A lamp that's off doesn't show the color.
+pub fn Tolerances.allows_color(self, setting: Setting, wanted: Color) -> Bool {
+  setting.color() is some(color) and color.distance(wanted) <= @color
 }
 
 // Every way to round each channel up or down.
@@ -76,4 +84,39 @@ pub fn solve(lamp: Lamp, target: Target, lumens: F64, tolerances: Tolerances) ->
   // Even the lowest levels that show the color are too hot, so the lamp stays off.
   off = Setting.of(lamp, [0; channel_count]) else panic("a lamp that's off stays at ambient")
   Rounded { setting: off, limit: :heat }
+}
+
+// Heat costs brightness before color. If the levels at the heat limit miss the color, this looks
+// for dimmer ones that don't, down to those of the step before.
+pub fn keep_color(
+  lamp: Lamp,
+  target: Target,
+  before: Setting?,
+  rounded: Rounded,
+  tolerances: Tolerances,
+) -> Rounded {
+  claim if rounded.setting.is_sound(lamp) and (if before is some(last) { last.is_sound(lamp) }) {
+    result.setting.is_sound(lamp)
+  }
+
+  if rounded.limit != :heat or tolerances.allows_color(rounded.setting, target.color) {
+    return rounded
+  }
+
+  least_lumens = before?.lumens() else 0.0
+  for i in 1..dimming_tries {
+    lumens = rounded.setting.lumens() * (1.0 - (F64(i) / F64(dimming_tries)).powi(2))
+    if not (lumens > least_lumens) { break }
+    dimmer = solve(lamp, target, lumens, tolerances) else continue
+    if tolerances.allows_color(dimmer.setting, target.color)
+        and dimmer.setting.lumens() >= least_lumens {
+      return Rounded { setting: dimmer.setting, limit: :heat }
+    }
+  }
+
+  if before is some(last) and tolerances.allows_color(last, target.color) {
+    return Rounded { setting: last, limit: :heat }
+  }
+
+  rounded
 }

@@ -30,6 +30,11 @@ SUMMARY_WORDS = dict(
 Setting = namedtuple("Setting", "levels lumens error is_cool")
 
 
+def options_for(tolerances):
+    return [f"--max-error={tolerances.color}", f"--max-jump={tolerances.jump}",
+            f"--max-lumens-error={tolerances.percent}"]
+
+
 def read_curves(path):
     """Each column, as a list of (wavelength, value)."""
     names, *rows = csv.reader(open(path))
@@ -263,11 +268,30 @@ def rounding_error_bound(lamp, setting, exact, white):
             / sum(weight * level for weight, level in zip(weights, setting.levels)))
 
 
-def check_rounding(lamp, rows, fine_lamp, fine_rows, tolerances, seen):
+def check_color_is_kept(lamp, row, found, brightest, before, tolerances):
+    """Heat limits this row to `brightest`, which misses the color. Anything dimmer that shows it wins."""
+    white, least = uv(*lamp.white(row["white"])), before.lumens if before else 0
+    tries = [brightest.lumens * (1 - (i / 32) ** 2) for i in range(1, 32)]
+    rivals = [before] if before else []
+    for lumens in (lumens for lumens in tries if lumens > least):
+        [dimmer] = lamp.run(f"--white={row['white']}", f"--lumens={lumens}", *options_for(tolerances))
+        if dimmer["status"] != "unreachable" and "heat_limited" not in dimmer["status"]:
+            rivals.append(lamp.setting(lamp.levels(dimmer), white))
+            if rivals[-1].error <= tolerances.color and rivals[-1].lumens >= least:
+                break
+    rivals = [rival for rival in rivals if rival.error <= tolerances.color and rival.lumens >= least]
+    if found.error > tolerances.color:
+        assert not rivals and found == (before if brightest.lumens < least else brightest), (rivals, row)
+    else:
+        # A try that's cooled and rounded again isn't among the rivals, and may be a little dimmer.
+        assert all(found.lumens >= rival.lumens * (1 - 8 / max(rival.levels)) for rival in rivals), row
+
+
+def check_rounding(lamp, rows, fine_lamp, fine_rows, brightnesses, tolerances, seen):
     """Compares a real driver's levels with the exact mixes, which the finest driver's rows give."""
     white, top = uv(*lamp.white(rows[0]["white"])), lamp.spec["max_level"]
     before = None
-    for row, fine_row in zip(rows, fine_rows, strict=True):
+    for row, fine_row, wanted in zip(rows, fine_rows, brightnesses, strict=True):
         assert (row["status"] == "unreachable") == (fine_row["status"] == "unreachable"), row
         if row["status"] == "unreachable":
             continue
@@ -275,20 +299,30 @@ def check_rounding(lamp, rows, fine_lamp, fine_rows, tolerances, seen):
         found = lamp.setting(lamp.levels(row), white)
         exact = fine_lamp.setting(fine_lamp.levels(fine_row), white)
         exact_levels = [level * top / FINEST for level in exact.levels]
-        best = best_rounding(lamp, exact_levels, exact.lumens, white, tolerances)
+        lumens = exact.lumens if "limited" in fine_row["status"] else wanted
+        best = best_rounding(lamp, exact_levels, lumens, white, tolerances)
         if any(0 < level < top and abs(level - round(level)) < top / FINEST for level in exact_levels):
             pass  # Even the finest driver doesn't show which side of a whole level the mix is on.
         elif best.is_cool:
-            seen.update(["rounded"])
-            assert found == (before if before and best.lumens < before.lumens else best), (best, row)
             for limit in ("heat_limited", "drive_limited"):
                 assert (limit in row["status"]) == (limit in fine_row["status"]), row
+            if "heat_limited" in row["status"] and best.error > tolerances.color:
+                seen.update(["kept"] if found.error <= tolerances.color else [])
+                check_color_is_kept(lamp, row, found, best, before, tolerances)
+            else:
+                seen.update(["rounded"])
+                assert found == (before if before and best.lumens < before.lumens else best), (best, row)
         elif found != before:
-            # Cooling costs a few levels of light, and no more color than any rounding may.
+            # Cooling costs no more color than any rounding may. It costs only a few levels of light,
+            # unless the levels are so coarse that more may have been given up to keep the color.
             seen.update(["cooled"])
-            assert found.lumens >= exact.lumens * (1 - 8 / max(exact_levels)), row
             bound = rounding_error_bound(lamp, found, exact, white)
             assert found.error <= max(tolerances.color, bound), row
+            share = 1 - 8 / max(exact_levels)
+            if not found.error <= tolerances.color < rounding_error_bound(lamp, best, exact, white) / share:
+                assert found.lumens >= exact.lumens * share, row
+            if "heat_limited" in row["status"] and found.error > tolerances.color:
+                check_color_is_kept(lamp, row, found, found, before, tolerances)
         before = found
 
 
@@ -351,10 +385,14 @@ def check_lamp(lamp, rng, seen):
     tolerances = DEFAULTS
     if rng.random() < 0.6:
         tolerances = Tolerances(*(default * 10 ** rng.uniform(-1, 1) for default in DEFAULTS))
-        options += [f"--max-error={tolerances.color}", f"--max-jump={tolerances.jump}",
-                    f"--max-lumens-error={tolerances.percent}"]
+        options += options_for(tolerances)
+    elif rng.random() < 0.4:
+        # A small housing leaves an 8-bit driver so few levels that heat and color are at odds.
+        lamp = Lamp(lamp.folder, max_level=255, kelvins_per_watt=rng.uniform(20, 40))
+        tolerances = DEFAULTS._replace(color=0.001)
+        options.append("--max-error=0.001")
 
-    fine_lamp = Lamp(lamp.folder, max_level=FINEST)
+    fine_lamp = Lamp(lamp.folder, **lamp.spec | dict(max_level=FINEST))
     rows, fine_rows = lamp.run(*options), fine_lamp.run(*options)
     assert [row["white"] for row in rows] == [white for white in whites for _ in range(30)]
     for start in range(0, len(rows), 30):
@@ -362,7 +400,7 @@ def check_lamp(lamp, rng, seen):
         check_curve(lamp, curve, brightnesses, tolerances, seen)
         check_curve(fine_lamp, fine_curve, brightnesses, tolerances, seen)
         if lamp.spec["max_level"] < 2**16:
-            check_rounding(lamp, curve, fine_lamp, fine_curve, tolerances, seen)
+            check_rounding(lamp, curve, fine_lamp, fine_curve, brightnesses, tolerances, seen)
 
 
 def main():
@@ -373,7 +411,7 @@ def main():
             check_lamp(random_lamp(rng) if number else Lamp(EXAMPLE), rng, seen)
         except AssertionError as failure:
             raise AssertionError(f"lamp {number} of seed {seed}") from failure
-    assert len(seen) == 9, f"some statuses or kinds of rounding were never tried: {seen}"
+    assert len(seen) == 10, f"some statuses or kinds of rounding were never tried: {seen}"
 
     large = Lamp(EXAMPLE).run("--white=1800K..10000K+100", "--lumens=1..1500/1024")
     assert len(large) == 83 * 1024
