@@ -12,8 +12,8 @@ The spec is a short brief, so these were decided without the owner.
 - **Does color rendering matter?** The spec asks only for the lowest power, which usually lights three
   of the five colors. Such a white may render objects poorly, and nothing reports that.
 - **Lowest power at what temperature?** As the spec says, mixes are compared at the temperature where the
-  lamp settles. A mix that loses there can run cooler and so draw slightly less. In trials that was
-  rare, and 1.4% at most.
+  lamp settles. A mix that loses there can run cooler and so draw less. In trials that was rare, and
+  under 5%.
 - **How much light may color cost at the heat limit?** The spec puts color first and gives no bound, so
   there's none but the row before. With 8 bits it's usually a few percent, but a `--max-error` that
   the driver can seldom meet can cost much more.

@@ -23,7 +23,8 @@ pub data Mix { duties: Duties, celsius: F64, lumens: F64, limit: Limit? }
 
 // A color that the lamp can mix. `ceiling_celsius` is where it's brightest. That's below the lamp's
 // limit if more heat would cost more light than the power adds, or put the color out of reach.
-pub type Target { pub readonly color: Color, ceiling_celsius: F64 }
+// A dimmer mix may run hotter, up to `max_celsius`.
+pub type Target { pub readonly color: Color, ceiling_celsius: F64, max_celsius: F64 }
 
 // The best mix for a temperature that was guessed, and the temperature that its heat leads to.
 type Trial { celsius: F64, duties: Duties, leads_to: F64 }
@@ -68,11 +69,19 @@ fn Target.up_to(lamp: Lamp, color: Color, max_celsius: F64) -> Target? {
     (low, high) = (max(low, best_celsius - step), min(high, best_celsius + step))
   }
 
-  if best_lumens > 0.0 { Target { color, ceiling_celsius: best_celsius } } else { none }
+  if best_lumens > 0.0 {
+    Target { color, ceiling_celsius: best_celsius, max_celsius }
+  } else {
+    none
+  }
 }
 
 pub fn Target.kept_below(self, celsius: F64) -> Target {
-  Target { ..self, ceiling_celsius: min(celsius, @ceiling_celsius) }
+  Target {
+    ..self,
+    ceiling_celsius: min(celsius, @ceiling_celsius),
+    max_celsius: min(celsius, @max_celsius),
+  }
 }
 
 fn Target.try_at(self, lamp: Lamp, lumens: F64, celsius: F64) -> Trial? {
@@ -116,7 +125,6 @@ fn Trial.mix(self, lamp: Lamp, wanted_lumens: F64) -> Mix {
   Mix { duties: @duties, celsius: @celsius, lumens, limit }
 }
 
-// Finds the lowest-power mix, recomputes the temperature, and repeats until neither changes.
 fn Target.search(self, lamp: Lamp, lumens: F64) -> Mix {
   // If even the brightest mix falls short, it's the answer. A cold start might settle on a dimmer
   // one.
@@ -125,6 +133,27 @@ fn Target.search(self, lamp: Lamp, lumens: F64) -> Mix {
   brightest = hottest.mix(lamp, lumens)
   if hottest.is_steady(lamp) and brightest.limit is not none { return brightest }
 
+  // If only the ceiling holds the mix back, a hotter one may give the same light for less power.
+  found = @repeat(lamp, lumens, hottest)
+  is_held_back =
+    found.celsius >= @ceiling_celsius - 1e-6 * (lamp.max_celsius - lamp.ambient_celsius)
+  if not (is_held_back and @ceiling_celsius < @max_celsius) { return found }
+  @past_ceiling(lamp, lumens) else found
+}
+
+// Returns none unless a mix that may pass the ceiling settles on all the light that's asked for.
+fn Target.past_ceiling(self, lamp: Lamp, lumens: F64) -> Mix? {
+  raised = Target { ..self, ceiling_celsius: @max_celsius }
+  found = raised.repeat(lamp, lumens, try raised.try_at(lamp, lumens, @max_celsius)) catch _ {
+    return none
+  }
+
+  if found.limit is none { found } else { none }
+}
+
+// Finds the lowest-power mix, recomputes the temperature, and repeats until neither changes.
+// `hottest` is the trial at the ceiling.
+fn Target.repeat(self, lamp: Lamp, lumens: F64, hottest: Trial) -> Mix {
   // The answer's temperature is always between `low` and that of `cooling`.
   var cooling = hottest
   var low = lamp.ambient_celsius, warming: Trial? = none

@@ -217,3 +217,46 @@ test "a mix that settles slowly isn't passed over for a hotter one" {
   found = checked(lamp, Color.from_xy(0.51168, 0.36330) else panic("it's a color"), 324.04)
   expect found.limit is none and found.celsius.is_near(69.2, 0.1)
 }
+
+// This white is brightest at 57 °C. A little dimmer, its lowest-power mix runs hotter than that.
+test "the lowest-power mix may run hotter than the brightest one" {
+  channels = [
+    Channel {
+      name: "blue",
+      cool: output(174.93, 32.18, 955.35, 2.096, 1.172),
+      hot: output(130.60, 27.31, 721.89, 1.996, 1.289),
+    },
+    Channel {
+      name: "cyan",
+      cool: output(24.98, 79.71, 87.78, 2.544, 2.276),
+      hot: output(22.00, 71.65, 67.00, 2.534, 2.309),
+    },
+    Channel {
+      name: "green",
+      cool: output(413.03, 842.88, 49.53, 2.863, 1.407),
+      hot: output(337.96, 604.60, 25.95, 2.739, 1.711),
+    },
+    Channel {
+      name: "amber",
+      cool: output(733.47, 475.33, 0.66, 6.527, 5.373),
+      hot: output(647.48, 409.11, 0.54, 6.157, 5.126),
+    },
+    Channel {
+      name: "red",
+      cool: output(629.09, 259.59, 0.04, 5.358, 3.206),
+      hot: output(419.27, 172.70, 0.03, 5.347, 3.867),
+    },
+  ]
+  lamp = Lamp {
+    ..example_lamp(),
+    channels,
+    kelvins_per_watt: 8.0,
+    ambient_celsius: 21.41,
+    max_celsius: 67.67,
+  }
+
+  color = Color.from_xy(0.31373, 0.32461) else panic("it's a color")
+  found = checked(lamp, color, 757.0)
+  expect found.limit is none and found.celsius > checked(lamp, color, 5000.0).celsius + 0.1
+  expect lamp.output(found.duties, found.celsius).watts.is_near(6.936, 0.005)
+}
