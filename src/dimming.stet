@@ -2,7 +2,7 @@
 import ./color { Color }
 import ./lamp { Lamp }
 import ./rounding { Rounded, Tolerances }
-import ./setting { Setting, duties_of }
+import ./setting { Levels, Setting, duties_of }
 import ./settle { Limit, Target }
 
 // How far the color moves between two steps. The housing warms slowly, so the eye first sees the
@@ -18,16 +18,19 @@ pub data Row { wanted_lumens: F64, step: Step? }
 
 pub type Flag = unreachable | heat_limited | drive_limited | off_color | off_brightness | jump
 
-// The move at the moment when the levels change from one setting to another.
-fn instant_shift(lamp: Lamp, from: Setting, to: Setting) -> F64? {
-  seen = try lamp.output(duties_of(lamp, to.levels), from.celsius).light.color()
-  seen.distance(try from.color())
+// The move at the moment when the levels change from one setting to another. If the lamp went dark
+// then, that would be the largest move of all.
+fn instant_shift(lamp: Lamp, from: Setting, from_color: Color, to: Setting) -> F64 {
+  seen = lamp.output(duties_of(lamp, to.levels), from.celsius).light.color()
+  seen?.distance(from_color) else F64.infinity()
 }
 
 fn shift_between(lamp: Lamp, a: Setting, b: Setting) -> Shift? {
+  (a_color, b_color) = (try a.color(), try b.color())
   Shift {
-    settled: (try a.color()).distance(try b.color()),
-    instant: max(try instant_shift(lamp, a, b), try instant_shift(lamp, b, a)),
+    settled: a_color.distance(b_color),
+    instant: instant_shift(lamp, a, a_color, b)
+      .max_ignoring_nan(instant_shift(lamp, b, b_color, a)),
   }
 }
 
@@ -51,6 +54,8 @@ fn next_step(lamp: Lamp, color: Color, before: Setting?, rounded: Rounded) -> St
     identical(result.setting, dimmer) or result.setting.lumens() >= dimmer.lumens()
   }
 
+  claim result.is_measured_from(lamp, before)
+
   var setting = rounded.setting, shift: Shift? = none
   if before is some(dimmer) {
     if not (setting.lumens() >= dimmer.lumens()) { setting = dimmer }
@@ -72,9 +77,20 @@ pub fn solve(lamp: Lamp, color: Color, brightnesses: [F64], tolerances: Toleranc
     every earlier in 0..later { not is_dimmer(result[later].step, result[earlier].step) }
   }
 
+  claim every i, row in result {
+    if row.step is some(step) { step.is_measured_from(lamp, last_setting(result[..i])) }
+  }
+
+  // Every visible jump is marked, and no other step is.
+  claim every i, row in result {
+    row.has(:jump, tolerances)
+      == is_visible_jump(lamp, last_setting(result[..i]), row.step?.setting, tolerances.jump)
+  }
+
   target = Target.of(lamp, color)
   var rows = List<Row>(), before: Setting? = none
   for wanted_lumens in brightnesses {
+    invariant identical(before, last_setting(rows))
     invariant if before is some(last) { last.is_sound(lamp) }
     invariant every row in rows {
       if row.step is some(earlier) {
@@ -97,7 +113,7 @@ pub fn solve(lamp: Lamp, color: Color, brightnesses: [F64], tolerances: Toleranc
   rows
 }
 
-pub fn Shift.largest(self) -> F64 { max(@settled, @instant) }
+pub fn Shift.largest(self) -> F64 { @settled.max_ignoring_nan(@instant) }
 
 pub fn Row.has(self, flag: Flag, tolerances: Tolerances) -> Bool {
   step = @step else return flag == :unreachable
@@ -114,6 +130,18 @@ pub fn Row.has(self, flag: Flag, tolerances: Tolerances) -> Bool {
 
 pub fn Row.flags(self, tolerances: Tolerances) -> List<Flag> {
   claim result.has(:unreachable) == (@step is none)
+  claim every flag: Flag { result.has(flag) == @has(flag, tolerances) }
+
+  // Each of a lit row's flags is there exactly when its figures call for it.
+  claim if @step is some(step) {
+    result.has(:heat_limited) == (step.limit is some(:heat))
+      and result.has(:drive_limited) == (step.limit is some(:drive))
+      and result.has(:off_color) == (step.color_error is some(error) and error > tolerances.color)
+      and result.has(:off_brightness)
+        == (step.limit is none
+          and not ((step.setting.lumens() - @wanted_lumens).abs()
+            <= tolerances.brightness * @wanted_lumens))
+  }
 
   // A row with no flags hides no limit, no color error and no jump.
   claim if result.is_empty() and @step is some(step) {
@@ -123,4 +151,44 @@ pub fn Row.flags(self, tolerances: Tolerances) -> List<Flag> {
   }
 
   Flag.all.filter(flag => @has(flag, tolerances))
+}
+
+// The setting of the last of these rows that isn't unreachable.
+spec fn last_setting(rows: [Row]) -> Setting? {
+  last = rows.last() else return none
+  if last.step is some(step) { step.setting } else { last_setting(rows[..rows.size - 1]) }
+}
+
+// How far from `color` these levels are while the housing is at this temperature.
+spec fn distance_at(lamp: Lamp, levels: Levels, celsius: F64, color: Color) -> F64 {
+  match lamp.output(duties_of(lamp, levels), celsius).light.color() {
+    some(seen) => seen.distance(color)
+    none => F64.infinity()
+  }
+}
+
+// The step has a shift exactly when it and the setting before it are lit, and it's between those
+// two.
+spec fn Step.is_measured_from(self, lamp: Lamp, before: Setting?) -> Bool {
+  if before is some(dimmer) and dimmer.color() is some(from) and @setting.color() is some(to) {
+    going_up = distance_at(lamp, @setting.levels, dimmer.celsius, from)
+    going_down = distance_at(lamp, dimmer.levels, @setting.celsius, to)
+    @shift is some(shift)
+      and identical(shift.settled, from.distance(to))
+      and identical(shift.instant, going_up.max_ignoring_nan(going_down))
+  } else {
+    @shift is none
+  }
+}
+
+// Someone who dims the lamp between the two settings sees its color move by more than `limit`: once
+// it has settled, at the moment of the step up, or at the moment of the step down.
+spec fn is_visible_jump(lamp: Lamp, before: Setting?, after: Setting?, limit: F64) -> Bool {
+  before is some(a)
+    and a.color() is some(from)
+    and after is some(b)
+    and b.color() is some(to)
+    and (from.distance(to) > limit
+      or distance_at(lamp, b.levels, a.celsius, from) > limit
+      or distance_at(lamp, a.levels, b.celsius, to) > limit)
 }

@@ -88,3 +88,19 @@ test "at the heat limit, the row before is repeated if nothing brighter keeps th
   expect rows.map(row => row.flags(Tolerances { color: max_error })) == [[], [:heat_limited]]
   expect rows[1].lit().setting.levels == rows[0].lit().setting.levels
 }
+
+test "the first row that has levels has no shift" {
+  // Only a warm lamp mixes this color, so its dimmest row is unreachable.
+  lamp = example_lamp()
+  color = lamp.output([1.0, 0.0, 0.0, 0.0, 0.05], 40.0).light.color() else panic("it's lit")
+  rows = solve(lamp, color, [150.0, 250.0, 300.0], Tolerances {})
+  expect rows.map(row => row.step is not none) == [false, true, true]
+  expect rows.map(row => row.step?.shift is not none) == [false, false, true]
+}
+
+test "turning the lamp on isn't a jump" {
+  lamp = example_lamp()
+  off = Setting.of(lamp, [0; 5]) else panic("it's cool")
+  lit = Setting.of(lamp, [9, 0, 9, 0, 2]) else panic("it's cool")
+  expect next_step(lamp, white(3000), off, Rounded { setting: lit, limit: none }).shift is none
+}
