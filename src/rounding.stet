@@ -1,8 +1,10 @@
 // Turns an exact mix into whole-number drive levels.
-import ./color { Color }
-import ./lamp { Lamp, channel_count }
+import ./color { Color, Light }
+import ./lamp { Lamp, channel_count, per_channel }
 import ./setting { Levels, Setting, duties_of }
 import ./settle { Limit, Mix, Target }
+
+pub const off_levels: Levels = [0; channel_count]
 
 // The search for levels that keep the color gives up i² 1024ths of the light on its i-th try.
 const dimming_tries = 32
@@ -21,37 +23,68 @@ pub fn Tolerances.allows_color(self, setting: Setting, wanted: Color) -> Bool {
   setting.color() is some(color) and color.distance(wanted) <= @color
 }
 
+fn with_level(levels: Levels, channel: Int, level: Int) -> Levels {
+  per_channel(i => if i == channel { level } else { levels[i] })
+}
+
 // Every way to round each channel up or down.
 fn roundings(lamp: Lamp, mix: Mix) -> List<Levels> {
+  claim every levels: Levels { result.has(levels) == is_rounding(lamp, mix, levels) }
+
   var found: List<Levels> = [[0; channel_count]]
   for channel, duty in mix.duties {
-    exact = duty * F64(lamp.max_level)
-    down = exact.floor().to_int(0, lamp.max_level) else panic("a duty is from 0 to 1")
-    for edit levels in found { levels[channel] = down }
-    if F64(down) < exact {
-      for lower in copy found {
-        var raised = lower
-        raised[channel] = down + 1
-        found.push(raised)
+    invariant every levels: Levels {
+      found.has(levels) == every i in 0..channel_count {
+        if i < channel { is_rounded(lamp, mix.duties[i], levels[i]) } else { levels[i] == 0 }
       }
     }
+
+    exact = duty * F64(lamp.max_level)
+    down = exact.floor().to_int(0, lamp.max_level) else panic("a duty is from 0 to 1")
+    up = exact.ceil().to_int(0, lamp.max_level) else panic("a duty is from 0 to 1")
+    lowered = found.map(levels => with_level(levels, channel, down))
+    raised = if up == down { [] } else { found.map(levels => with_level(levels, channel, up)) }
+    prove every levels: Levels {
+      lowered.has(levels) == (levels[channel] == down and found.has(with_level(levels, channel, 0)))
+    }
+
+    prove every levels: Levels {
+      raised.has(levels)
+        == (up != down and levels[channel] == up and found.has(with_level(levels, channel, 0)))
+    }
+
+    found = lowered + raised
   }
 
   found
+}
+
+// The lowest rank is the best.
+fn rank(lamp: Lamp, color: Color, mix: Mix, tolerances: Tolerances, levels: Levels) -> (Bool, F64) {
+  claim result.0 == not is_within(lamp, color, mix, tolerances, levels)
+  claim identical(result.1, color_error(lamp, levels, color))
+
+  duties = duties_of(lamp, levels)
+  light = lamp.output(duties, lamp.steady_celsius(duties) else lamp.max_celsius).light
+  error = light.color()?.distance(color) else F64.infinity()
+  is_good = error <= tolerances.color and tolerances.allows_lumens(light.lumens(), mix.lumens)
+  (not is_good, error)
 }
 
 // Picks the rounding with the least color error, from those within both tolerances if there are
 // any. Overheating doesn't count against one, so that heat can never be the reason for a worse
 // color.
 fn best_rounding(lamp: Lamp, color: Color, mix: Mix, tolerances: Tolerances) -> Levels {
-  candidates = roundings(lamp, mix)
-  candidates.min_by(levels => {
-    duties = duties_of(lamp, levels)
-    light = lamp.output(duties, lamp.steady_celsius(duties) else lamp.max_celsius).light
-    error = light.color()?.distance(color) else F64.infinity()
-    is_good = error <= tolerances.color and tolerances.allows_lumens(light.lumens(), mix.lumens)
-    (not is_good, error)
-  }) else panic("there's always a rounding")
+  claim is_rounding(lamp, mix, result) and result != off_levels
+  claim every rival: Levels {
+    if is_rounding(lamp, mix, rival) and rival != off_levels {
+      not is_better(lamp, color, mix, tolerances, rival, result)
+    }
+  }
+
+  candidates = roundings(lamp, mix).filter(levels => levels != off_levels)
+  candidates.min_by(levels => rank(lamp, color, mix, tolerances, levels))
+    else panic("a mix lights some channel")
 }
 
 // Finds the levels for one brightness. If the best rounding would overheat the lamp, it settles
@@ -82,7 +115,7 @@ pub fn solve(lamp: Lamp, target: Target, lumens: F64, tolerances: Tolerances) ->
   }
 
   // Even the lowest levels that show the color are too hot, so the lamp stays off.
-  off = Setting.of(lamp, [0; channel_count]) else panic("a lamp that's off stays at ambient")
+  off = Setting.of(lamp, off_levels) else panic("a lamp that's off stays at ambient")
   Rounded { setting: off, limit: :heat }
 }
 
@@ -119,4 +152,56 @@ pub fn keep_color(
   }
 
   rounded
+}
+
+// The level is the duty's exact level, rounded down or up.
+spec fn is_rounded(lamp: Lamp, duty: F64, level: Int) -> Bool {
+  exact = duty * F64(lamp.max_level)
+  exact.floor().to_int(0, lamp.max_level) == level
+    or exact.ceil().to_int(0, lamp.max_level) == level
+}
+
+spec fn is_rounding(lamp: Lamp, mix: Mix, levels: Levels) -> Bool {
+  every i in 0..channel_count { is_rounded(lamp, mix.duties[i], levels[i]) }
+}
+
+// Levels that would overheat the lamp are judged at its limit.
+spec fn warm_light(lamp: Lamp, levels: Levels) -> Light {
+  match lamp.steady_celsius(duties_of(lamp, levels)) {
+    some(celsius) => lamp.output(duties_of(lamp, levels), celsius).light
+    none => lamp.output(duties_of(lamp, levels), lamp.max_celsius).light
+  }
+}
+
+spec fn color_error(lamp: Lamp, levels: Levels, wanted: Color) -> F64 {
+  if warm_light(lamp, levels).color() is some(color) {
+    color.distance(wanted)
+  } else {
+    F64.infinity()
+  }
+}
+
+spec fn is_within(
+  lamp: Lamp,
+  color: Color,
+  mix: Mix,
+  tolerances: Tolerances,
+  levels: Levels,
+) -> Bool {
+  color_error(lamp, levels, color) <= tolerances.color
+    and (warm_light(lamp, levels).y - mix.lumens).abs() <= tolerances.brightness * mix.lumens
+}
+
+// Levels within both tolerances beat any that aren't, and otherwise the smaller color error wins.
+spec fn is_better(
+  lamp: Lamp,
+  color: Color,
+  mix: Mix,
+  tolerances: Tolerances,
+  a: Levels,
+  b: Levels,
+) -> Bool {
+  a_is_within = is_within(lamp, color, mix, tolerances, a)
+  if a_is_within != is_within(lamp, color, mix, tolerances, b) { return a_is_within }
+  color_error(lamp, a, color) < color_error(lamp, b, color)
 }
