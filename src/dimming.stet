@@ -1,7 +1,7 @@
 // Solves all the brightness steps of one white, and judges each.
 import ./color { Color }
 import ./lamp { Lamp }
-import ./rounding { Rounded, Tolerances }
+import ./rounding { Rounded, Tolerances, is_in_color }
 import ./setting { Levels, Setting, duties_of }
 import ./settle { Limit, Target }
 
@@ -55,6 +55,12 @@ fn next_step(lamp: Lamp, color: Color, before: Setting?, rounded: Rounded) -> St
   }
 
   claim result.is_measured_from(lamp, before)
+  claim result.limit == rounded.limit
+  claim if before is some(dimmer) and not (rounded.setting.lumens() >= dimmer.lumens()) {
+    identical(result.setting, dimmer)
+  } else {
+    identical(result.setting, rounded.setting)
+  }
 
   var setting = rounded.setting, shift: Shift? = none
   if before is some(dimmer) {
@@ -77,6 +83,33 @@ pub fn solve(lamp: Lamp, color: Color, brightnesses: [F64], tolerances: Toleranc
     every earlier in 0..later { not is_dimmer(result[later].step, result[earlier].step) }
   }
 
+  // A row is unreachable only if the search finds no mix. Otherwise it has that mix's rounding.
+  claim every i, row in result { identical(row.wanted_lumens, brightnesses[i]) }
+  claim if Target.of(lamp, color) is some(reachable) {
+    every i, row in result {
+      (row.step is none) == (reachable.settle(lamp, brightnesses[i]) is none)
+        and if row.step is some(step) {
+          rounding.solve(lamp, reachable, brightnesses[i], tolerances) is some(rounded)
+            and step.comes_from(rounded, last_setting(result[..i]), color, tolerances)
+        }
+    }
+  } else {
+    every row in result { row.step is none }
+  }
+
+  // Heat never takes a white out of its color.
+  claim every i, row in result {
+    if row.step is some(step) and step.limit == :heat and last_setting(result[..i]) is some(last) {
+      if is_in_color(last, color, tolerances) { is_in_color(step.setting, color, tolerances) }
+    }
+  }
+
+  claim every row in result {
+    if row.step is some(step) and step.setting.levels == rounding.off_levels {
+      rounding.overheats_on_lowest_levels(lamp)
+    }
+  }
+
   claim every i, row in result {
     if row.step is some(step) { step.is_measured_from(lamp, last_setting(result[..i])) }
   }
@@ -89,7 +122,33 @@ pub fn solve(lamp: Lamp, color: Color, brightnesses: [F64], tolerances: Toleranc
 
   target = Target.of(lamp, color)
   var rows = List<Row>(), before: Setting? = none
-  for wanted_lumens in brightnesses {
+  for at, wanted_lumens in brightnesses {
+    invariant rows.size == at
+    invariant if target is some(reachable) {
+      every i, row in rows {
+        (row.step is none) == (reachable.settle(lamp, brightnesses[i]) is none)
+      }
+    }
+
+    invariant if target is some(reachable) {
+      every i, row in rows {
+        if row.step is some(step) {
+          rounding.solve(lamp, reachable, brightnesses[i], tolerances) is some(rounded)
+            and step.comes_from(rounded, last_setting(rows[..i]), color, tolerances)
+        }
+      }
+    }
+
+    invariant every i, row in rows {
+      if row.step is some(step) and step.limit == :heat and last_setting(rows[..i]) is some(last) {
+        if is_in_color(last, color, tolerances) { is_in_color(step.setting, color, tolerances) }
+      }
+    }
+
+    invariant if before is some(last) and last.levels == rounding.off_levels {
+      rounding.overheats_on_lowest_levels(lamp)
+    }
+
     invariant identical(before, last_setting(rows))
     invariant if before is some(last) { last.is_sound(lamp) }
     invariant every row in rows {
@@ -157,6 +216,25 @@ pub fn Row.flags(self, tolerances: Tolerances) -> List<Flag> {
 spec fn last_setting(rows: [Row]) -> Setting? {
   last = rows.last() else return none
   if last.step is some(step) { step.setting } else { last_setting(rows[..rows.size - 1]) }
+}
+
+// The step has the rounded levels, unless they're dimmer than the setting before, which it then
+// repeats, or heat limits them and they miss the color.
+spec fn Step.comes_from(
+  self,
+  rounded: Rounded,
+  before: Setting?,
+  color: Color,
+  tolerances: Tolerances,
+) -> Bool {
+  @limit == rounded.limit
+    and (identical(@setting, rounded.setting)
+      or (before is some(last)
+        and identical(@setting, last)
+        and not (rounded.setting.lumens() >= last.lumens()))
+      or (rounded.limit == :heat
+        and not is_in_color(rounded.setting, color, tolerances)
+        and is_in_color(@setting, color, tolerances)))
 }
 
 // How far from `color` these levels are while the housing is at this temperature.

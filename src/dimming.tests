@@ -1,3 +1,4 @@
+import ./lamp { per_channel }
 import ./samples { example_lamp, white }
 
 fn flags_for(lamp: Lamp, color: Color, brightnesses: [F64]) -> List<List<Flag>> {
@@ -103,4 +104,22 @@ test "turning the lamp on isn't a jump" {
   off = Setting.of(lamp, [0; 5]) else panic("it's cool")
   lit = Setting.of(lamp, [9, 0, 9, 0, 2]) else panic("it's cool")
   expect next_step(lamp, white(3000), off, Rounded { setting: lit, limit: none }).shift is none
+}
+
+type Share = u8 where it > 0
+type Bits = Int where 8 <= it <= 16
+
+// The claims leave it to the search to find a mix. Any mix of all five shows that there is one.
+test "a color that a cold lamp can mix is lit at every brightness" (
+  shares: [Share; 5],
+  bits: Bits,
+  resistance: u8,
+) {
+  kelvins_per_watt = 0.1 + F64(resistance) / 4.0
+  lamp = Lamp { ..example_lamp(), max_level: (1 << bits) - 1, kelvins_per_watt }
+  duties = per_channel(i => F64(shares[i]) / 255.0)
+  color = lamp.output(duties, lamp.ambient_celsius).light.color() else panic("it's lit")
+  rows = solve(lamp, color, [0.001, 30.0, 300.0, 30_000.0], Tolerances {})
+  expect rows.all(row => row.step is some(step) and step.setting.lumens() > 0.0)
+  expect rows[0].lit().limit is none and rows[3].lit().limit is not none
 }

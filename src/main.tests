@@ -91,3 +91,18 @@ test "the summary shows where the jumps and other faults are" with scenarios {
     expect run_command("{inputs} --white 2700K --lumens 100..200/3").stderr == ""
   })
 }
+
+test "a lamp that overheats on its lowest levels is off, and has no color" with scenarios {
+  with_example(() => {
+    write_file(
+      "lamp.json",
+      samples.lamp_json.utf8_lossy().replace("1023", "1").replace(": 9,", ": 100,"),
+    )
+    result = run_command("{inputs} --white 4000K --lumens 100 --lumens 200")
+    expect result.stdout.lines()[1..] == [
+      "4000K,100.000,heat_limited,0,0,0,0,0,0.000,0.000,25.00,,,,,",
+      "4000K,200.000,heat_limited,0,0,0,0,0,0.000,0.000,25.00,,,,,",
+    ]
+    expect result.stderr == "4000K: dimmed by heat: 100.000 to 200.000 lm\n"
+  })
+}

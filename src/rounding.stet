@@ -91,6 +91,19 @@ fn best_rounding(lamp: Lamp, color: Color, mix: Mix, tolerances: Tolerances) -> 
 // again with less heat to spend. Returns none if the color can't be mixed at this brightness.
 pub fn solve(lamp: Lamp, target: Target, lumens: F64, tolerances: Tolerances) -> Rounded? {
   claim if result is some(rounded) { rounded.setting.is_sound(lamp) }
+  claim (result is none) == (target.settle(lamp, lumens) is none)
+
+  // The exact mix's best rounding is the answer, unless it's too hot.
+  claim if target.settle(lamp, lumens) is some(exact) and result is some(rounded) {
+    levels = best_rounding(lamp, target.color, exact, tolerances)
+    if lamp.steady_celsius(duties_of(lamp, levels)) is not none {
+      rounded.setting.levels == levels and rounded.limit == exact.limit
+    }
+  }
+
+  claim if result is some(rounded) and rounded.setting.levels == off_levels {
+    rounded.limit == :heat and overheats_on_lowest_levels(lamp)
+  }
 
   var mix = try target.settle(lamp, lumens)
   var limit = mix.limit, levels_to_drop = 0.5, heat = F64.infinity()
@@ -98,8 +111,16 @@ pub fn solve(lamp: Lamp, target: Target, lumens: F64, tolerances: Tolerances) ->
     levels = best_rounding(lamp, target.color, mix, tolerances)
     if Setting.of(lamp, levels) is some(setting) { return Rounded { setting, limit } }
 
+    if mix.duties.all(duty => duty * F64(lamp.max_level) < 1.0) {
+      prove every i in 0..channel_count { 0 <= levels[i] <= 1 } by {
+        rounds_to_lowest_level(lamp, mix.duties[i], levels[i])
+      }
+
+      prove overheats_on_lowest_levels(lamp)
+      break
+    }
+
     top_level = (mix.duties.max() else panic("there are channels")) * F64(lamp.max_level)
-    if top_level < 1.0 { break }
     share = max(1.0 - levels_to_drop / top_level, 0.5)
     heat = min(heat, lamp.output(mix.duties, mix.celsius).heat) * share
     cooler = if heat > 0.0 {
@@ -132,6 +153,27 @@ pub fn keep_color(
     result.setting.is_sound(lamp)
   }
 
+  // Only levels that heat limits and that miss the color are replaced, and only by some that keep
+  // it.
+  claim result.limit == rounded.limit
+  claim identical(result, rounded)
+    or (if before is some(last) { result.setting.lumens() >= last.lumens() })
+  claim if result.setting.levels == off_levels {
+    rounded.setting.levels == off_levels
+      or (before is some(last) and last.levels == off_levels)
+      or overheats_on_lowest_levels(lamp)
+  }
+
+  claim identical(result, rounded)
+    or (rounded.limit == :heat
+      and not is_in_color(rounded.setting, target.color, tolerances)
+      and is_in_color(result.setting, target.color, tolerances))
+  claim if rounded.limit == :heat
+      and before is some(last)
+      and is_in_color(last, target.color, tolerances) {
+    is_in_color(result.setting, target.color, tolerances)
+  }
+
   if rounded.limit != :heat or tolerances.allows_color(rounded.setting, target.color) {
     return rounded
   }
@@ -152,6 +194,18 @@ pub fn keep_color(
   }
 
   rounded
+}
+
+pub spec fn is_in_color(setting: Setting, wanted: Color, tolerances: Tolerances) -> Bool {
+  setting.color() is some(color) and color.distance(wanted) <= tolerances.color
+}
+
+// The lamp can overheat with no channel above level 1.
+pub spec fn overheats_on_lowest_levels(lamp: Lamp) -> Bool {
+  any levels: Levels {
+    (every level in levels { 0 <= level <= 1 })
+      and lamp.steady_celsius(duties_of(lamp, levels)) is none
+  }
 }
 
 // The level is the duty's exact level, rounded down or up.
@@ -204,4 +258,13 @@ spec fn is_better(
   a_is_within = is_within(lamp, color, mix, tolerances, a)
   if a_is_within != is_within(lamp, color, mix, tolerances, b) { return a_is_within }
   color_error(lamp, a, color) < color_error(lamp, b, color)
+}
+
+proof fn rounds_to_lowest_level(lamp: Lamp, duty: F64, level: Int) {
+  require is_rounded(lamp, duty, level), duty * F64(lamp.max_level) < 1.0
+  claim 0 <= level <= 1
+
+  exact = duty * F64(lamp.max_level)
+  prove not (exact.floor() > 1.0)
+  prove not (exact.ceil() > 1.0)
 }

@@ -28,6 +28,7 @@ pub spec fn Setting.is_sound(self, lamp: Lamp) -> Bool {
 pub fn Setting.of(lamp: Lamp, levels: Levels) -> Setting? {
   require every level in levels { 0 <= level <= lamp.max_level }
   claim if result is some(setting) { setting.levels == levels and setting.is_sound(lamp) }
+  claim (result is none) == (lamp.steady_celsius(duties_of(lamp, levels)) is none)
 
   duties = duties_of(lamp, levels)
   celsius = try lamp.steady_celsius(duties)

@@ -52,6 +52,8 @@ fn most_lumens(lamp: Lamp, color: Color, celsius: F64) -> F64 {
 
 // Returns none if the channels can't mix the color at any temperature that's tried.
 pub fn Target.of(lamp: Lamp, color: Color) -> Target? {
+  claim if result is some(target) { identical(target.color, color) }
+
   Target.up_to(lamp, color, lamp.max_celsius)
 }
 
