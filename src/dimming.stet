@@ -104,6 +104,7 @@ pub fn solve(lamp: Lamp, color: Color, brightnesses: [F64], tolerances: Toleranc
     }
   }
 
+  // A lamp that can bear its lowest levels is never off.
   claim every row in result {
     if row.step is some(step) and step.setting.levels == rounding.off_levels {
       rounding.overheats_on_lowest_levels(lamp)
@@ -122,29 +123,7 @@ pub fn solve(lamp: Lamp, color: Color, brightnesses: [F64], tolerances: Toleranc
 
   target = Target.of(lamp, color)
   var rows = List<Row>(), before: Setting? = none
-  for at, wanted_lumens in brightnesses {
-    invariant rows.size == at
-    invariant if target is some(reachable) {
-      every i, row in rows {
-        (row.step is none) == (reachable.settle(lamp, brightnesses[i]) is none)
-      }
-    }
-
-    invariant if target is some(reachable) {
-      every i, row in rows {
-        if row.step is some(step) {
-          rounding.solve(lamp, reachable, brightnesses[i], tolerances) is some(rounded)
-            and step.comes_from(rounded, last_setting(rows[..i]), color, tolerances)
-        }
-      }
-    }
-
-    invariant every i, row in rows {
-      if row.step is some(step) and step.limit == :heat and last_setting(rows[..i]) is some(last) {
-        if is_in_color(last, color, tolerances) { is_in_color(step.setting, color, tolerances) }
-      }
-    }
-
+  for wanted_lumens in brightnesses {
     invariant if before is some(last) and last.levels == rounding.off_levels {
       rounding.overheats_on_lowest_levels(lamp)
     }

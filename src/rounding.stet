@@ -31,7 +31,7 @@ fn with_level(levels: Levels, channel: Int, level: Int) -> Levels {
 fn roundings(lamp: Lamp, mix: Mix) -> List<Levels> {
   claim every levels: Levels { result.has(levels) == is_rounding(lamp, mix, levels) }
 
-  var found: List<Levels> = [[0; channel_count]]
+  var found: List<Levels> = [off_levels]
   for channel, duty in mix.duties {
     invariant every levels: Levels {
       found.has(levels) == every i in 0..channel_count {
@@ -116,7 +116,6 @@ pub fn solve(lamp: Lamp, target: Target, lumens: F64, tolerances: Tolerances) ->
         rounds_to_lowest_level(lamp, mix.duties[i], levels[i])
       }
 
-      prove overheats_on_lowest_levels(lamp)
       break
     }
 
@@ -153,8 +152,6 @@ pub fn keep_color(
     result.setting.is_sound(lamp)
   }
 
-  // Only levels that heat limits and that miss the color are replaced, and only by some that keep
-  // it.
   claim result.limit == rounded.limit
   claim identical(result, rounded)
     or (if before is some(last) { result.setting.lumens() >= last.lumens() })
@@ -164,6 +161,8 @@ pub fn keep_color(
       or overheats_on_lowest_levels(lamp)
   }
 
+  // Only levels that heat limits and that miss the color are replaced, and only by some that keep
+  // it.
   claim identical(result, rounded)
     or (rounded.limit == :heat
       and not is_in_color(rounded.setting, target.color, tolerances)
@@ -264,7 +263,5 @@ proof fn rounds_to_lowest_level(lamp: Lamp, duty: F64, level: Int) {
   require is_rounded(lamp, duty, level), duty * F64(lamp.max_level) < 1.0
   claim 0 <= level <= 1
 
-  exact = duty * F64(lamp.max_level)
-  prove not (exact.floor() > 1.0)
-  prove not (exact.ceil() > 1.0)
+  prove not ((duty * F64(lamp.max_level)).floor() > 1.0)
 }
