@@ -63,6 +63,12 @@ fn parse_brightness(text: Str) -> List<F64>? {
 
 // Returns the brightnesses from the dimmest to the brightest, each once.
 pub fn brightnesses(texts: [Text]) -> List<F64> {
+  claim if succeeds {
+    every later in 0..result.size {
+      every earlier in 0..later { not (result[later] < result[earlier]) }
+    }
+  }
+
   var all_lumens = texts.flat_map(text => parse_brightness(text) else fail Problem {
     message: "--lumens {text}: expected a number above 0 (800), or a rising range and its number "
       + "of steps (5..800/32)",
