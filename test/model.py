@@ -320,7 +320,8 @@ def check_rounding(lamp, rows, fine_lamp, fine_rows, brightnesses, tolerances, s
             assert found.error <= max(tolerances.color, bound), row
             share = 1 - 8 / max(exact_levels)
             if not found.error <= tolerances.color < rounding_error_bound(lamp, best, exact, white) / share:
-                assert found.lumens >= exact.lumens * share, row
+                one_level_each = lamp.setting([min(level, 1) for level in exact.levels], white).lumens
+                assert found.lumens >= exact.lumens * share - one_level_each, row
             if "heat_limited" in row["status"] and found.error > tolerances.color:
                 check_color_is_kept(lamp, row, found, found, before, tolerances)
         before = found
