@@ -40,8 +40,8 @@ The spec is a short brief, so these were decided without the owner.
 - A white in kelvins is always a black body. Give a daylight white, such as D65, as x:y.
 - A color just outside the gamut is unreachable, even if it's within `--max-error` of the edge.
 - A color that only a warm lamp can mix is unreachable at the brightnesses that leave it too cold.
-- If a white could settle at two temperatures, it takes the one that the repetition reaches from cold,
-  or the brighter if neither is bright enough.
+- If a white could settle at two temperatures, it takes the one that the repetition reaches from cold.
+  If that falls short of the brightness, and a start from hot gives more light, it takes that.
 - A lamp is also `heat_limited` below its temperature limit, if more heat would give less light or put
   the color out of reach.
 - Each channel is rounded up or down, and one that the mix leaves off stays off. The rounding with the

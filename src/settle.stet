@@ -135,8 +135,14 @@ fn Target.search(self, lamp: Lamp, lumens: F64) -> Mix {
   brightest = hottest.mix(lamp, lumens)
   if hottest.is_steady(lamp) and brightest.limit is not none { return brightest }
 
+  // If a cold start falls short, a hot one may settle on more light.
+  found = @repeat(lamp, lumens, hottest, lamp.ambient_celsius)
+  if found.limit is not none and brightest.lumens > found.lumens * (1.0 + 1e-6) {
+    from_hot = @repeat(lamp, lumens, hottest, hottest.leads_to) catch _ { return found }
+    return if from_hot.lumens > found.lumens * (1.0 + 1e-6) { from_hot } else { found }
+  }
+
   // If only the ceiling holds the mix back, a hotter one may give the same light for less power.
-  found = @repeat(lamp, lumens, hottest)
   is_held_back =
     found.celsius >= @ceiling_celsius - 1e-6 * (lamp.max_celsius - lamp.ambient_celsius)
   if not (is_held_back and @ceiling_celsius < @max_celsius) { return found }
@@ -146,20 +152,18 @@ fn Target.search(self, lamp: Lamp, lumens: F64) -> Mix {
 // Returns none unless a mix that may pass the ceiling settles on all the light that's asked for.
 fn Target.past_ceiling(self, lamp: Lamp, lumens: F64) -> Mix? {
   raised = Target { ..self, ceiling_celsius: @max_celsius }
-  found = raised.repeat(lamp, lumens, try raised.try_at(lamp, lumens, @max_celsius)) catch _ {
-    return none
-  }
-
+  hottest = try raised.try_at(lamp, lumens, @max_celsius)
+  found = raised.repeat(lamp, lumens, hottest, lamp.ambient_celsius) catch _ { return none }
   if found.limit is none { found } else { none }
 }
 
 // Finds the lowest-power mix, recomputes the temperature, and repeats until neither changes.
 // `hottest` is the trial at the ceiling.
-fn Target.repeat(self, lamp: Lamp, lumens: F64, hottest: Trial) -> Mix {
+fn Target.repeat(self, lamp: Lamp, lumens: F64, hottest: Trial, start_celsius: F64) -> Mix {
   // The answer's temperature is always between `low` and that of `cooling`.
   var cooling = hottest
   var low = lamp.ambient_celsius, warming: Trial? = none
-  var previous = cooling, celsius = low
+  var previous = cooling, celsius = start_celsius
   for round in 0..plain_rounds + striding_rounds + halving_rounds {
     var next: F64? = none
     if @try_at(lamp, lumens, celsius) is some(trial) {
@@ -167,9 +171,9 @@ fn Target.repeat(self, lamp: Lamp, lumens: F64, hottest: Trial) -> Mix {
       if trial.drift() > 0.0 { (low, warming) = (celsius, trial) } else { cooling = trial }
       if round < plain_rounds {
         if low <= trial.leads_to <= cooling.celsius { next = trial.leads_to }
-      } else if trial.drift() > 0.0 {
+      } else {
         stride = trial.drift() * 2.0.powi(round - plain_rounds)
-        next = min(low + stride, (low + cooling.celsius) / 2.0)
+        if stride.abs() < (cooling.celsius - low) / 2.0 { next = celsius + stride }
       }
 
       previous = trial

@@ -260,3 +260,45 @@ test "the lowest-power mix may run hotter than the brightest one" {
   expect found.limit is none and found.celsius > checked(lamp, color, 5000.0).celsius + 0.1
   expect lamp.output(found.duties, found.celsius).watts.is_near(6.936, 0.005)
 }
+
+// From cold, this lamp settles on 274 lm with red at full drive. A hot amber needs far less red,
+// but the brightest mix doesn't make enough heat to stay at the temperature where it was found.
+test "a dimmed setting is the brighter of two, even if that settles below the ceiling" {
+  channels = [
+    Channel {
+      name: "blue",
+      cool: output(141.26, 46.57, 810.94, 5.400, 4.529),
+      hot: output(103.91, 39.56, 605.62, 5.184, 4.517),
+    },
+    Channel {
+      name: "cyan",
+      cool: output(76.82, 420.24, 272.13, 6.462, 5.194),
+      hot: output(71.75, 391.87, 229.01, 6.255, 5.116),
+    },
+    Channel {
+      name: "green",
+      cool: output(399.61, 565.38, 17.04, 2.438, 1.453),
+      hot: output(378.08, 481.80, 10.73, 2.305, 1.453),
+    },
+    Channel {
+      name: "amber",
+      cool: output(2211.14, 1991.52, 6.25, 7.057, 3.319),
+      hot: output(2191.77, 1798.99, 4.56, 6.898, 3.304),
+    },
+    Channel {
+      name: "red",
+      cool: output(47.72, 23.84, 0.02, 1.180, 1.044),
+      hot: output(29.44, 14.50, 0.01, 1.158, 1.071),
+    },
+  ]
+  lamp = Lamp {
+    ..example_lamp(),
+    channels,
+    kelvins_per_watt: 8.0,
+    ambient_celsius: 16.73,
+    max_celsius: 74.12,
+  }
+
+  expect checked(lamp, Color.from_xy(0.50488, 0.41577) else panic("it's a color"), 1900.0).lumens
+    > 1850.0
+}
