@@ -17,6 +17,8 @@ The spec is a short brief, so these were decided without the owner.
 - **How much light may color cost at the heat limit?** The spec puts color first and gives no bound, so
   there's none but the row before. With 8 bits it's usually a few percent, but a `--max-error` that
   the driver can seldom meet can cost much more.
+- **Which gives way, rule 3 or rule 6?** If the row before is `off_color` from rounding, and only levels
+  dimmer than it keep the color, a `heat_limited` row stays `off_color`, so that the light never falls.
 - **How large is a visible jump?** The default is 0.002 in CIE 1976 u′v′, and an option changes it.
 
 ## Rules that must always hold
@@ -39,9 +41,13 @@ The spec is a short brief, so these were decided without the owner.
   temperature or anywhere from ambient to the limit. So is an observer whose ȳ doesn't peak near 1.
 - A white in kelvins is always a black body. Give a daylight white, such as D65, as x:y.
 - A color just outside the gamut is unreachable, even if it's within `--max-error` of the edge.
-- A color that only a warm lamp can mix is unreachable at the brightnesses that leave it too cold.
+- A color that only a warm lamp can mix is unreachable at the brightnesses where its lowest-power mix
+  leaves the lamp too cold, even if a wasteful mix would be warm enough. One that can be mixed only in
+  a narrow band of temperatures, under an eighth of the range from ambient to the limit, may be missed.
 - If a white could settle at two temperatures, it takes the one that the repetition reaches from cold.
   If that falls short of the brightness, and a start from hot gives more light, it takes that.
+- A mix that draws less power but runs hotter is passed over if, once settled, it falls short of the
+  brightness.
 - A lamp is also `heat_limited` below its temperature limit, if more heat would give less light or put
   the color out of reach.
 - Each channel is rounded up or down, and one that the mix leaves off stays off. The rounding with the

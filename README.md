@@ -49,23 +49,45 @@ up or down, while the housing is still at its old temperature. More steps reduce
 | Status | Meaning |
 |-|-|
 | `unreachable` | The channels can't mix this color. The rest of the row is empty |
-| `heat_limited` | The lamp was dimmed because of heat, and kept its color |
-| `drive_limited` | The same, because a channel is at full drive |
+| `heat_limited` | The lamp was dimmed because of heat, and kept its color as far as whole levels allow |
+| `drive_limited` | The lamp was dimmed because a channel is at full drive |
 | `off_color` | Whole levels leave an error above `--max-error` |
 | `off_brightness` | Whole levels miss the brightness by more than `--max-lumens-error` |
 | `jump` | One of the two shifts is above `--max-jump` |
 
 ## What's proved, and what's tested
+The proofs start from the lamp's model, which gives the light and temperature of some levels, and from
+the search for an exact mix. They end at the rows and their flags, before those are written.
+
 Proved, of every row that the solver returns:
-- Its figures are what the lamp's model gives for its whole-number levels, and its color error is
-  measured from those. The model's physics is only tested.
-- It's no dimmer than an earlier row of the same white. Sorting the brightnesses is only tested.
-- It's flagged `unreachable` exactly when it has no levels. If it has no flags, it wasn't limited, and
-  its color error and shifts aren't above the tolerances.
+- Its figures are what the model gives for its whole-number levels, and its color error is measured
+  from those.
+- It's no dimmer than an earlier row of the same white, and the brightnesses are sorted.
+- It's `unreachable`, with no levels, exactly when the search finds no mix.
+- Its levels are the best way to round that mix up or down, by the rule in NOTES.md. The exceptions
+  are that those would overheat the lamp, are dimmer than the row before, or are `heat_limited` and
+  miss the color.
+- If it's `heat_limited`, and the last row with levels before it is within `--max-error`, so is it.
+- Its levels are all 0 only if the lamp can overheat with no channel above level 1.
+- It has shifts exactly when it and the last row with levels before it are both lit, and they're
+  measured between those two. It's flagged `jump` exactly when the color moves by more than
+  `--max-jump`, once settled or at the moment of the step up or down.
+- Each other flag is there exactly when the row's figures, or the limit that the solver found, call
+  for it.
 
 Checked on every call, with a proof that no row skips the check: each level is within the driver's
-range, and the modeled temperature is within the limit.
+range, and the modeled temperature is within the limit. That a mix lights some channel is checked too.
 
-Only tested: that a mix has the lowest power and settles, that heat costs brightness and not color,
-which colors are unreachable, the sizes of the shifts, and all reading and writing. test/model.py
-compares the built program with a separate, plain model on random lamps.
+Only tested:
+- The model's physics, the color of a black body, and distances between colors.
+- The search: that it finds a mix where there is one, and that the mix has the color, settles, draws
+  the least power, and is as bright as heat and the driver allow. A search that found nothing would
+  pass the proofs.
+- What happens when a rounding overheats the lamp or misses the color at the heat limit: that little
+  light is lost, and that dimmer levels which keep the color are found.
+- All reading and writing, including the summary.
+
+test/model.py compares the built program with a separate, plain model on random lamps. They have whites
+in kelvins and x:y, varied tolerances, and different wavelengths in each file. Each is run with a 32-bit
+driver, which shows the exact mixes, and with a coarser one. From 8 to 16 bits, its levels are compared
+with a plain choice among the roundings of those mixes.
