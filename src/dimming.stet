@@ -168,6 +168,10 @@ pub fn Row.has(self, flag: Flag, tolerances: Tolerances) -> Bool {
 
 pub fn Row.flags(self, tolerances: Tolerances) -> List<Flag> {
   claim result.has(:unreachable) == (@step is none)
+  claim if @step is none {
+    every flag in result { flag == :unreachable }
+  }
+
   claim every flag: Flag { result.has(flag) == @has(flag, tolerances) }
 
   // Each of a lit row's flags is there exactly when its figures call for it.
