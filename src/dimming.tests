@@ -76,6 +76,14 @@ test "at the heat limit, a little more light is given up to keep the color" {
   expect rows[1].lit().setting.levels == rows[0].lit().setting.levels
 }
 
+// These whites need under half a level of blue, which no rounding of a dimmer mix gives either.
+test "at the heat limit, a channel that the mix leaves off may be lit to keep the color" {
+  kelvin = each(1870, 1880)
+  row = hot_rows(kelvin, [5000.0], 0.001)[0]
+  expect row.flags(Tolerances { color: 0.001 }) == [:heat_limited]
+  expect row.lumens() > 0.95 * hot_rows(kelvin, [5000.0], 0.003)[0].lumens()
+}
+
 test "if no dimmer levels keep the color, no light is given up" {
   row = hot_rows(1900, [5000.0], 1e-9)[0]
   expect row.flags(Tolerances { color: 1e-9 }) == [:heat_limited, :off_color]
