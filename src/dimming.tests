@@ -84,6 +84,17 @@ test "at the heat limit, a channel that the mix leaves off may be lit to keep th
   expect row.lumens() > 0.95 * hot_rows(kelvin, [5000.0], 0.003)[0].lumens()
 }
 
+type Resistance = Int where 20 <= it <= 40
+
+// Warm whites need only a level or two of blue, so they're the hardest to keep.
+test "heat doesn't cost a warm white its color" (resistance: Resistance) {
+  lamp = Lamp { ..example_lamp(), kelvins_per_watt: F64(resistance), max_level: 255 }
+  tolerances = Tolerances { color: 0.001 }
+  for kelvin in 1800..2100 by 20 {
+    expect solve(lamp, white(kelvin), [5000.0], tolerances)[0].flags(tolerances) == [:heat_limited]
+  }
+}
+
 test "if no dimmer levels keep the color, no light is given up" {
   row = hot_rows(1900, [5000.0], 1e-9)[0]
   expect row.flags(Tolerances { color: 1e-9 }) == [:heat_limited, :off_color]
