@@ -57,8 +57,10 @@ The spec is a short brief, so these were decided without the owner.
   down by the same share instead.
 - If even the lowest levels that show the color overheat the lamp, it's off, and `heat_limited`.
   Otherwise it's always lit, even if that's brighter than was asked.
-- If a `heat_limited` row would be `off_color`, up to 31 dimmer brightnesses are tried, and last the
-  levels of the row before. It takes the first that keeps the color, and if none does, it isn't dimmed.
+- If a `heat_limited` row would be `off_color`, up to 32 ever dimmer brightnesses are tried, and last
+  the levels of the row before. Each try includes other mixes, which may light more channels and draw a
+  little more. It takes the brightest levels of the first try that keeps the color, and if none does,
+  it isn't dimmed.
 - A row that would be dimmer than the row before it repeats that row's levels, even if they're
   `off_color`.
 - A row that's limited is never `off_brightness`.

@@ -65,14 +65,14 @@ fn Row.error(self) -> F64 { @lit().color_error else panic("it's lit") }
 
 fn Row.lumens(self) -> F64 { @lit().setting.lumens() }
 
-test "at the heat limit, a little more light is given up to keep the color" {
+test "at the heat limit, little light is given up to keep the color" {
   kelvin = each(1900, 2200, 2300)
   brightest = hot_rows(kelvin, [5000.0], 0.003)[0]
   expect brightest.error() > 0.001
 
   rows = hot_rows(kelvin, [5000.0, 6000.0], 0.001)
   expect rows[0].flags(Tolerances { color: 0.001 }) == [:heat_limited]
-  expect 0.95 < rows[0].lumens() / brightest.lumens() < 1.0
+  expect 0.95 < rows[0].lumens() / brightest.lumens() < 1.002
   expect rows[1].lit().setting.levels == rows[0].lit().setting.levels
 }
 
@@ -102,10 +102,12 @@ test "if no dimmer levels keep the color, no light is given up" {
 }
 
 test "at the heat limit, the row before is repeated if nothing brighter keeps the color" {
-  // The levels for 232 lm happen to be closer to the color than any brighter ones.
-  max_error = hot_rows(3000, [232.0], 0.003)[0].error()
-  rows = hot_rows(3000, [232.0, 5000.0], max_error)
-  expect rows.map(row => row.flags(Tolerances { color: max_error })) == [[], [:heat_limited]]
+  // Only the levels for 232 lm give just their own color.
+  lamp = Lamp { ..example_lamp(), kelvins_per_watt: 40.0, max_level: 255 }
+  setting = hot_rows(3000, [232.0], 0.003)[0].lit().setting
+  tolerances = Tolerances { color: 1e-9 }
+  rows = solve(lamp, setting.color() else panic("it's lit"), [setting.lumens(), 5000.0], tolerances)
+  expect rows.map(row => row.flags(tolerances)) == [[], [:heat_limited]]
   expect rows[1].lit().setting.levels == rows[0].lit().setting.levels
 }
 

@@ -95,3 +95,39 @@ pub fn lowest_power(lamp: Lamp, celsius: F64, color: Color, lumens: F64, max_hea
   brightest = corners.filter(corner => dot(light, corner) >= most_light * (1.0 - noise))
   space.duties(try brightest.min_by(corner => dot(power, corner)))
 }
+
+// Changes all the duties but those of the two `held` channels, so that the mix has this color and
+// brightness. Returns none if that takes one of them out of its range.
+pub fn balanced(
+  lamp: Lamp,
+  celsius: F64,
+  color: Color,
+  lumens: F64,
+  duties: Duties,
+  held: [Int; 2],
+) -> Duties? {
+  channels = lamp.channels_at(celsius)
+  var u = Face { normal: [0.0; 3], limit: 0.0 }, v = copy u, light = Face { ..u, limit: lumens }
+  var free = List<Int>()
+  for i, channel in channels {
+    own = pull(channel, color)
+    if held.has(i) {
+      u.limit -= duties[i] * own.u
+      v.limit -= duties[i] * own.v
+      light.limit -= duties[i] * channel.light.lumens()
+    } else {
+      u.normal[free.size] = own.u
+      v.normal[free.size] = own.v
+      light.normal[free.size] = channel.light.lumens()
+      free.push(i)
+    }
+  }
+
+  var changed = duties
+  for axis, duty in try polyhedron.meeting_point(u, v, light) {
+    if not (0.0 <= duty <= 1.0) { return none }
+    changed[free[axis]] = duty
+  }
+
+  changed
+}

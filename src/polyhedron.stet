@@ -21,7 +21,7 @@ fn Face.keeps(self, point: Vector) -> Bool {
 }
 
 // Cramer's rule. Returns none unless the planes meet in one point.
-fn meeting_point(a: Face, b: Face, c: Face) -> Vector? {
+pub fn meeting_point(a: Face, b: Face, c: Face) -> Vector? {
   (bc, ca, ab) = (cross(b.normal, c.normal), cross(c.normal, a.normal), cross(a.normal, b.normal))
   determinant = dot(a.normal, bc)
   var point = [0.0; 3]

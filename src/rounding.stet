@@ -1,6 +1,7 @@
 // Turns an exact mix into whole-number drive levels.
 import ./color { Color, Light }
 import ./lamp { Lamp, channel_count, per_channel }
+import ./mix { balanced }
 import ./setting { Levels, Setting, duties_of }
 import ./settle { Limit, Mix, Target }
 
@@ -8,6 +9,7 @@ pub const off_levels: Levels = [0; channel_count]
 
 // The search for levels that keep the color gives up i² 1024ths of the light on its i-th try.
 const dimming_tries = 32
+const warming_rounds = 4
 
 // `color` and `jump` are distances in u′v′, and `brightness` is a share of what was asked for.
 pub data Tolerances { color: F64 = 0.003, jump: F64 = 0.002, brightness: F64 = 0.05 }
@@ -139,6 +141,51 @@ pub fn solve(lamp: Lamp, target: Target, lumens: F64, tolerances: Tolerances) ->
   Rounded { setting: off, limit: :heat }
 }
 
+// Holds two channels at their levels, and lets the other three make up the color and brightness.
+// The result is only rounded and then measured, so it needn't settle exactly.
+fn mix_around(lamp: Lamp, color: Color, lumens: F64, levels: Levels, held: [Int; 2]) -> Mix? {
+  var duties = duties_of(lamp, levels), celsius = lamp.max_celsius
+  for _ in 0..warming_rounds {
+    celsius = lamp.steady_celsius(duties) else lamp.max_celsius
+    duties = try balanced(lamp, celsius, color, lumens, duties, held)
+  }
+
+  Mix { duties, celsius, lumens, limit: :heat }
+}
+
+fn levels_beside(lamp: Lamp, level: Int) -> List<Int> {
+  [level - 1, level, level + 1].filter(other => 0 <= other <= lamp.max_level)
+}
+
+// `center`, and other settings with about this color and brightness. A white may need half a level
+// of one channel, which no rounding gives. But with a whole level of that channel, a different mix
+// of the others can make up the color, for a little more power.
+fn settings_around(lamp: Lamp, color: Color, lumens: F64, center: Setting) -> List<Setting> {
+  claim every setting in result {
+    identical(setting, center) or (setting.is_sound(lamp) and setting.levels != off_levels)
+  }
+
+  var found = List<Levels>()
+  for a in 0..channel_count {
+    for b in 0..a {
+      for level_a in levels_beside(lamp, center.levels[a]) {
+        for level_b in levels_beside(lamp, center.levels[b]) {
+          levels = with_level(with_level(center.levels, a, level_a), b, level_b)
+          mix = mix_around(lamp, color, lumens, levels, [a, b]) else continue
+          found += roundings(lamp, mix)
+        }
+      }
+    }
+  }
+
+  var settings: List<Setting> = [center]
+  for levels in found {
+    if levels != off_levels and Setting.of(lamp, levels) is some(setting) { settings.push(setting) }
+  }
+
+  settings
+}
+
 // Heat costs brightness before color. If the levels at the heat limit miss the color, this looks
 // for dimmer ones that don't, down to those of the step before.
 pub fn keep_color(
@@ -178,13 +225,15 @@ pub fn keep_color(
   }
 
   least_lumens = before?.lumens() else 0.0
-  for i in 1..dimming_tries {
+  for i in 0..dimming_tries {
     lumens = rounded.setting.lumens() * (1.0 - (F64(i) / F64(dimming_tries)).powi(2))
     if not (lumens > least_lumens) { break }
     dimmer = solve(lamp, target, lumens, tolerances) else continue
-    if tolerances.allows_color(dimmer.setting, target.color)
-        and dimmer.setting.lumens() >= least_lumens {
-      return Rounded { setting: dimmer.setting, limit: :heat }
+    kept = settings_around(lamp, target.color, lumens, dimmer.setting).filter(
+      setting => tolerances.allows_color(setting, target.color) and setting.lumens() >= least_lumens
+    )
+    if kept.max_by(setting => setting.lumens()) is some(setting) {
+      return Rounded { setting, limit: :heat }
     }
   }
 
