@@ -302,3 +302,60 @@ test "a dimmed setting is the brighter of two, even if that settles below the ce
   expect checked(lamp, Color.from_xy(0.50488, 0.41577) else panic("it's a color"), 1900.0).lumens
     > 1850.0
 }
+
+// Red and blue mix this color below 67.4 °C, where they give 104.8 lm, and again above 100 °C.
+test "a color that's lit at one brightness is never unreachable at a higher one" {
+  lamp = Lamp { ..example_lamp(), kelvins_per_watt: 30.0, max_celsius: 110.0 }
+  color = Color.from_xy(0.2689, 0.0826) else panic("it's a color")
+  found = checked(lamp, color, F64(each(105..140)))
+  expect found.limit == :heat and found.lumens.is_near(104.785, 0.001)
+}
+
+test "a color that's mixed only in a narrow band of temperatures is found" {
+  lamp = Lamp { ..example_lamp(), kelvins_per_watt: 20.0, max_celsius: 110.0 }
+  found = checked(lamp, Color.from_xy(0.1607, 0.7545) else panic("it's a color"), 5000.0)
+  expect found.limit == :heat and found.lumens > 404.0
+}
+
+// This color is out of reach from 50 °C, where the lamp gives 109 lm, to 80 °C.
+test "a lamp isn't dimmed to below a gap if it gives the light above it" {
+  channels = [
+    Channel {
+      name: "blue",
+      cool: output(50.39, 53.67, 248.08, 2.22, 1.84),
+      hot: output(30.39, 39.38, 139.47, 2.07, 1.82),
+    },
+    Channel {
+      name: "cyan",
+      cool: output(38.88, 93.84, 89.85, 1.44, 1.15),
+      hot: output(27.64, 66.99, 58.12, 1.39, 1.20),
+    },
+    Channel {
+      name: "green",
+      cool: output(272.78, 384.07, 62.02, 2.80, 2.00),
+      hot: output(117.68, 165.13, 26.28, 2.74, 2.40),
+    },
+    Channel {
+      name: "amber",
+      cool: output(862.38, 481.05, 0.56, 7.54, 5.72),
+      hot: output(584.79, 324.92, 0.37, 7.46, 6.22),
+    },
+    Channel {
+      name: "red",
+      cool: output(268.23, 156.28, 0.17, 2.17, 1.76),
+      hot: output(118.72, 62.74, 0.05, 2.05, 1.86),
+    },
+  ]
+  lamp = Lamp {
+    ..example_lamp(),
+    channels,
+    kelvins_per_watt: 8.0,
+    ambient_celsius: 37.33,
+    max_celsius: 89.64,
+    cool_celsius: 20.58,
+    hot_celsius: 102.24,
+  }
+
+  color = Color.from_xy(0.6049, 0.3431) else panic("it's a color")
+  expect checked(lamp, color, F64(each(284..300))).limit is none
+}
