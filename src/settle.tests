@@ -359,3 +359,48 @@ test "a lamp isn't dimmed to below a gap if it gives the light above it" {
   color = Color.from_xy(0.6049, 0.3431) else panic("it's a color")
   expect checked(lamp, color, F64(each(284..300))).limit is none
 }
+
+// Amber draws less than red at every temperature, but once it has settled it gives at most 476 lm.
+// Red gives 490 lm at 92 °C, on 4.87 W. Some of each gives that at the limit, on 5.62 W.
+test "the lamp isn't run at its limit if a cooler mix gives the same light for less power" {
+  channels = [
+    Channel {
+      name: "blue",
+      cool: output(1317.98, 164.08, 6987.27, 11.98, 5.86),
+      hot: output(1219.88, 167.82, 6537.24, 11.38, 5.65),
+    },
+    Channel {
+      name: "green",
+      cool: output(99.15, 465.33, 52.11, 3.40, 2.50),
+      hot: output(105.06, 434.32, 37.58, 3.15, 2.35),
+    },
+    Channel {
+      name: "red",
+      cool: output(2414.74, 1072.48, 0.40, 8.90, 4.14),
+      hot: output(1347.69, 572.34, 0.13, 8.72, 5.62),
+    },
+    Channel {
+      name: "amber",
+      cool: output(2372.91, 1851.39, 3.01, 10.20, 6.68),
+      hot: output(1324.26, 923.00, 1.33, 9.69, 7.78),
+    },
+    Channel {
+      name: "white",
+      cool: output(170.51, 162.59, 266.23, 1.22, 0.64),
+      hot: output(152.40, 145.50, 238.24, 1.15, 0.64),
+    },
+  ]
+  lamp = Lamp {
+    ..example_lamp(),
+    channels,
+    kelvins_per_watt: 30.0,
+    ambient_celsius: -4.61,
+    max_celsius: 114.17,
+    cool_celsius: 25.17,
+    hot_celsius: 96.15,
+  }
+
+  found = checked(lamp, white(2700), 490.0)
+  expect found.limit is none and found.celsius < 93.0
+  expect lamp.output(found.duties, found.celsius).watts < 4.9
+}
