@@ -39,6 +39,30 @@ test "every white settles on the lowest-power mix for its temperature" (
   }
 }
 
+type Channels = (Int, Int) where 0 <= it.0 < it.1 < channel_count
+type Share = u8 where it > 0
+
+// Two channels and a trace of the others make a color that a few degrees can put out of reach.
+test "any light that the lamp can give is found, and more is never unreachable" (
+  pair: Channels,
+  shares: (Share, Share),
+  trace_digits: u8,
+  resistance: u8,
+) {
+  kelvins_per_watt = 0.1 + F64(resistance) / 8.0
+  lamp = Lamp { ..example_lamp(), kelvins_per_watt, max_celsius: 110.0 }
+  var duties = [0.1.powi(2 + Int(trace_digits) % 3); channel_count]
+  (duties[pair.0], duties[pair.1]) = (F64(shares.0) / 256.0, F64(shares.1) / 256.0)
+  celsius = lamp.steady_celsius(duties) else return
+  lumens = lamp.output(duties, celsius).light.lumens()
+  color = edge_color(lamp, celsius, duties)
+
+  expect checked(lamp, color, lumens).limit is none
+  for factor in [1.01, 1.1, 1.3, 2.0, 100.0] {
+    expect checked(lamp, color, lumens * factor).lumens >= lumens * (1.0 - 1e-6)
+  }
+}
+
 test "a small housing is limited by heat, and a large one by the driver" {
   small = checked(example_lamp(), white(3000), 5000.0)
   expect small.limit == :heat and small.celsius.is_near(85.0, 1e-5)

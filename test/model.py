@@ -65,6 +65,22 @@ def determinant(a, b, c):
     return sum(a[i] * (b[i - 2] * c[i - 1] - b[i - 1] * c[i - 2]) for i in range(3))
 
 
+def corners(columns, total):
+    """Every way to add five columns up to `total`, with two of them off or at full drive."""
+    for trio in itertools.combinations(range(5), 3):
+        basis, (a, b) = [columns[i] for i in trio], (i for i in range(5) if i not in trio)
+        volume = determinant(*basis)
+        for duty_a, duty_b in itertools.product((0, 1), repeat=2):
+            rest = [t - duty_a * p - duty_b * q for t, p, q in zip(total, columns[a], columns[b])]
+            duties = {a: duty_a, b: duty_b}
+            for k, i in enumerate(trio):
+                duties[i] = determinant(*basis[:k], rest, *basis[k + 1:]) / volume
+                if not 0 <= duties[i] <= 1:
+                    break
+            else:
+                yield [duties[i] for i in range(5)]
+
+
 class Lamp:
     def __init__(self, folder, **changes):
         self.folder = folder
@@ -134,16 +150,29 @@ class Lamp:
     def settled_watts(self, light):
         """The spec's repetition, from cold. None if it meets a limit, or doesn't settle."""
         ambient = celsius = self.spec["ambient_celsius"]
-        for _ in range(300):
-            duties = min(self.three_color_mixes(light, celsius), default=None,
-                         key=lambda duties: self.output(duties, celsius)[3])
-            if duties is None or max(duties) > 1 or celsius > self.spec["max_celsius"]:
+        for _ in range(1000):
+            watts_of = lambda duties: self.output(duties, celsius)[3]
+            duties = min(self.three_color_mixes(light, celsius), default=None, key=watts_of)
+            if duties and max(duties) > 1:
+                duties = min(corners([channel[:3] for channel in self.channels(celsius)], light),
+                             default=None, key=watts_of)
+            if duties is None or celsius > self.spec["max_celsius"]:
                 return None
             *_, watts, heat = self.output(duties, celsius)
             previous, celsius = celsius, ambient + self.spec["kelvins_per_watt"] * heat
             if abs(celsius - previous) < 1e-5:
                 return watts
         return None
+
+    def steady_mixes(self, one_lumen, celsius):
+        """Lumens and watts of the mixes of a color that hold the lamp at just this temperature.
+
+        Any blend of two of them does so too."""
+        heat = (celsius - self.spec["ambient_celsius"]) / self.spec["kelvins_per_watt"]
+        columns = [[x - one_lumen[0] * y, z - one_lumen[2] * y, channel_heat]
+                   for x, y, z, _, channel_heat in self.channels(celsius)]
+        outputs = [self.output(duties, celsius) for duties in corners(columns, [0, 0, heat])]
+        return [(lumens, watts) for _, lumens, _, watts, _ in outputs]
 
     def run(self, *options):
         """The table's rows, once the summary has been checked against them."""
@@ -404,12 +433,53 @@ def check_lamp(lamp, rng, seen):
             check_rounding(lamp, curve, fine_lamp, fine_curve, brightnesses, tolerances, seen)
 
 
+def check_search(lamp, rng):
+    """No row is unreachable, dimmed or wasteful where a mix at any temperature does better.
+
+    This is hardest in a small housing, and for a color that two channels can just mix."""
+    lamp = Lamp(lamp.folder, max_level=FINEST, kelvins_per_watt=rng.uniform(8, 30))
+    ambient, limit = lamp.spec["ambient_celsius"], lamp.spec["max_celsius"]
+    whites = [f"{rng.randint(1200, 2200)}K", "2700K"]
+    for _ in range(3):
+        duties = rng.sample([rng.random(), rng.random(), 0, 0, 0], 5)
+        x, y, z = lamp.output(duties, rng.uniform(ambient, limit))[:3]
+        whites.append(":".join(str(math.floor(1e4 * part / (x + y + z)) / 1e4) for part in (x, y)))
+
+    for white in whites:
+        one_lumen = lamp.white(white)
+        temperatures = [ambient + (limit - ambient) * i / 24 for i in range(1, 25)]
+        steady = [mixes for celsius in temperatures if (mixes := lamp.steady_mixes(one_lumen, celsius))]
+        top = max((max(mixes)[0] for mixes in steady), default=500)
+        brightnesses = sorted({round(top * share, 2) for share in
+                               (0.1, 0.3, 0.5, 0.6, 0.7, 0.8, 0.85, 0.9, 0.93, 0.96, 0.98, 0.995, 2)})
+        rows = lamp.run(f"--white={white}", *(f"--lumens={lumens}" for lumens in brightnesses))
+        for row, wanted in zip(rows, brightnesses, strict=True):
+            possible = max((min(max(mixes)[0], wanted) for mixes in steady if min(mixes)[0] <= wanted),
+                           default=0)
+            assert float(row["lumens"] or 0) >= possible - 0.002, ("could give", possible, row)
+            if row["status"] == "unreachable":
+                continue
+
+            found = lamp.setting(lamp.levels(row), uv(*one_lumen))
+            assert found.is_cool and found.error < 1e-5 and found.lumens < wanted + 0.002, row
+            rivals = [low_watts + (high_watts - low_watts) * (wanted - low) / (high - low)
+                      for mixes in steady
+                      for (low, low_watts), (high, high_watts) in itertools.permutations(mixes, 2)
+                      if low <= wanted < high]
+            if rivals and float(row["watts"]) > min(rivals) + 0.001:
+                # Only the spec's repetition may pass over a mix that draws less.
+                settled = lamp.settled_watts([wanted * value for value in one_lumen])
+                assert settled and abs(float(row["watts"]) - settled) < 0.001, (min(rivals), row)
+
+
 def main():
     seed, seen = os.environ.get("SEED", "1"), set()
     for number in range(int(os.environ.get("LAMPS", 40))):
         rng = random.Random(f"{seed} {number}")
         try:
-            check_lamp(random_lamp(rng) if number else Lamp(EXAMPLE), rng, seen)
+            lamp = random_lamp(rng) if number else Lamp(EXAMPLE)
+            check_lamp(lamp, rng, seen)
+            check_search(lamp, rng)
         except AssertionError as failure:
             raise AssertionError(f"lamp {number} of seed {seed}") from failure
     assert len(seen) == 10, f"some statuses or kinds of rounding were never tried: {seen}"
