@@ -12,8 +12,8 @@ The spec is a short brief, so these were decided without the owner.
 - **Does color rendering matter?** The spec asks only for the lowest power, which usually lights three
   of the five colors. Such a white may render objects poorly, and nothing reports that.
 - **Lowest power at what temperature?** As the spec says, mixes are compared at the temperature where the
-  lamp settles. A mix that loses there can run cooler and so draw less. In trials that was rare, and
-  under 5%.
+  repetition settles. A mix that loses there can run cooler and so draw less, by up to 9% in trials. The
+  alternative is to compare every mix at its own temperature, as is done when the repetition fails.
 - **How much light may color cost at the heat limit?** The spec puts color first and gives no bound, so
   there's none but the row before. With 8 bits it's usually a few percent, but a `--max-error` that
   the driver can seldom meet can cost much more.
@@ -28,8 +28,10 @@ The spec is a short brief, so these were decided without the owner.
 3. No setting runs the lamp above its temperature limit. When heat is the limit, the lamp gets dimmer
    and keeps its color.
 4. A color that the channels can't mix is marked unreachable, and gets no levels.
-5. Before rounding, no other mix that's cool enough gives the same light for less power at the settled
-   temperature.
+5. Before rounding, a row has the mix that the spec's repetition settles on from cold, so no other gives
+   the same light for less power at that temperature. If the repetition overheats the lamp, falls short,
+   loses the color or never settles, the row has the mix that comes closest to the brightness from below,
+   at any temperature that's allowed, and of those the one that draws the least.
 6. Asking for more light never gives less.
 7. Every dimming step with a visible color jump is marked, and no other is.
 
@@ -41,15 +43,12 @@ The spec is a short brief, so these were decided without the owner.
   temperature or anywhere from ambient to the limit. So is an observer whose ȳ doesn't peak near 1.
 - A white in kelvins is always a black body. Give a daylight white, such as D65, as x:y.
 - A color just outside the gamut is unreachable, even if it's within `--max-error` of the edge.
-- A color that only a warm lamp can mix is unreachable at the brightnesses where its lowest-power mix
-  leaves the lamp too cold, even if a wasteful mix would be warm enough. One that can be mixed only in
-  a narrow band of temperatures, under an eighth of the range from ambient to the limit, may be missed.
-- If a white could settle at two temperatures, it takes the one that the repetition reaches from cold.
-  If that falls short of the brightness, and a start from hot gives more light, it takes that.
-- A mix that draws less power but runs hotter is passed over if, once settled, it falls short of the
-  brightness.
+- A color that only a warm lamp can mix is unreachable at the brightnesses where no mix is warm enough.
+  Just above those, it may take a wasteful mix to keep the lamp warm.
+- A color that can be held only in a band of temperatures under a thousandth of the range from ambient
+  to the limit may be missed there.
 - A lamp is also `heat_limited` below its temperature limit, if more heat would give less light or put
-  the color out of reach.
+  the color out of reach. But if a channel is then at full drive, it's `drive_limited`.
 - Each channel is rounded up or down, and one that the mix leaves off stays off. The rounding with the
   least color error wins, from those within the color and brightness tolerances if there are any.
 - If that rounding would overheat the lamp, the mix is made cooler and rounded again. A worse rounding

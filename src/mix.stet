@@ -70,26 +70,34 @@ fn Space.duties(self, point: Vector) -> Duties {
   duties
 }
 
-// Of the mixes of this color that come closest to `lumens` from below, and make no more than
-// `max_heat` watts of heat, returns the one that draws the least power. Returns none if only
-// darkness fits.
-pub fn lowest_power(lamp: Lamp, celsius: F64, color: Color, lumens: F64, max_heat: F64) -> Duties? {
+// Of the mixes of this color that come closest to `lumens` from below, returns the one that draws
+// the least power. If `heat` is given, it has to make just that many watts of heat. Returns none if
+// nothing fits but darkness.
+pub fn lowest_power(
+  lamp: Lamp,
+  celsius: F64,
+  color: Color,
+  lumens: F64,
+  heat: F64? = none,
+) -> Duties? {
   channels = lamp.channels_at(celsius)
   space = try space_of(channels, color)
   light = space.total(per_channel(i => channels[i].light.lumens()))
-  heat = space.total(per_channel(i => channels[i].heat))
   power = space.total(per_channel(i => channels[i].watts))
 
-  var faces: List<Face> = [
-    Face { normal: light, limit: lumens },
-    Face { normal: heat, limit: max_heat },
-  ]
+  var faces: List<Face> = [Face { normal: light, limit: lumens }]
   for axis in space.axes {
     faces.push(Face { normal: axis, limit: 1.0 })
     faces.push(Face { normal: [-axis[0], -axis[1], -axis[2]], limit: 0.0 })
   }
 
-  corners = polyhedron.corners(faces)
+  corners = if heat is some(limit) {
+    normal = space.total(per_channel(i => channels[i].heat))
+    polyhedron.corners_on(Face { normal, limit }, faces)
+  } else {
+    polyhedron.corners(faces)
+  }
+
   most_light = try corners.map(corner => dot(light, corner)).max()
   if not (most_light > 0.0) { return none }
   brightest = corners.filter(corner => dot(light, corner) >= most_light * (1.0 - noise))

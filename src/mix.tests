@@ -1,47 +1,45 @@
 import ./samples { example_lamp, white }
 
-const unlimited = F64.infinity()
-
 // Any mix is a rival for the one that's found for its own color, brightness and heat.
-test "no mix gives the same light for less power" (levels: [u8; 5], warmth: u8, limits_heat: Bool) {
+test "no mix gives the same light for less power" (levels: [u8; 5], warmth: u8, fixes_heat: Bool) {
   lamp = example_lamp()
   celsius = 25.0 + 60.0 * F64(warmth) / 255.0
   rival = lamp.output(per_channel(i => F64(levels[i]) / 255.0), celsius)
   color = rival.light.color() else return
-  max_heat = if limits_heat { rival.heat } else { unlimited }
+  heat: F64? = if fixes_heat { rival.heat } else { none }
 
-  duties = lowest_power(lamp, celsius, color, rival.light.lumens(), max_heat)
+  duties = lowest_power(lamp, celsius, color, rival.light.lumens(), heat)
     else panic("the rival shows that the color can be mixed")
   found = lamp.output(duties, celsius)
   expect duties.all(duty => 0.0 <= duty <= 1.0)
   expect (found.light.color() else panic("it's lit")).distance(color) < 1e-8
   expect (found.light.lumens() / rival.light.lumens()).is_near(1.0, 1e-8)
   expect found.watts <= rival.watts * (1.0 + 1e-8)
-  expect found.heat <= max_heat * (1.0 + 1e-8)
+  if fixes_heat { expect (found.heat / rival.heat).is_near(1.0, 1e-8) }
 }
 
 test "a dim white lights three channels, and leaves the others exactly off" {
-  duties = lowest_power(example_lamp(), 25.0, white(4000), each(1e-12, 100.0), unlimited)
-    else panic("it's a white")
+  duties =
+    lowest_power(example_lamp(), 25.0, white(4000), each(1e-12, 100.0)) else panic("it's a white")
   expect duties.count(duty => duty > 0.0) == 3
 }
 
 test "a limit on heat or drive costs brightness, and not color" {
   lamp = example_lamp()
-  max_heat = each(1.0, unlimited)
-  duties = lowest_power(lamp, 25.0, white(4000), 1e9, max_heat) else panic("it's a white")
+  heat: F64? = if each(true, false) { 1.0 } else { none }
+  duties = lowest_power(lamp, 25.0, white(4000), 1e9, heat) else panic("it's a white")
   found = lamp.output(duties, 25.0)
   expect (found.light.color() else panic("it's lit")).distance(white(4000)) < 1e-9
-  expect if max_heat == 1.0 { found.heat.is_near(1.0, 1e-9) } else { duties.has(1.0) }
+  expect if heat is not none { found.heat.is_near(1.0, 1e-9) } else { duties.has(1.0) }
 }
 
 test "a color outside the channels' gamut has no mix" {
   cyan = Color.from_xy(0.05, 0.4) else panic("it's a color")
-  expect lowest_power(example_lamp(), 25.0, cyan, 100.0, unlimited) is none
+  expect lowest_power(example_lamp(), 25.0, cyan, 100.0) is none
 }
 
 test "five channels of one color can't mix a white" {
   var lamp = example_lamp()
   lamp.channels = per_channel(_ => lamp.channels[0])
-  expect lowest_power(lamp, 25.0, white(4000), 100.0, unlimited) is none
+  expect lowest_power(lamp, 25.0, white(4000), 100.0) is none
 }

@@ -32,18 +32,27 @@ pub fn meeting_point(a: Face, b: Face, c: Face) -> Vector? {
   if magnitude(point).is_finite() { point } else { none }
 }
 
+// Adds the points of the solid where `plane` meets two of the first `count` faces.
+fn add_corners(edit found: List<Vector>, plane: Face, faces: [Face], count: Int) {
+  for j in 0..count {
+    for k in 0..j {
+      point = meeting_point(plane, faces[j], faces[k]) else continue
+      if faces.all(face => face.keeps(point)) { found.push(point) }
+    }
+  }
+}
+
 // A corner where more than three faces meet is listed more than once.
 pub fn corners(faces: [Face]) -> List<Vector> {
   var found = List<Vector>()
-  for i in 0..faces.size {
-    for j in 0..i {
-      for k in 0..j {
-        point = meeting_point(faces[i], faces[j], faces[k]) else continue
-        if faces.all(face => face.keeps(point)) { found.push(point) }
-      }
-    }
-  }
+  for i, face in faces { add_corners(edit found, face, faces, i) }
+  found
+}
 
+// The corners of the slice that a plane cuts through the solid.
+pub fn corners_on(plane: Face, faces: [Face]) -> List<Vector> {
+  var found = List<Vector>()
+  add_corners(edit found, plane, faces, faces.size)
   found
 }
 
@@ -60,4 +69,6 @@ test "a cube of any size loses the corner that a plane cuts off" {
 
   expect corners(faces).size == 10
   expect corners(faces).count(corner => magnitude(corner) > 2.4 * side) == 3
+  expect corners_on(Face { normal: [1.0; 3], limit: 1.5 * side }, faces).size == 6
+  expect corners_on(Face { normal: [1.0; 3], limit: 2.6 * side }, faces).is_empty()
 }

@@ -124,11 +124,7 @@ pub fn solve(lamp: Lamp, target: Target, lumens: F64, tolerances: Tolerances) ->
     top_level = (mix.duties.max() else panic("there are channels")) * F64(lamp.max_level)
     share = max(1.0 - levels_to_drop / top_level, 0.5)
     heat = min(heat, lamp.output(mix.duties, mix.celsius).heat) * share
-    cooler = if heat > 0.0 {
-      target.kept_below(lamp.warmed_by(heat)).settle(lamp, lumens)
-    } else {
-      none
-    }
+    cooler = target.with_heat_up_to(heat).settle(lamp, lumens)
 
     // A cooler lamp may have the color just out of reach, and then the last mix is the nearest.
     mix = cooler else mix.dimmed(lamp, share)

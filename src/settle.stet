@@ -1,19 +1,18 @@
 // Lets a mix and the temperature that it causes settle on each other.
+//
+// That's usually done by repetition, as the spec says. But the repetition may overheat the lamp,
+// fall short, lose the color, or flip between two mixes for ever. Then every temperature is
+// searched for the best mix that holds the lamp there.
 import ./color { Color }
-import ./lamp { Duties, Lamp, channel_count, per_channel }
+import ./lamp { Duties, Lamp, Output, channel_count, per_channel }
 import ./mix { lowest_power, noise }
 
-// After some rounds of plain repetition, the search takes ever longer strides, and then halves its
-// range, which ends even if the mix keeps flipping. Halving at once could pass over the temperature
-// that the repetition is heading for, and find a hotter one. Sixty halvings use up an F64's
-// precision.
-const plain_rounds = 30
-const striding_rounds = 30
-const halving_rounds = 60
+const max_rounds = 1000
 
-// The search for the brightest temperature tries this many parts of its range, and then zooms in.
-const search_parts = 8
-const search_zooms = 16
+// The search tries this many parts of the range of heat, and then closes in on the best places,
+// until it's well within `noise`.
+const search_parts = 1024
+const halvings = 32
 
 // What keeps a setting from being as bright as was asked.
 pub type Limit = heat | drive
@@ -21,16 +20,13 @@ pub type Limit = heat | drive
 // An exact mix, at the temperature that it keeps the lamp at.
 pub data Mix { duties: Duties, celsius: F64, lumens: F64, limit: Limit? }
 
-// A color that the lamp can mix. `ceiling_celsius` is where it's brightest. That's below the lamp's
-// limit if more heat would cost more light than the power adds, or put the color out of reach.
-// A dimmer mix may run hotter, up to `max_celsius`.
-pub type Target { pub readonly color: Color, ceiling_celsius: F64, max_celsius: F64 }
+// The best mix that makes just `heat` watts, at the temperature that this brings the lamp to. It's
+// dark if there's none.
+type Trial { heat: F64, duties: Duties = [0.0; channel_count], lumens: F64 = 0.0, watts: F64 = 0.0 }
 
-// The best mix for a temperature that was guessed, and the temperature that its heat leads to.
-type Trial { celsius: F64, duties: Duties, leads_to: F64 }
-
-// The search ended at a temperature where the color can't be mixed.
-type OutOfReach { celsius: F64 }
+// A color that the lamp can mix, with no more than `max_heat` watts of heat. `survey` has its
+// brightest mixes, from the coolest to the hottest.
+pub type Target { pub readonly color: Color, max_heat: F64, survey: Frozen<List<Trial>> }
 
 // A share of every channel. This isn't settled again, so its color drifts as the lamp cools.
 pub fn Mix.dimmed(self, lamp: Lamp, share: F64) -> Mix {
@@ -39,84 +35,45 @@ pub fn Mix.dimmed(self, lamp: Lamp, share: F64) -> Mix {
   Mix { duties, celsius, lumens: lamp.output(duties, celsius).light.lumens(), limit: :heat }
 }
 
-fn heat_budget(lamp: Lamp, celsius: F64) -> F64 {
-  (celsius - lamp.ambient_celsius) / lamp.kelvins_per_watt
+// The most heat that the housing can shed, or that the channels can make if that's less.
+fn most_heat(lamp: Lamp) -> F64 {
+  (cold, hot) = (lamp.channels_at(lamp.ambient_celsius), lamp.channels_at(lamp.max_celsius))
+  made = per_channel(i => max(cold[i].heat, hot[i].heat)).sum()
+  min(made, (lamp.max_celsius - lamp.ambient_celsius) / lamp.kelvins_per_watt)
 }
 
-// The most light of this color at this temperature, from a mix that makes the lamp no hotter.
-fn most_lumens(lamp: Lamp, color: Color, celsius: F64) -> F64 {
-  duties =
-    lowest_power(lamp, celsius, color, F64.infinity(), heat_budget(lamp, celsius)) else return 0.0
-  lamp.output(duties, celsius).light.lumens()
+// `heat` is within `most_heat`, so only floating-point rounding could pass the limit.
+fn celsius_for(lamp: Lamp, heat: F64) -> F64 { min(lamp.warmed_by(heat), lamp.max_celsius) }
+
+fn is_enough(lumens: F64, wanted_lumens: F64) -> Bool { lumens >= wanted_lumens * (1.0 - 1e-6) }
+
+fn Trial.of(lamp: Lamp, color: Color, lumens: F64, heat: F64) -> Trial {
+  celsius = celsius_for(lamp, heat)
+  duties = lowest_power(lamp, celsius, color, lumens, heat) else return Trial { heat }
+  output = lamp.output(duties, celsius)
+  Trial { heat, duties, lumens: output.light.lumens(), watts: output.watts }
 }
 
-// Returns none if the channels can't mix the color at any temperature that's tried.
-pub fn Target.of(lamp: Lamp, color: Color) -> Target? {
-  claim if result is some(target) { identical(target.color, color) }
+fn Trial.is_lit(self) -> Bool { @lumens > 0.0 }
 
-  Target.up_to(lamp, color, lamp.max_celsius)
-}
-
-fn Target.up_to(lamp: Lamp, color: Color, max_celsius: F64) -> Target? {
-  var low = lamp.ambient_celsius, high = max_celsius
-  var best_celsius = low, best_lumens = 0.0
-  for _ in 0..search_zooms {
-    step = (high - low) / F64(search_parts)
-    for i in 0..=search_parts {
-      celsius = min(low + step * F64(i), high)
-      lumens = most_lumens(lamp, color, celsius)
-      if lumens > best_lumens { (best_celsius, best_lumens) = (celsius, lumens) }
-    }
-
-    (low, high) = (max(low, best_celsius - step), min(high, best_celsius + step))
-  }
-
-  if best_lumens > 0.0 {
-    Target { color, ceiling_celsius: best_celsius, max_celsius }
+// More light wins, up to what's wanted, and then less power. The margin on what's wanted is wider
+// than `noise`, or a trace of a channel that ought to be off could decide it.
+fn Trial.beats(self, other: Trial, wanted_lumens: F64) -> Bool {
+  enough = wanted_lumens * (1.0 - 10.0 * noise)
+  is_tie = if max(@lumens, other.lumens) >= enough {
+    min(@lumens, other.lumens) >= enough
   } else {
-    none
+    @lumens.is_near(other.lumens, 1e-12 * @lumens)
   }
-}
 
-pub fn Target.kept_below(self, celsius: F64) -> Target {
-  Target {
-    ..self,
-    ceiling_celsius: min(celsius, @ceiling_celsius),
-    max_celsius: min(celsius, @max_celsius),
-  }
-}
-
-fn Target.try_at(self, lamp: Lamp, lumens: F64, celsius: F64) -> Trial? {
-  duties = try lowest_power(lamp, celsius, @color, lumens, heat_budget(lamp, @ceiling_celsius))
-
-  // The budget keeps the heat under the ceiling, apart from floating-point rounding.
-  leads_to = min(lamp.warmed_by(lamp.output(duties, celsius).heat), @ceiling_celsius)
-  Trial { celsius, duties, leads_to }
-}
-
-fn Trial.drift(self) -> F64 { @leads_to - @celsius }
-
-fn Trial.is_steady(self, lamp: Lamp) -> Bool {
-  @drift().abs() <= noise * (lamp.max_celsius - lamp.ambient_celsius)
-}
-
-fn Trial.has_mix_of(self, other: Trial) -> Bool {
-  every i in 0..channel_count { @duties[i].is_near(other.duties[i], noise * @duties.sum()) }
-}
-
-// At a temperature where two mixes draw the same power, one may warm the lamp and the other cool
-// it. Any blend of them has the same color and power, and one blend holds the temperature still.
-fn Trial.blend(self, cooling: Trial) -> Trial {
-  share = @drift() / (@drift() - cooling.drift())
-  duties = per_channel(i => @duties[i] + share * (cooling.duties[i] - @duties[i]))
-  Trial { celsius: @celsius, duties, leads_to: @celsius }
+  if is_tie { @watts < other.watts } else { @lumens > other.lumens }
 }
 
 fn Trial.mix(self, lamp: Lamp, wanted_lumens: F64) -> Mix {
-  lumens = lamp.output(@duties, @celsius).light.lumens()
-  has_headroom = lamp.max_celsius - @celsius > 1e-6 * (lamp.max_celsius - lamp.ambient_celsius)
+  celsius = celsius_for(lamp, @heat)
+  has_headroom = lamp.max_celsius - celsius > 1e-6 * (lamp.max_celsius - lamp.ambient_celsius)
   is_at_full_drive = @duties.any(duty => duty > 1.0 - 1e-6)
-  limit: Limit? = if lumens >= wanted_lumens * (1.0 - 1e-6) {
+  limit: Limit? = if is_enough(@lumens, wanted_lumens) {
     none
   } else if is_at_full_drive and has_headroom {
     :drive
@@ -124,75 +81,109 @@ fn Trial.mix(self, lamp: Lamp, wanted_lumens: F64) -> Mix {
     :heat
   }
 
-  Mix { duties: @duties, celsius: @celsius, lumens, limit }
+  Mix { duties: @duties, celsius, lumens: @lumens, limit }
 }
 
-fn Target.search(self, lamp: Lamp, lumens: F64) -> Mix {
-  // If even the brightest mix falls short, it's the answer. A cold start might settle on a dimmer
-  // one.
-  hottest = @try_at(lamp, lumens, @ceiling_celsius)
-    else fail OutOfReach { celsius: @ceiling_celsius }
-  brightest = hottest.mix(lamp, lumens)
-  if hottest.is_steady(lamp) and brightest.limit is not none { return brightest }
-
-  // If a cold start falls short, a hot one may settle on more light.
-  found = @repeat(lamp, lumens, hottest, lamp.ambient_celsius)
-  if found.limit is not none and brightest.lumens > found.lumens * (1.0 + 1e-6) {
-    from_hot = @repeat(lamp, lumens, hottest, hottest.leads_to) catch _ { return found }
-    return if from_hot.lumens > found.lumens * (1.0 + 1e-6) { from_hot } else { found }
+// The last lit trial on the way from a lit one to a dark one.
+fn edge_between(lamp: Lamp, color: Color, lit: Trial, dark: Trial) -> Trial {
+  var edge = lit, dark_heat = dark.heat
+  for _ in 0..halvings {
+    middle = Trial.of(lamp, color, F64.infinity(), (edge.heat + dark_heat) / 2.0)
+    if middle.is_lit() { edge = middle } else { dark_heat = middle.heat }
   }
 
-  // If only the ceiling holds the mix back, a hotter one may give the same light for less power.
-  is_held_back =
-    found.celsius >= @ceiling_celsius - 1e-6 * (lamp.max_celsius - lamp.ambient_celsius)
-  if not (is_held_back and @ceiling_celsius < @max_celsius) { return found }
-  @past_ceiling(lamp, lumens) else found
+  edge
 }
 
-// Returns none unless a mix that may pass the ceiling settles on all the light that's asked for.
-fn Target.past_ceiling(self, lamp: Lamp, lumens: F64) -> Mix? {
-  raised = Target { ..self, ceiling_celsius: @max_celsius }
-  hottest = try raised.try_at(lamp, lumens, @max_celsius)
-  found = raised.repeat(lamp, lumens, hottest, lamp.ambient_celsius) catch _ { return none }
-  if found.limit is none { found } else { none }
+// A color at the gamut's edge comes and goes with the temperature. The places where it does are
+// included, since some brightnesses are found only just beside them.
+fn survey(lamp: Lamp, color: Color, max_heat: F64) -> List<Trial> {
+  var previous = Trial { heat: 0.0 }
+  var trials: List<Trial> = [previous]
+  for i in 1..=search_parts {
+    trial = Trial.of(lamp, color, F64.infinity(), max_heat * (F64(i) / F64(search_parts)))
+    if trial.is_lit() != previous.is_lit() {
+      (lit, dark) = if trial.is_lit() { (trial, previous) } else { (previous, trial) }
+      trials.push(edge_between(lamp, color, lit, dark))
+    }
+
+    trials.push(trial)
+    previous = trial
+  }
+
+  trials
+}
+
+// Returns none if the channels can't mix the color at any temperature that's tried.
+pub fn Target.of(lamp: Lamp, color: Color) -> Target? {
+  claim if result is some(target) { identical(target.color, color) }
+
+  max_heat = most_heat(lamp)
+  target = Target { color, max_heat, survey: Frozen.of(survey(lamp, color, max_heat)) }
+  if target.search(lamp, F64.infinity()) is none { none } else { target }
+}
+
+pub fn Target.with_heat_up_to(self, heat: F64) -> Target {
+  Target { ..self, max_heat: min(heat, @max_heat) }
 }
 
 // Finds the lowest-power mix, recomputes the temperature, and repeats until neither changes.
-// `hottest` is the trial at the ceiling.
-fn Target.repeat(self, lamp: Lamp, lumens: F64, hottest: Trial, start_celsius: F64) -> Mix {
-  // The answer's temperature is always between `low` and that of `cooling`.
-  var cooling = hottest
-  var low = lamp.ambient_celsius, warming: Trial? = none
-  var previous = cooling, celsius = start_celsius
-  for round in 0..plain_rounds + striding_rounds + halving_rounds {
-    var next: F64? = none
-    if @try_at(lamp, lumens, celsius) is some(trial) {
-      if trial.is_steady(lamp) and trial.has_mix_of(previous) { return trial.mix(lamp, lumens) }
-      if trial.drift() > 0.0 { (low, warming) = (celsius, trial) } else { cooling = trial }
-      if round < plain_rounds {
-        if low <= trial.leads_to <= cooling.celsius { next = trial.leads_to }
-      } else {
-        stride = trial.drift() * 2.0.powi(round - plain_rounds)
-        if stride.abs() < (cooling.celsius - low) / 2.0 { next = celsius + stride }
-      }
+// Returns none unless it gets there, with all the light that's asked for.
+fn Target.repeat(self, lamp: Lamp, lumens: F64) -> Mix? {
+  var celsius = lamp.ambient_celsius, previous: Duties = [0.0; channel_count]
+  for _ in 0..max_rounds {
+    duties = try lowest_power(lamp, celsius, @color, lumens)
+    output = lamp.output(duties, celsius)
+    if not (output.heat <= @max_heat and is_enough(output.light.lumens(), lumens)) { return none }
 
-      previous = trial
-    } else {
-      // The color can be mixed at the ceiling, so look above this temperature.
-      (low, warming) = (celsius, none)
+    next = celsius_for(lamp, output.heat)
+    if next.is_near(celsius, noise * (lamp.max_celsius - lamp.ambient_celsius))
+        and every i in 0..channel_count { duties[i].is_near(previous[i], noise * duties.sum()) } {
+      return Mix { duties, celsius, lumens: output.light.lumens(), limit: none }
     }
 
-    celsius = next else (low + cooling.celsius) / 2.0
+    (celsius, previous) = (next, duties)
   }
 
-  (warming else fail OutOfReach { celsius: low }).blend(cooling).mix(lamp, lumens)
+  none
+}
+
+// Closes in on the best trial whose heat is from `low` to `high`, given one that beats both ends.
+fn Target.climb(self, lamp: Lamp, lumens: F64, start: Trial, low: F64, high: F64) -> Trial {
+  var best = start, step = max(start.heat - low, high - start.heat)
+  for _ in 0..halvings {
+    step /= 2.0
+    for heat in [best.heat - step, best.heat + step] {
+      if not (low < heat < high) { continue }
+      trial = Trial.of(lamp, @color, lumens, heat)
+      if trial.beats(best, lumens) { best = trial }
+    }
+  }
+
+  best
+}
+
+// Of the mixes that hold the lamp at any temperature, finds those that come closest to `lumens`
+// from below, and returns the one that draws the least power.
+fn Target.search(self, lamp: Lamp, lumens: F64) -> Mix? {
+  var trials = @survey[..@survey.partition_point(trial => trial.heat < @max_heat)].map(
+    trial => if trial.lumens <= lumens { trial } else { Trial.of(lamp, @color, lumens, trial.heat) }
+  )
+  trials.push(Trial.of(lamp, @color, lumens, @max_heat))
+
+  var best = Trial { heat: 0.0 }
+  for i, trial in trials {
+    (cooler, hotter) = (trials.get(i - 1) else trial, trials.get(i + 1) else trial)
+    if (i == 0 or trial.beats(cooler, lumens)) and not hotter.beats(trial, lumens) {
+      peak = @climb(lamp, lumens, trial, cooler.heat, hotter.heat)
+      if peak.beats(best, lumens) { best = peak }
+    }
+  }
+
+  if best.is_lit() { best.mix(lamp, lumens) } else { none }
 }
 
 // Returns none if only a warm lamp can mix the color, and this brightness leaves it too cold.
 pub fn Target.settle(self, lamp: Lamp, lumens: F64) -> Mix? {
-  @search(lamp, lumens) catch gap {
-    // A color at the gamut's edge can be out of reach in a band of temperatures. Dim it to below.
-    cooler = try Target.up_to(lamp, @color, gap.celsius)
-    cooler.search(lamp, lumens) catch _ { return none }
-  }
+  @repeat(lamp, lumens) else @search(lamp, lumens)
 }

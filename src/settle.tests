@@ -32,10 +32,14 @@ test "every white settles on the lowest-power mix for its temperature" (
   lamp = Lamp { ..example_lamp(), kelvins_per_watt: 0.1 + F64(resistance) / 8.0 }
   found = checked(lamp, white(kelvin), 0.01 + 10.0 * F64(brightness))
   if found.limit is none {
-    best = lowest_power(lamp, found.celsius, white(kelvin), found.lumens, heat_budget(lamp, 85.0))
-      else panic("it was mixed")
-    expect lamp.output(found.duties, found.celsius).watts
-      <= lamp.output(best, found.celsius).watts * (1.0 + 1e-6)
+    best = lowest_power(lamp, found.celsius, white(kelvin), found.lumens) else panic("it was mixed")
+    (own, rival) = (lamp.output(found.duties, found.celsius), lamp.output(best, found.celsius))
+
+    // A mix that draws less loses only if it's hotter, and the repetition doesn't settle.
+    expect own.watts <= rival.watts * (1.0 + 1e-6)
+      or (rival.heat > own.heat
+        and Target.of(lamp, white(kelvin)) is some(target)
+        and target.repeat(lamp, found.lumens) is none)
   }
 }
 
@@ -101,7 +105,7 @@ test "a color that's always out of reach has no target" {
   expect Target.of(example_lamp(), Color.from_xy(0.05, 0.4) else panic("it's a color")) is none
 }
 
-test "a mix that flips with the temperature settles on a blend" {
+test "a mix that flips with the temperature gives way to the lowest-power one that settles" {
   // Two limes give the same light. Below 50 °C, the one that makes more heat draws less power.
   var lamp = example_lamp()
   var cooler = lamp.channels[2]
@@ -110,7 +114,11 @@ test "a mix that flips with the temperature settles on a blend" {
   lamp.channels[3] = cooler
 
   found = checked(lamp, white(4000), 800.0)
-  expect found.celsius.is_near(50.0, 1e-5) and found.duties[2] > 0.0 and found.duties[3] > 0.0
+  expect found.limit is none and found.duties[2] == 0.0 and found.duties[3] > 0.0
+
+  // A blend of the two would hold the lamp at 50 °C.
+  blend = lowest_power(lamp, 50.0, white(4000), 800.0, 25.0 / 9.0) else panic("it's a white")
+  expect lamp.output(found.duties, found.celsius).watts < lamp.output(blend, 50.0).watts
 }
 
 fn output(x: F64, y: F64, z: F64, watts: F64, heat: F64) -> Output {
@@ -385,7 +393,7 @@ test "a lamp isn't dimmed to below a gap if it gives the light above it" {
 }
 
 // Amber draws less than red at every temperature, but once it has settled it gives at most 476 lm.
-// Red gives 490 lm at 92 °C, on 4.87 W. Some of each gives that at the limit, on 5.62 W.
+// Red and a trace of amber give 490 lm on 4.87 W. More amber gives that at the limit, on 5.62 W.
 test "the lamp isn't run at its limit if a cooler mix gives the same light for less power" {
   channels = [
     Channel {
@@ -425,6 +433,51 @@ test "the lamp isn't run at its limit if a cooler mix gives the same light for l
   }
 
   found = checked(lamp, white(2700), 490.0)
-  expect found.limit is none and found.celsius < 93.0
+  expect found.limit is none and found.celsius.is_near(93.3, 0.1)
   expect lamp.output(found.duties, found.celsius).watts < 4.9
+}
+
+// This color needs a warm lamp, and is brightest at 67 °C. So each of these brightnesses has a
+// second mix, above 70 °C.
+test "of two mixes that give the light, the search takes the one that draws less" {
+  channels = [
+    Channel {
+      name: "blue",
+      cool: output(283.422, 124.690, 1627.490, 5.438, 3.502),
+      hot: output(165.544, 80.627, 959.169, 5.303, 4.146),
+    },
+    Channel {
+      name: "cyan",
+      cool: output(114.989, 385.148, 553.174, 5.792, 4.291),
+      hot: output(46.444, 176.549, 184.792, 5.619, 5.017),
+    },
+    Channel {
+      name: "green",
+      cool: output(65.274, 146.843, 5.431, 1.121, 0.880),
+      hot: output(43.363, 82.319, 1.929, 1.086, 0.954),
+    },
+    Channel {
+      name: "amber",
+      cool: output(739.742, 672.090, 5.053, 5.166, 3.790),
+      hot: output(564.275, 482.541, 2.912, 4.900, 3.867),
+    },
+    Channel {
+      name: "red",
+      cool: output(257.795, 134.318, 0.145, 1.572, 0.797),
+      hot: output(171.325, 87.118, 0.084, 1.572, 1.018),
+    },
+  ]
+  lamp = Lamp {
+    ..example_lamp(),
+    channels,
+    kelvins_per_watt: 29.76,
+    ambient_celsius: 7.06,
+    max_celsius: 89.03,
+    cool_celsius: 27.78,
+    hot_celsius: 89.97,
+  }
+
+  color = Color.from_xy(0.124, 0.3962) else panic("it's a color")
+  found = checked(lamp, color, 103.0 + F64(each(0..25)) / 4.0)
+  expect found.limit is none and found.celsius < 60.0
 }

@@ -270,11 +270,11 @@ def check_curve(lamp, rows, brightnesses, tolerances, seen):
             assert abs(lumens - wanted) < 0.002, row
             settled = lamp.settled_watts(light)
             assert settled is None or watts <= settled * 1.0005, ("settles lower", settled, row)
-            # A fourth channel is partly on only where a hotter mix isn't allowed.
-            has_heat_to_spare = sum(0 < duty < 1 for duty in duties) <= 3
+            # If the repetition doesn't settle, a hotter rival may lose once it has warmed the lamp,
+            # and a cooler one may lose a color that needs a warm lamp. check_search judges those.
             for rival in mixes(lumens, celsius):
                 *_, rival_watts, rival_heat = lamp.output(rival, celsius)
-                if max(rival) <= 1 and (rival_heat <= heat or has_heat_to_spare):
+                if max(rival) <= 1 and (settled is not None or rival_heat <= heat and mixes(1, ambient)):
                     assert watts <= rival_watts * 1.0005, ("could draw less", row)
 
 
