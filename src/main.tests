@@ -106,3 +106,27 @@ test "a lamp that overheats on its lowest levels is off, and has no color" with 
     expect result.stderr == "4000K: dimmed by heat: 100.000 to 200.000 lm\n"
   })
 }
+
+// The white and the brightness of each row.
+fn keys_for(options: Str) -> List<Text> {
+  lines = run_command("{inputs} {options}").stdout.lines()
+  lines[1..].map(line => line.split(',').list()[..2].join(" "))
+}
+
+test "a white or a brightness that's asked for twice has one row" with scenarios {
+  with_example(() => {
+    expect keys_for("--white 2700K --lumens 5..500/3 --lumens 50")
+      == ["2700K 5.000", "2700K 50.000", "2700K 500.000"]
+    expect keys_for("--white 4000K --white 3000K..4000K+1000 --lumens 5")
+      == ["4000K 5.000", "3000K 5.000"]
+  })
+}
+
+test "dim steps get the decimals that tell them apart" with scenarios {
+  with_example(() => {
+    expect keys_for("--white 2700K --lumens 0.01..0.0104/3")
+      == ["2700K 0.0100", "2700K 0.0102", "2700K 0.0104"]
+    expect run_command("{inputs} --white 0.05:0.4 --lumens 0.0002").stderr
+      == "0.05:0.4: unreachable: 0.0002 lm\n"
+  })
+}
