@@ -63,5 +63,6 @@ The spec is a short brief, so these were decided without the owner.
 - A row that would be dimmer than the row before it repeats that row's levels, even if they're
   `off_color`.
 - A row that's limited is never `off_brightness`.
-- Whites are listed in the order given, and brightnesses from the dimmest up, each once.
+- Whites are listed in the order given, and brightnesses from the dimmest up. One that's asked for twice
+  is listed once. `wanted_lumens` has three decimals, or more if it takes more to tell the rows apart.
 - `--out` replaces its file all at once, and can't name an input.

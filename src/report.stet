@@ -12,7 +12,21 @@ const measurement_headings: List<Text> = [
   "instant_shift",
 ]
 
-fn lumens_text(lumens: F64) -> Text { lumens.to_fixed(3) }
+const least_places = 3
+const most_places = 100  // all that to_fixed has
+
+// A row is looked up by its brightness, so that gets enough decimals to tell it from its neighbors,
+// and from 0.
+fn wanted_places(rows: [Row]) -> Int {
+  all_lumens = [0.0] + rows.map(row => row.wanted_lumens)
+  for places in least_places..most_places {
+    if Set.of(all_lumens.map(lumens => lumens.to_fixed(places))).size == all_lumens.size {
+      return places
+    }
+  }
+
+  most_places
+}
 
 fn uv_text(uv: F64?) -> Text { uv?.to_fixed(5) else "" }
 
@@ -26,7 +40,7 @@ fn step_cells(row: Row) -> List<Text> {
   step = row.step else return []
   setting = step.setting
   setting.levels.map(level => "{level}") + [
-    lumens_text(setting.lumens()),
+    setting.lumens().to_fixed(3),
     setting.output.watts.to_fixed(3),
     setting.celsius.to_fixed(2),
     uv_text(setting.color()?.u),
@@ -44,10 +58,11 @@ pub fn lookup_table(lamp: Lamp, sections: [Section], tolerances: Tolerances) -> 
   var writer = csv.Writer.for_programs(',', line_ending: :lf)
   writer.write_row(headings)
   for section in sections {
+    places = wanted_places(section.rows)
     for row in section.rows {
       var cells: List<Text> = [
         section.white,
-        lumens_text(row.wanted_lumens),
+        row.wanted_lumens.to_fixed(places),
         status(row, tolerances),
       ]
       cells += step_cells(row)
@@ -61,7 +76,7 @@ pub fn lookup_table(lamp: Lamp, sections: [Section], tolerances: Tolerances) -> 
 
 // Describes each run of neighboring rows that have the flag, as in "2.000 to 8.434 lm". A jump
 // starts at the step before the row that has its flag.
-fn stretches(rows: [Row], flag: Flag, tolerances: Tolerances) -> List<Text> {
+fn stretches(rows: [Row], places: Int, flag: Flag, tolerances: Tolerances) -> List<Text> {
   var found = List<Text>(), previous_lit: F64? = none
   for run in rows.chunks_by(row => row.has(flag, tolerances)) {
     if run[0].has(flag, tolerances) {
@@ -72,8 +87,8 @@ fn stretches(rows: [Row], flag: Flag, tolerances: Tolerances) -> List<Text> {
       }
 
       last = run[run.size - 1].wanted_lumens
-      start = if first == last { "" } else { "{lumens_text(first)} to " }
-      found.push("{start}{lumens_text(last)} lm")
+      start = if first == last { "" } else { "{first.to_fixed(places)} to " }
+      found.push("{start}{last.to_fixed(places)} lm")
     }
 
     previous_lit = run.last_where(row => row.step is not none)?.wanted_lumens else previous_lit
@@ -95,10 +110,11 @@ table describe(flag: Flag) -> Str {
 pub fn summary(sections: [Section], tolerances: Tolerances) -> Text {
   var text = ""
   for section in sections {
+    places = wanted_places(section.rows)
     for flag in Flag.all {
-      places = stretches(section.rows, flag, tolerances)
-      if not places.is_empty() {
-        text.add("{section.white}: {describe(flag)}: {places.join(", ")}\n")
+      found = stretches(section.rows, places, flag, tolerances)
+      if not found.is_empty() {
+        text.add("{section.white}: {describe(flag)}: {found.join(", ")}\n")
       }
     }
   }

@@ -34,12 +34,16 @@ fn parse_white(text: Str, observer: Observer) -> List<White>? {
   })
 }
 
-// Returns the whites in the order given.
+// Returns the whites in the order given, each once.
 pub fn whites(texts: [Text], observer: Observer) -> List<White> {
-  texts.flat_map(text => parse_white(text, observer) else fail Problem {
+  var all_whites = texts.flat_map(text => parse_white(text, observer) else fail Problem {
     message: "--white {text}: expected a temperature (2700K), a range whose steps land on its end "
       + "(2700K..6500K+100), or an x:y color (0.3127:0.3290)",
   })
+
+  var names = Set<Text>()
+  all_whites.retain(white => names.add(white.name))
+  all_whites
 }
 
 fn parse_lumens(text: Str) -> F64? {
@@ -75,6 +79,13 @@ pub fn brightnesses(texts: [Text]) -> List<F64> {
   })
 
   all_lumens.sort()
-  all_lumens.dedup()
-  all_lumens
+
+  // The middle of 5..500/3 is 50 only to within floating-point rounding.
+  var distinct_lumens = List<F64>()
+  for lumens in all_lumens {
+    if distinct_lumens.last() is some(last) and lumens <= last * (1.0 + 1e-12) { continue }
+    distinct_lumens.push(lumens)
+  }
+
+  distinct_lumens
 }
