@@ -174,6 +174,12 @@ class Lamp:
         outputs = [self.output(duties, celsius) for duties in corners(columns, [0, 0, heat])]
         return [(lumens, watts) for _, lumens, _, watts, _ in outputs]
 
+    def survey(self, one_lumen):
+        """The steady mixes at each of 24 temperatures, if it has any."""
+        ambient, limit = self.spec["ambient_celsius"], self.spec["max_celsius"]
+        temperatures = [ambient + (limit - ambient) * i / 24 for i in range(1, 25)]
+        return [mixes for celsius in temperatures if (mixes := self.steady_mixes(one_lumen, celsius))]
+
     def run(self, *options):
         """The table's rows, once the summary has been checked against them."""
         files = [f"--{name}={self.folder / name}.csv" for name in ("cool", "hot", "observer")]
@@ -184,6 +190,14 @@ class Lamp:
         rows = list(csv.DictReader(io.StringIO(done.stdout)))
         assert done.stderr.splitlines() == list(summary(rows)), done.stderr
         return rows
+
+
+def least_watts(survey, lumens):
+    """The least power that gives this light at any of a survey's temperatures."""
+    return min((low_watts + (high_watts - low_watts) * (lumens - low) / (high - low)
+                for mixes in survey
+                for (low, low_watts), (high, high_watts) in itertools.permutations(mixes, 2)
+                if low <= lumens < high), default=math.inf)
 
 
 def summary(rows):
@@ -225,7 +239,7 @@ def check_curve(lamp, rows, brightnesses, tolerances, seen):
         assert all(0 <= int(cell) <= top for cell in cells), row
         duties = [int(cell) / top for cell in cells]
         celsius = lamp.warm_up(duties)
-        *light, watts, heat = lamp.output(duties, celsius)
+        *light, watts, _ = lamp.output(duties, celsius)
         color, lumens = uv(*light), light[1]
         error = math.dist(color, white)
         assert celsius <= limit + 1e-9, row
@@ -269,13 +283,13 @@ def check_curve(lamp, rows, brightnesses, tolerances, seen):
         else:
             assert abs(lumens - wanted) < 0.002, row
             settled = lamp.settled_watts(light)
-            assert settled is None or watts <= settled * 1.0005, ("settles lower", settled, row)
-            # If the repetition doesn't settle, a hotter rival may lose once it has warmed the lamp,
-            # and a cooler one may lose a color that needs a warm lamp. check_search judges those.
+            if settled is None:
+                assert watts <= least_watts(lamp.survey(one_lumen), lumens) * 1.0005, ("wasteful", row)
+                continue
+            assert watts <= settled * 1.0005, ("settles lower", settled, row)
             for rival in mixes(lumens, celsius):
-                *_, rival_watts, rival_heat = lamp.output(rival, celsius)
-                if max(rival) <= 1 and (settled is not None or rival_heat <= heat and mixes(1, ambient)):
-                    assert watts <= rival_watts * 1.0005, ("could draw less", row)
+                if max(rival) <= 1:
+                    assert watts <= lamp.output(rival, celsius)[3] * 1.0005, ("could draw less", row)
 
 
 def best_rounding(lamp, exact_levels, lumens, white, tolerances):
@@ -447,8 +461,7 @@ def check_search(lamp, rng):
 
     for white in whites:
         one_lumen = lamp.white(white)
-        temperatures = [ambient + (limit - ambient) * i / 24 for i in range(1, 25)]
-        steady = [mixes for celsius in temperatures if (mixes := lamp.steady_mixes(one_lumen, celsius))]
+        steady = lamp.survey(one_lumen)
         top = max((max(mixes)[0] for mixes in steady), default=500)
         brightnesses = sorted({round(top * share, 2) for share in
                                (0.1, 0.3, 0.5, 0.6, 0.7, 0.8, 0.85, 0.9, 0.93, 0.96, 0.98, 0.995, 2)})
@@ -462,14 +475,10 @@ def check_search(lamp, rng):
 
             found = lamp.setting(lamp.levels(row), uv(*one_lumen))
             assert found.is_cool and found.error < 1e-5 and found.lumens < wanted + 0.002, row
-            rivals = [low_watts + (high_watts - low_watts) * (wanted - low) / (high - low)
-                      for mixes in steady
-                      for (low, low_watts), (high, high_watts) in itertools.permutations(mixes, 2)
-                      if low <= wanted < high]
-            if rivals and float(row["watts"]) > min(rivals) + 0.001:
+            if float(row["watts"]) > least_watts(steady, wanted) + 0.001:
                 # Only the spec's repetition may pass over a mix that draws less.
                 settled = lamp.settled_watts([wanted * value for value in one_lumen])
-                assert settled and abs(float(row["watts"]) - settled) < 0.001, (min(rivals), row)
+                assert settled and abs(float(row["watts"]) - settled) < 0.001, ("wasteful", row)
 
 
 def main():
