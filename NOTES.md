@@ -16,9 +16,17 @@ The spec is a short brief, so these were decided without the owner.
   alternative is to compare every mix at its own temperature, as is done when the repetition fails.
 - **How much light may color cost at the heat limit?** The spec puts color first and gives no bound, so
   there's none but the row before. With 8 bits it's usually a few percent, but a `--max-error` that
-  the driver can seldom meet can cost much more.
+  the driver can seldom meet costs more: 0.00002 cost 43% in a trial. The alternative is a bound, past
+  which the row is `off_color`.
 - **Which gives way, rule 3 or rule 6?** If the row before is `off_color` from rounding, and only levels
   dimmer than it keep the color, a `heat_limited` row stays `off_color`, so that the light never falls.
+  The alternative is to dim the row before as well. With 8 bits, it happened to none of 1,956 random
+  whites at the default `--max-error`, and to 7 at 0.001.
+- **Should a file that stops short be refused?** A spectrum or an observer is taken to be zero past its
+  last wavelength, since instruments cover different ranges. So an observer that's cut off at 600 nm
+  gives a wrong table whose rows say `ok`. The alternative is to require a range, such as 400 to 700 nm.
+- **Should the observer's header be read?** Its columns go by position, so one that's headed `nm,y,x,z`
+  gives a wrong table too. The alternative is to refuse a header that names them in another order.
 - **How large is a visible jump?** The default is 0.002 in CIE 1976 u′v′, and an option changes it.
 
 ## Rules that must always hold

@@ -1,9 +1,9 @@
 # Lamp Channel Mixer
 
 `lampmix` makes lookup tables for a lamp with five colors of LED. For each white and brightness, it
-finds the lowest-power mix, recomputes the lamp's temperature, and repeats until both settle. It
-rounds the mix to whole drive levels, measures the color that those give, and shows where a dimming
-step would cause a visible color jump.
+finds the lowest-power mix, recomputes the lamp's temperature, and repeats until both settle. If they
+don't, it searches every temperature that's allowed. It rounds the mix to whole drive levels, measures
+the color that those give, and shows where a dimming step would cause a visible color jump.
 
 ## Running it
 `stet build` writes the program to tmp/main. This tries it on the lamp in example/:
@@ -48,8 +48,8 @@ up or down, while the housing is still at its old temperature. More steps reduce
 
 | Status | Meaning |
 |-|-|
-| `unreachable` | The channels can't mix this color. The rest of the row is empty |
-| `heat_limited` | The lamp was dimmed because of heat, and kept its color as far as whole levels allow |
+| `unreachable` | The channels can't mix this color, at this brightness or any lower one. The rest of the row is empty |
+| `heat_limited` | The lamp was dimmed because of heat. It keeps its color, unless the row is also `off_color` |
 | `drive_limited` | The lamp was dimmed because a channel is at full drive |
 | `off_color` | Whole levels leave an error above `--max-error` |
 | `off_brightness` | Whole levels miss the brightness by more than `--max-lumens-error` |
@@ -82,7 +82,7 @@ Only tested:
 - The model's physics, the color of a black body, and distances between colors.
 - The search: that it finds a mix where there is one, and that the mix has the color, settles, draws
   the least power, and is as bright as heat and the driver allow. A search that found nothing would
-  pass the proofs.
+  pass the proofs. So would one that called a `heat_limited` row `drive_limited`.
 - What happens when a rounding overheats the lamp or misses the color at the heat limit: that little
   light is lost, and that dimmer levels which keep the color are found.
 - All reading and writing, including the summary.
@@ -90,4 +90,5 @@ Only tested:
 test/model.py compares the built program with a separate, plain model on random lamps. They have whites
 in kelvins and x:y, varied tolerances, and different wavelengths in each file. Each is run with a 32-bit
 driver, which shows the exact mixes, and with a coarser one. From 8 to 16 bits, its levels are compared
-with a plain choice among the roundings of those mixes.
+with a plain choice among the roundings of those mixes. In small housings, and for colors at the gamut's
+edge, its rows are also compared with every mix that holds the lamp at one of 24 temperatures.
