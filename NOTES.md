@@ -3,38 +3,20 @@
 ## Open questions
 The spec is a short brief, so these were decided without the owner.
 
-- **Is the driver linear?** Light and power are taken to be proportional to the drive level, as with
-  pulse-width dimming, and its range to be 0 to `max_level`. A driver that dims by current, or has a
-  shortest pulse, would need more data than the spec gives.
-- **Do all five colors share one temperature?** The spec gives one thermal resistance, so they do.
-- **What happens between and beyond the two measured temperatures?** Spectra and power follow a
-  straight line through the two measurements.
-- **Does color rendering matter?** The spec asks only for the lowest power, which usually lights three
-  of the five colors. Such a white may render objects poorly, and nothing reports that.
-- **Lowest power at what temperature?** As the spec says, mixes are compared at the temperature where the
-  repetition settles. A mix that loses there can run cooler and so draw less, by up to 9% in trials. The
-  alternative is to compare every mix at its own temperature, as is done when the repetition fails.
-- **How much light may color cost at the heat limit?** The spec puts color first and gives no bound, so
-  there's none but the row before. With 8 bits it's usually a few percent, but a `--max-error` that
-  the driver can seldom meet costs more: 0.00002 cost 43% in a trial. The alternative is a bound, past
-  which the row is `off_color`.
-- **Which gives way, rule 3 or rule 6?** If the row before is `off_color` from rounding, and only levels
-  dimmer than it keep the color, a `heat_limited` row stays `off_color`, so that the light never falls.
-  The alternative is to dim the row before as well. With 8 bits, it happened to none of 1,956 random
-  whites at the default `--max-error`, and to 7 at 0.001.
 - **Should a file that stops short be refused?** A spectrum or an observer is taken to be zero past its
   last wavelength, since instruments cover different ranges. So an observer that's cut off at 600 nm
   gives a wrong table whose rows say `ok`. The alternative is to require a range, such as 400 to 700 nm.
 - **Should the observer's header be read?** Its columns go by position, so one that's headed `nm,y,x,z`
   gives a wrong table too. The alternative is to refuse a header that names them in another order.
-- **How large is a visible jump?** The default is 0.002 in CIE 1976 u′v′, and an option changes it.
 
 ## Rules that must always hold
 1. Every drive level is a whole number that the driver accepts.
 2. The color error, brightness and temperature in a row are those of its whole-number levels, once the
    lamp has warmed up on them.
 3. No setting runs the lamp above its temperature limit. When heat is the limit, the lamp gets dimmer
-   and keeps its color.
+   and keeps its color, if any levels that are tried keep it. The exception is where that clashes with
+   rule 6: if only levels dimmer than the row before keep the color, the light doesn't fall, and the
+   row is flagged `off_color`.
 4. A color that the channels can't mix is marked unreachable, and gets no levels.
 5. Before rounding, a row has the mix that the spec's repetition settles on from cold, so no other gives
    the same light for less power at that temperature. If the repetition overheats the lamp, falls short,
@@ -44,6 +26,13 @@ The spec is a short brief, so these were decided without the owner.
 7. Every dimming step with a visible color jump is marked, and no other is.
 
 ## Other rules
+- The driver is linear: light and power are proportional to the level, from 0 to `max_level`.
+- All five channels share one temperature.
+- Spectra and power follow a straight line through the two measurements, between them and beyond.
+- Power alone chooses the mix, and color rendering isn't judged.
+- Mixes are compared at the temperature where the spec's repetition settles, even if one that loses
+  there would run cooler and draw less.
+- A visible jump is 0.002 in CIE 1976 u′v′ by default.
 - Heat is the electrical power less the radiated power, which is the area under the spectrum.
 - A spectrum is straight between its wavelengths, and zero outside them. Its light is added up by the
   trapezoid rule, at both its own wavelengths and the observer's.
@@ -64,6 +53,7 @@ The spec is a short brief, so these were decided without the owner.
   down by the same share instead.
 - If even the lowest levels that show the color overheat the lamp, it's off, and `heat_limited`.
   Otherwise it's always lit, even if that's brighter than was asked.
+- At the heat limit, color may cost any amount of light, down to that of the row before.
 - If a `heat_limited` row would be `off_color`, up to 32 ever dimmer brightnesses are tried, and last
   the levels of the row before. Each try includes other mixes, which may light more channels and draw a
   little more. It takes the brightest levels of the first try that keeps the color, and if none does,
