@@ -69,6 +69,46 @@ test "a mistake in a file is reported with the file's name" with scenarios {
   })
 }
 
+// A sheet's header, and its rows from `first` to `last` nanometers.
+fn rows_between(sheet: [u8], first: Int, last: Int) -> Text {
+  text = sheet.utf8_lossy()
+  text.lines()
+    .filter(line => not (line.cut(',').0.to_int() is some(nm) and (nm < first or nm > last)))
+    .join("\n")
+}
+
+// The request is refused with this message, whether it's printed or saved.
+fn expect_refusal(options: Str, message: Str) {
+  write_file("table.csv", "old")
+  expect run_command("{inputs} {options}") == refused(message)
+  expect run_command("{inputs} {options} --out table.csv") == refused(message)
+  expect read_file("table.csv") == "old"
+}
+
+test "a file that stops short is refused" with scenarios {
+  (name, sheet, first, last) = each(
+    ("observer.csv", samples.observer_csv, 380, 600),
+    ("observer.csv", samples.observer_csv, 380, 500),
+    ("hot.csv", samples.hot_csv, 400, 630),
+    ("cool.csv", samples.cool_csv, 450, 720),
+  )
+  with_example(() => {
+    write_file(name, rows_between(sheet, first, last))
+    expect_refusal(
+      "--white 2700K --lumens 800",
+      "{name}: the wavelengths run from {first} to {last} nm, but must cover 400 to 700 nm",
+    )
+  })
+}
+
+test "an observer from just 400 to 700 nm is enough" with scenarios {
+  with_example(() => {
+    write_file("observer.csv", rows_between(samples.observer_csv, 400, 700))
+    expect run_command("{inputs} --white 2700K --lumens 800").stdout.lines()[1..]
+      == ["2700K,800.000,ok,680,0,599,0,88,800.988,6.411,60.38,0.26194,0.52746,0.00005,,"]
+  })
+}
+
 test "a wrong command line exits with 2, and prints no table" with scenarios {
   with_example(() => {
     for options in ["--lumens 5", "--white 4000K", "--white 4000K --lumens 5 --max-jump 0"] {
