@@ -66,6 +66,11 @@ fn check_channels(lamp: Lamp, celsius: F64) {
 pub fn LampFile.lamp(self, observer: Observer, cool: [Curve], hot: [Curve]) -> Lamp {
   require cool.size == channel_count, hot.size == channel_count
 
+  // Every table comes from a lamp, so this keeps a damaged file out of all of them.
+  proved require observer.covers_visible_light()
+  proved require every spectrum in cool { spectrum.covers_visible_light() }
+  proved require every spectrum in hot { spectrum.covers_visible_light() }
+
   lamp = Lamp {
     channels: per_channel(i => Channel {
       name: @channels[i].name,

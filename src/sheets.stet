@@ -58,6 +58,8 @@ fn read_sheet(text: Str) -> Sheet {
 
 // The columns go by position, since the CIE publishes its tables without a header.
 pub fn read_observer(text: Str) -> Observer {
+  claim if succeeds { result.covers_visible_light() }
+
   sheet = read_sheet(text)
   [x, y, z] = sheet.columns
     else fail Problem { message: "expected four columns: the wavelength, x, y and z" }
@@ -73,6 +75,10 @@ pub fn read_observer(text: Str) -> Observer {
 
 // Returns the spectrum under each of the names, in the order of `names`.
 pub fn read_spectra(text: Str, names: [Text]) -> List<Curve> {
+  claim if succeeds {
+    every spectrum in result { spectrum.covers_visible_light() }
+  }
+
   sheet = read_sheet(text)
   names.map(name => {
     index = sheet.headings.find(name) else fail Problem { message: "no column is named {name}" }

@@ -6,6 +6,11 @@ fn refusal(text: Str) -> Text {
   "accepted"
 }
 
+fn observer_refusal(text: Str) -> Text {
+  _ = read_observer(text) catch problem { return problem.message }
+  "accepted"
+}
+
 test "black bodies have their published colors" {
   (kelvin, x, y) =
     each((2856.0, 0.4476, 0.4074), (4000.0, 0.3805, 0.3768), (6500.0, 0.3135, 0.3237))
@@ -46,4 +51,18 @@ test "a mistake in a sheet is named" {
   expect refusal("nm,red\n0,1\n400,1\n") == "line 2: wavelengths must be above 0, and rising"
   expect refusal("nm,rod\n400,1\n410,1\n") == "no column is named red"
   expect refusal("nm,red,red\n400,1,1\n410,1,1\n") == "more than one column is named red"
+}
+
+test "a sheet is accepted exactly when it covers 400 to 700 nm" {
+  first = each(1.0, 399.99, 400.0, 400.01, 440.0)
+  last = each(610.0, 699.99, 700.0, 700.01, 2500.0)
+  rows = "{first},0,0,0\n450,0,0,1\n550,0,1,0\n600,1,0,0\n{last},0,0,0\n"
+  expected = if first <= 400.0 and last >= 700.0 {
+    "accepted"
+  } else {
+    "the wavelengths run from {first} to {last} nm, but must cover 400 to 700 nm"
+  }
+
+  expect refusal("nm,red,green,blue\n{rows}") == expected
+  expect observer_refusal(each("", "nm,x,y,z\n") + rows) == expected
 }

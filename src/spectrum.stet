@@ -65,3 +65,12 @@ pub fn Observer.black_body(self, kelvin: F64) -> Color? {
 
   @see(Curve { samples }).color()
 }
+
+// The curve was measured from 400 nm or less to 700 nm or more.
+pub spec fn Curve.covers_visible_light(self) -> Bool {
+  @samples[0].nanometers <= 400.0 and @samples[@samples.size - 1].nanometers >= 700.0
+}
+
+pub spec fn Observer.covers_visible_light(self) -> Bool {
+  @x.covers_visible_light() and @y.covers_visible_light() and @z.covers_visible_light()
+}
