@@ -3,9 +3,6 @@
 ## Open questions
 The spec is a short brief, so these were decided without the owner.
 
-- **Should a file that stops short be refused?** A spectrum or an observer is taken to be zero past its
-  last wavelength, since instruments cover different ranges. So an observer that's cut off at 600 nm
-  gives a wrong table whose rows say `ok`. The alternative is to require a range, such as 400 to 700 nm.
 - **Should the observer's header be read?** Its columns go by position, so one that's headed `nm,y,x,z`
   gives a wrong table too. The alternative is to refuse a header that names them in another order.
 
@@ -24,6 +21,7 @@ The spec is a short brief, so these were decided without the owner.
    at any temperature that's allowed, and of those the one that draws the least.
 6. Asking for more light never gives less.
 7. Every dimming step with a visible color jump is marked, and no other is.
+8. No table comes from an observer or a spectra file that doesn't cover 400 to 700 nm.
 
 ## Other rules
 - The driver is linear: light and power are proportional to the level, from 0 to `max_level`.

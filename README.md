@@ -35,6 +35,9 @@ and with 3 if the table couldn't be written.
 | `--max-lumens-error` | A percentage, by default 5 |
 
 The CSV files are UTF-8, may use semicolons and decimal commas, and needn't share their wavelengths.
+Each has to start at 400 nm or less and end at 700 nm or more, or it's refused. Light past a file's ends
+counts as none, so measure further if a channel gives light there.
+
 The example's spectra are made up, and its observer is a coarse 10 nm table of CIE 1931, so use your
 own for real work.
 

@@ -3,6 +3,10 @@ import csv
 import ./problem { Problem }
 import ./spectrum { Curve, Observer, Sample }
 
+// Light past a file's ends counts as none, so a file has to cover at least this range.
+const first_needed_nm = 400.0
+const last_needed_nm = 700.0
+
 // `columns` and `headings` leave out the wavelength. There are no headings if the first row is
 // data.
 type Sheet { headings: List<Text>, columns: List<Curve> }
@@ -25,7 +29,21 @@ fn parse_number(cell: Str, separator: csv.Separator) -> F64? {
 
 fn Line.problem(self, message: Str) -> Problem { Problem { message: "line {@number}: {message}" } }
 
+fn check_range(curve: Curve) {
+  (first, last) = (curve.samples[0].nanometers, curve.samples[curve.samples.size - 1].nanometers)
+  if not (first <= first_needed_nm and last >= last_needed_nm) {
+    fail Problem {
+      message: "the wavelengths run from {first} to {last} nm, but must cover "
+        + "{first_needed_nm} to {last_needed_nm} nm",
+    }
+  }
+}
+
 fn read_sheet(text: Str) -> Sheet {
+  claim if succeeds {
+    every curve in result.columns { curve.covers_visible_light() }
+  }
+
   separator = csv.guess_separator(text)
   lines = read_lines(text, separator) catch e { fail Problem { message: "{e}" } }
   first = lines.first() else fail Problem { message: "the file is empty" }
@@ -50,10 +68,9 @@ fn read_sheet(text: Str) -> Sheet {
     for i, value in numbers[1..] { columns[i].push(Sample { nanometers, value }) }
   }
 
-  Sheet {
-    headings: if has_header { copy first.cells[1..] } else { [] },
-    columns: columns.map(samples => Curve { samples }),
-  }
+  curves = columns.map(samples => Curve { samples })
+  for curve in curves { check_range(curve) }
+  Sheet { headings: if has_header { copy first.cells[1..] } else { [] }, columns: curves }
 }
 
 // The columns go by position, since the CIE publishes its tables without a header.

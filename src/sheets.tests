@@ -19,25 +19,25 @@ test "black bodies have their published colors" {
 }
 
 test "spectra are found by name" {
-  spectra = read_spectra("nm, blue, spare, red\n400,1,9,2\n410,3,9,4\n", ["red", "blue"])
-  expect spectra.map(curve => curve.area()) == [30.0, 20.0]
+  spectra = read_spectra("nm, blue, spare, red\n400,1,9,2\n700,3,9,4\n", ["red", "blue"])
+  expect spectra.map(curve => curve.area()) == [900.0, 600.0]
 }
 
 test "a Swedish spreadsheet's file is read" {
-  spectra = read_spectra("\u{feff}våglängd;röd\r\n400,5;0,25\r\n402,5;7,5E-1\r\n", ["röd"])
-  expect spectra[0].area() == 1.0
+  spectra = read_spectra("\u{feff}våglängd;röd\r\n399,5;0,25\r\n701,5;7,5E-1\r\n", ["röd"])
+  expect spectra[0].area() == 151.0
 }
 
 test "an observer needs no header" {
-  expect read_observer("\u{feff}500,0,1,0\n600,0,1,0\n").y.area() == 100.0
+  expect read_observer("\u{feff}400,0,1,0\n700,0,1,0\n").y.area() == 300.0
 }
 
 test "an observer of the wrong shape or scale is refused" {
-  expect read_observer("500,0,1\n600,0,1\n") fails Problem {
+  expect read_observer("400,0,1\n700,0,1\n") fails Problem {
     message: "expected four columns: the wavelength, x, y and z",
   }
 
-  expect read_observer("500,0,100,0\n600,0,1,0\n") fails Problem {
+  expect read_observer("400,0,100,0\n700,0,1,0\n") fails Problem {
     message: "the y column must peak near 1, but peaks at 100",
   }
 }
@@ -49,8 +49,8 @@ test "a mistake in a sheet is named" {
   expect refusal("nm,red\n400,1\n410,nan\n") == "line 3: \"nan\" isn't a number"
   expect refusal("nm,red\n400,1\n400,1\n") == "line 3: wavelengths must be above 0, and rising"
   expect refusal("nm,red\n0,1\n400,1\n") == "line 2: wavelengths must be above 0, and rising"
-  expect refusal("nm,rod\n400,1\n410,1\n") == "no column is named red"
-  expect refusal("nm,red,red\n400,1,1\n410,1,1\n") == "more than one column is named red"
+  expect refusal("nm,rod\n400,1\n700,1\n") == "no column is named red"
+  expect refusal("nm,red,red\n400,1,1\n700,1,1\n") == "more than one column is named red"
 }
 
 test "a sheet is accepted exactly when it covers 400 to 700 nm" {

@@ -371,10 +371,10 @@ def check_rounding(lamp, rows, fine_lamp, fine_rows, brightnesses, tolerances, s
 
 
 def random_wavelengths(rng, start, end):
-    """An even grid such as an instrument gives, or an uneven one."""
+    """An even grid such as an instrument gives, or an uneven one. It reaches at least to `end`."""
     step, found = rng.choice([1, 2.5, 5, 10, 3.37, None]), [start]
-    while (nm := found[-1] + (step or rng.uniform(0.5, 9))) <= end:
-        found.append(nm)
+    while found[-1] < end:
+        found.append(found[-1] + (step or rng.uniform(0.5, 9)))
     return found
 
 
@@ -394,7 +394,7 @@ def random_lamp(rng):
     folder.mkdir(exist_ok=True)
     eye = read_curves(EXAMPLE / "observer.csv")
     write_sheet(folder / "observer.csv",
-                random_wavelengths(rng, rng.choice([380, 400]), rng.choice([700, 780])),
+                random_wavelengths(rng, rng.choice([380, 400]), rng.choice([700, 770])),
                 [(axis, lambda nm, axis=axis: value_at(eye[axis], nm)) for axis in "xyz"])
 
     sheets, channels = {"cool": [], "hot": []}, []
@@ -405,7 +405,7 @@ def random_lamp(rng):
             sheets[state].append((f"c{i}", bell(peak + shift, width, kept * height)))
         channels.append(dict(name=f"c{i}", cool_watts=watts, hot_watts=watts * rng.uniform(0.92, 1)))
     for state, columns in sheets.items():
-        wavelengths = random_wavelengths(rng, rng.uniform(350, 420), rng.uniform(690, 830))
+        wavelengths = random_wavelengths(rng, rng.uniform(350, 400), rng.uniform(700, 830))
         write_sheet(folder / f"{state}.csv", wavelengths, rng.sample(columns, 5))
     (folder / "lamp.json").write_text(json.dumps(dict(
         kelvins_per_watt=rng.choice([0.5, 3, 8, 20]), ambient_celsius=rng.uniform(-10, 40),
