@@ -109,6 +109,22 @@ test "an observer from just 400 to 700 nm is enough" with scenarios {
   })
 }
 
+test "an observer whose columns are out of order is refused" with scenarios {
+  swapped = samples.observer_csv.utf8_lossy().lines().map(line => {
+    [nm, x, y, z] = line.split(',').list() else panic("it has four columns")
+    "{nm},{y},{x},{z}\n"
+  })
+
+  with_example(() => {
+    write_file("observer.csv", swapped[each(0, 1)..].join(""))
+    expect_refusal(
+      "--white 2700K --lumens 800",
+      "observer.csv: expected the columns in the order nm, x, y, z, where z peaks at a shorter "
+        + "wavelength than y, and y than x, but x peaks at 550 nm, y at 600 nm and z at 450 nm",
+    )
+  })
+}
+
 test "a wrong command line exits with 2, and prints no table" with scenarios {
   with_example(() => {
     for options in ["--lumens 5", "--white 4000K", "--white 4000K --lumens 5 --max-jump 0"] {
