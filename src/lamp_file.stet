@@ -67,7 +67,7 @@ pub fn LampFile.lamp(self, observer: Observer, cool: [Curve], hot: [Curve]) -> L
   require cool.size == channel_count, hot.size == channel_count
 
   // Every table comes from a lamp, so this keeps a damaged file out of all of them.
-  proved require observer.covers_visible_light()
+  proved require observer.covers_visible_light() and observer.has_peaks_in_order()
   proved require every spectrum in cool { spectrum.covers_visible_light() }
   proved require every spectrum in hot { spectrum.covers_visible_light() }
 

@@ -47,7 +47,7 @@ fn load<T: Owned>(file: cli.File, parse: fn(Str) -> T fails Problem) -> T {
 }
 
 fn load_lamp(options: Options, observer: Observer) -> Lamp {
-  proved require observer.covers_visible_light()
+  proved require observer.covers_visible_light() and observer.has_peaks_in_order()
 
   description = load(options.lamp, text => lamp_file.parse(text))
   cool = load(options.cool, text => sheets.read_spectra(text, description.names()))

@@ -75,7 +75,9 @@ fn read_sheet(text: Str) -> Sheet {
 
 // The columns go by position, since the CIE publishes its tables without a header.
 pub fn read_observer(text: Str) -> Observer {
-  claim if succeeds { result.covers_visible_light() }
+  claim if succeeds {
+    result.covers_visible_light() and result.has_peaks_in_order()
+  }
 
   sheet = read_sheet(text)
   [x, y, z] = sheet.columns

@@ -66,3 +66,27 @@ test "a sheet is accepted exactly when it covers 400 to 700 nm" {
   expect refusal("nm,red,green,blue\n{rows}") == expected
   expect observer_refusal(each("", "nm,x,y,z\n") + rows) == expected
 }
+
+// Each column is 1 in the rows that its bits name, so most have their highest value more than once.
+test "an observer is accepted exactly when z peaks first, then y, and then x" {
+  header = each("", "nm,x,y,z\n", "nm,z,y,x\n")
+  (x, y, z) = (each(1..16), each(1..16), each(1..16))
+  rows = [0, 1, 2, 3].map(i => "{400 + 100 * i},{(x >> i) & 1},{(y >> i) & 1},{(z >> i) & 1}\n")
+  said = observer_refusal(header + rows.join(""))
+  if z.trailing_zeros() < y.trailing_zeros() < x.trailing_zeros() {
+    expect said == "accepted"
+  } else {
+    expect said.starts_with("expected the columns in the order nm, x, y, z")
+  }
+}
+
+// With z in the place of y, the scale is wrong too, but that isn't the mistake.
+test "the example's observer is refused for its order in every other one" {
+  (a, b, c) = each((1, 3, 2), (2, 1, 3), (2, 3, 1), (3, 1, 2), (3, 2, 1))
+  rows = samples.observer_csv.utf8_lossy().lines().map(line => {
+    cells = line.split(',').list()
+    "{cells[0]},{cells[a]},{cells[b]},{cells[c]}\n"
+  })
+
+  expect observer_refusal(rows.join("")).starts_with("expected the columns in the order")
+}

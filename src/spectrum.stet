@@ -74,3 +74,22 @@ pub spec fn Curve.covers_visible_light(self) -> Bool {
 pub spec fn Observer.covers_visible_light(self) -> Bool {
   @x.covers_visible_light() and @y.covers_visible_light() and @z.covers_visible_light()
 }
+
+// This is the first sample that has the curve's highest value.
+spec fn Curve.peaks_at(self, at: Int) -> Bool {
+  every i, sample in @samples {
+    if i < at { sample.value < @samples[at].value } else { sample.value <= @samples[at].value }
+  }
+}
+
+spec fn Curve.peaks_before(self, other: Curve) -> Bool {
+  every i, own in @samples {
+    every j, theirs in other.samples {
+      if @peaks_at(i) and other.peaks_at(j) { own.nanometers < theirs.nanometers }
+    }
+  }
+}
+
+pub spec fn Observer.has_peaks_in_order(self) -> Bool {
+  @z.peaks_before(@y) and @y.peaks_before(@x)
+}
