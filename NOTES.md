@@ -1,11 +1,5 @@
 # Notes
 
-## Open questions
-The spec is a short brief, so these were decided without the owner.
-
-- **Should the observer's header be read?** Its columns go by position, so one that's headed `nm,y,x,z`
-  gives a wrong table too. The alternative is to refuse a header that names them in another order.
-
 ## Rules that must always hold
 1. Every drive level is a whole number that the driver accepts.
 2. The color error, brightness and temperature in a row are those of its whole-number levels, once the
@@ -21,7 +15,8 @@ The spec is a short brief, so these were decided without the owner.
    at any temperature that's allowed, and of those the one that draws the least.
 6. Asking for more light never gives less.
 7. Every dimming step with a visible color jump is marked, and no other is.
-8. No table comes from an observer or a spectra file that doesn't cover 400 to 700 nm.
+8. No table comes from an observer or a spectra file that doesn't cover 400 to 700 nm, or from an
+   observer whose peaks are out of order: z̄'s has to come before ȳ's, and ȳ's before x̄'s.
 
 ## Other rules
 - The driver is linear: light and power are proportional to the level, from 0 to `max_level`.
@@ -36,6 +31,7 @@ The spec is a short brief, so these were decided without the owner.
   trapezoid rule, at both its own wavelengths and the observer's.
 - A lamp is refused if a channel gives no light, or radiates all that it draws, at a measured
   temperature or anywhere from ambient to the limit. So is an observer whose ȳ doesn't peak near 1.
+- Where the highest value in an observer's column repeats, the first is its peak.
 - A white in kelvins is always a black body. Give a daylight white, such as D65, as x:y.
 - A color just outside the gamut is unreachable, even if it's within `--max-error` of the edge.
 - A color that only a warm lamp can mix is unreachable at the brightnesses where no mix is warm enough.

@@ -28,7 +28,7 @@ and with 3 if the table couldn't be written.
 |-|-|
 | `--lamp` | JSON like example/lamp.json: the housing's thermal resistance, the ambient temperature, the highest that's allowed, the two at which the spectra were measured, the driver's highest level, and each channel's name and electrical watts at full drive |
 | `--cool`, `--hot` | CSV with the wavelength in nm, and then a column under each channel's name, in W/nm at full drive |
-| `--observer` | CSV with the wavelength in nm, x̄, ȳ and z̄. A header is optional |
+| `--observer` | CSV with the wavelength in nm, x̄, ȳ and z̄. A header is optional, and the columns go by position. It's refused unless z̄ peaks at a shorter wavelength than ȳ, and ȳ than x̄ |
 | `--white` | A black body (`2700K`), a range of them (`2700K..6500K+100`), or an x:y color (`0.3127:0.3290`). Can be repeated |
 | `--lumens` | A brightness (`800`), or a number of steps of equal ratio (`5..800/32`). Can be repeated |
 | `--max-error`, `--max-jump` | Distances in CIE 1976 u′v′, by default 0.003 and 0.002 |

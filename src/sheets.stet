@@ -83,8 +83,18 @@ pub fn read_observer(text: Str) -> Observer {
   [x, y, z] = sheet.columns
     else fail Problem { message: "expected four columns: the wavelength, x, y and z" }
 
+  // This comes before the scale, which columns in the wrong order can break as well.
+  (x_nm, y_nm, z_nm) = (x.peak().nanometers, y.peak().nanometers, z.peak().nanometers)
+  if not (z_nm < y_nm < x_nm) {
+    fail Problem {
+      message: "expected the columns in the order nm, x, y, z, where z peaks at a shorter "
+        + "wavelength than y, and y than x, but x peaks at {x_nm} nm, y at {y_nm} nm and z at "
+        + "{z_nm} nm",
+    }
+  }
+
   // On any other scale the colors would be right, and every brightness wrong.
-  peak = y.samples.map(sample => sample.value).max() else panic("a curve has samples")
+  peak = y.peak().value
   if not (0.9 <= peak <= 1.1) {
     fail Problem { message: "the y column must peak near 1, but peaks at {peak}" }
   }

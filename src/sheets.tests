@@ -29,7 +29,7 @@ test "a Swedish spreadsheet's file is read" {
 }
 
 test "an observer needs no header" {
-  expect read_observer("\u{feff}400,0,1,0\n700,0,1,0\n").y.area() == 300.0
+  expect read_observer("\u{feff}400,0,0,1\n550,0,1,0\n700,1,0,0\n").y.area() == 150.0
 }
 
 test "an observer of the wrong shape or scale is refused" {
@@ -37,7 +37,7 @@ test "an observer of the wrong shape or scale is refused" {
     message: "expected four columns: the wavelength, x, y and z",
   }
 
-  expect read_observer("400,0,100,0\n700,0,1,0\n") fails Problem {
+  expect read_observer("400,0,0,1\n550,0,100,0\n700,1,1,0\n") fails Problem {
     message: "the y column must peak near 1, but peaks at 100",
   }
 }

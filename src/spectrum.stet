@@ -24,6 +24,11 @@ fn Curve.at(self, nanometers: F64) -> F64? {
   below.value + share * (above.value - below.value)
 }
 
+// The sample with the highest value, or the first of them if that repeats.
+pub fn Curve.peak(self) -> Sample {
+  @samples.max_by(sample => sample.value) else panic("a curve has samples")
+}
+
 // The trapezoid rule.
 fn area_under(samples: [Sample]) -> F64 {
   var area = 0.0
