@@ -1,6 +1,7 @@
 #!/usr/bin/env python3
 """Runs requests that are too large, and the largest that's allowed, through the built program."""
 import os
+import random
 import subprocess
 from pathlib import Path
 
@@ -25,7 +26,48 @@ def count_rows(*options):
     return done.stdout.count("\n") - 1
 
 
+def split(rng, total):
+    """Up to 40 counts that add up to `total`."""
+    cuts = sorted({0, total, *(rng.randint(0, total) for _ in range(rng.choice([0, 1, 39])))})
+    return [b - a for a, b in zip(cuts, cuts[1:])]
+
+
+def draw_request(rng, whites, brightnesses):
+    """Options for this many of each, in any order. Their ranges overlap, and some are repeats."""
+    options = []
+    for count in split(rng, whites):
+        step = rng.choice([1, 100])
+        options.append(f"--white=2700K..{2700 + (count - 1) * step}K+{step}" if count > 1
+                       else rng.choice(["--white=2700K", "--white=0.3127:0.3290"]))
+    for count in split(rng, brightnesses):
+        options.append(f"--lumens=1..800/{count}" if count > 1 else "--lumens=800")
+    return rng.sample(options, len(options))
+
+
+def check_drawn_requests():
+    """Some are only just too large, and others overflow any machine integer."""
+    rng = random.Random(1)
+    for _ in range(300):
+        one = rng.randint(1, 10 ** rng.choice([0, 1, 2, 3, 4, 5, 6, 9, 18, 19, 40]))
+        other = 1_000_000 // one + rng.choice([1, rng.randint(1, 10 ** rng.randint(1, 20))])
+        check_refused(*draw_request(rng, *rng.sample([one, other], 2)))
+
+
+def check_repeats_count():
+    """These ask for 1000000 rows, or a few more, though nearly all are repeats."""
+    whites, lumens = ["--white=2700K..2900K+100"] * 333 + ["--white=2700"], ["--lumens=1..9/4"] * 250
+    assert count_rows(*whites, *lumens) == 3 * 4
+    check_refused(*whites, "--white=2700K", *lumens)
+    check_refused(*whites, *lumens, "--lumens=1")
+
+    # Each of these is allowed by itself, and together they'd fill any memory.
+    check_refused("--white=2700K", *["--lumens=1..800/1000000"] * 10_000)
+    check_refused("--lumens=800", *["--white=1001K..1001000K+1"] * 10_000)
+
+
 def main():
+    check_drawn_requests()
+    check_repeats_count()
     check_refused("--white=2700K", "--lumens=1..800/4000000000")
     check_refused("--white=1000K..4000001000K+1", "--lumens=800")
     check_refused("--white=2000K..3000K+1", "--lumens=1..800/1000")
