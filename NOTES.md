@@ -17,6 +17,7 @@
 7. Every dimming step with a visible color jump is marked, and no other is.
 8. No table comes from an observer or a spectra file that doesn't cover 400 to 700 nm, or from an
    observer whose peaks are out of order: z̄'s has to come before ȳ's, and ȳ's before x̄'s.
+9. A request for more than 1000000 rows is refused at once, and never crashes.
 
 ## Other rules
 - The driver is linear: light and power are proportional to the level, from 0 to `max_level`.

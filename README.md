@@ -34,6 +34,9 @@ and with 3 if the table couldn't be written.
 | `--max-error`, `--max-jump` | Distances in CIE 1976 u′v′, by default 0.003 and 0.002 |
 | `--max-lumens-error` | A percentage, by default 5 |
 
+A request for more than 1000000 rows is refused. That's the whites times the brightnesses, over all the
+options, before repeats are dropped.
+
 The CSV files are UTF-8, may use semicolons and decimal commas, and needn't share their wavelengths.
 Each has to start at 400 nm or less and end at 700 nm or more, or it's refused. Light past a file's ends
 counts as none, so measure further if a channel gives light there.

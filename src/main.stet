@@ -68,17 +68,16 @@ fn run(options: Options) {
   refuse_to_overwrite_input(options)
   observer = load(options.observer, text => sheets.read_observer(text))
   lamp = load_lamp(options, observer)
-  whites = request.whites(options.white, observer)
-  brightnesses = request.brightnesses(options.lumens)
+  wanted = request.parse(options.white, options.lumens, observer)
   tolerances = Tolerances {
     color: options.max_error,
     jump: options.max_jump,
     brightness: options.max_lumens_error / 100.0,
   }
 
-  sections = parallel.map(whites, white => Section {
+  sections = parallel.map(wanted.whites, white => Section {
     white: white.name,
-    rows: dimming.solve(lamp, white.color, brightnesses, tolerances),
+    rows: dimming.solve(lamp, white.color, wanted.brightnesses, tolerances),
   })
 
   io.save_or_print(options.out?.path(), add => add(report.lookup_table(lamp, sections, tolerances)))

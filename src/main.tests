@@ -125,6 +125,15 @@ test "an observer whose columns are out of order is refused" with scenarios {
   })
 }
 
+test "a request for more than a million rows is refused" with scenarios {
+  options = each(
+    "--white 2700K --lumens 1..800/4000000000",
+    "--white 1000K..4000001000K+1 --lumens 800",
+    "--white 2000K..3000K+1 --lumens 1..800/1000",
+  )
+  with_example(() => expect_refusal(options, "--white and --lumens ask for more than 1000000 rows"))
+}
+
 test "a wrong command line exits with 2, and prints no table" with scenarios {
   with_example(() => {
     for options in ["--lumens 5", "--white 4000K", "--white 4000K --lumens 5 --max-jump 0"] {

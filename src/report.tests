@@ -51,9 +51,9 @@ test "each white and brightness that's asked for has just one row, under a key o
     for i in 0..=decades * per_decade { exponents.add(840 * first + i * 840 / per_decade) }
   }
 
-  rows = request.brightnesses(texts).map(lumens => unreachable(lumens))
-  whites = request.whites(kelvins.map(thousands => "{thousands + 2}000K"), observer())
-  sections = whites.map(white => Section { white: white.name, rows })
+  wanted = request.parse(kelvins.map(thousands => "{thousands + 2}000K"), texts, observer())
+  rows = wanted.brightnesses.map(lumens => unreachable(lumens))
+  sections = wanted.whites.map(white => Section { white: white.name, rows })
   text = lookup_table(example_lamp(), sections, Tolerances {})
   lines = text.lines()
   expect lines.size - 1 == Set.of(kelvins).size * exponents.size

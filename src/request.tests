@@ -1,5 +1,9 @@
 import ./samples { observer, white }
 
+fn whites(texts: [Text], eye: Observer) -> List<White> { parse(texts, ["800"], eye).whites }
+
+fn brightnesses(texts: [Text]) -> List<F64> { parse(["2700K"], texts, observer()).brightnesses }
+
 test "whites are temperatures, ranges or colors" {
   found = whites(["4000", "2700K..2900K+100", "0.3127:0.3290"], observer())
   expect found.map(each_white => each_white.name)
