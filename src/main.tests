@@ -172,6 +172,17 @@ test "a lamp that overheats on its lowest levels is off, and has no color" with 
   })
 }
 
+test "at the heat limit, the brightest levels that keep the color are taken" with scenarios {
+  with_example(() => {
+    write_file(
+      "lamp.json",
+      samples.lamp_json.utf8_lossy().replace("1023", "255").replace(": 9,", ": 60,"),
+    )
+    expect run_command("{inputs} --white 2960K --lumens 2000 --max-error 0.001").stdout.lines()[1..]
+      == ["2960K,2000.000,heat_limited,41,1,36,0,7,177.889,1.565,84.68,0.25141,0.52150,0.00094,,"]
+  })
+}
+
 // The white and the brightness of each row.
 fn keys_for(options: Str) -> List<Text> {
   lines = run_command("{inputs} {options}").stdout.lines()
