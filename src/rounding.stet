@@ -182,6 +182,38 @@ fn settings_around(lamp: Lamp, color: Color, lumens: F64, center: Setting) -> Li
   settings
 }
 
+// One try at keeping the color. Returns none if no setting around this brightness keeps it and
+// gives at least `least_lumens`.
+fn brightest_in_color(
+  lamp: Lamp,
+  target: Target,
+  lumens: F64,
+  least_lumens: F64,
+  tolerances: Tolerances,
+) -> Setting? {
+  claim if result is some(best) {
+    best.is_sound(lamp)
+      and is_in_color(best, target.color, tolerances)
+      and best.lumens() >= least_lumens
+      and if best.levels == off_levels { overheats_on_lowest_levels(lamp) }
+  }
+
+  // No brighter setting that keeps the color is passed over.
+  claim if solve(lamp, target, lumens, tolerances) is some(dimmer) {
+    every rival in settings_around(lamp, target.color, lumens, dimmer.setting) {
+      if is_in_color(rival, target.color, tolerances) and rival.lumens() >= least_lumens {
+        result is some(best) and best.lumens() >= rival.lumens()
+      }
+    }
+  }
+
+  dimmer = try solve(lamp, target, lumens, tolerances)
+  kept = settings_around(lamp, target.color, lumens, dimmer.setting).filter(
+    setting => tolerances.allows_color(setting, target.color) and setting.lumens() >= least_lumens
+  )
+  kept.max_by(setting => setting.lumens())
+}
+
 // Heat costs brightness before color. If the levels at the heat limit miss the color, this looks
 // for dimmer ones that don't, down to those of the step before.
 pub fn keep_color(
@@ -216,6 +248,21 @@ pub fn keep_color(
     is_in_color(result.setting, target.color, tolerances)
   }
 
+  // The first try that keeps the color wins, of those that are brighter than the step before.
+  spec least = before?.lumens() else 0.0
+  claim if rounded.limit == :heat and not is_in_color(rounded.setting, target.color, tolerances) {
+    every i in 0..32 {
+      if (every j in 0..=i { lumens_to_try(rounded, j) > least })
+          and (every j in 0..i {
+            brightest_in_color(lamp, target, lumens_to_try(rounded, j), least, tolerances) is none
+          })
+          and brightest_in_color(lamp, target, lumens_to_try(rounded, i), least, tolerances)
+            is some(best) {
+        identical(result.setting, best)
+      }
+    }
+  }
+
   if rounded.limit != :heat or tolerances.allows_color(rounded.setting, target.color) {
     return rounded
   }
@@ -224,11 +271,7 @@ pub fn keep_color(
   for i in 0..dimming_tries {
     lumens = rounded.setting.lumens() * (1.0 - (F64(i) / F64(dimming_tries)).powi(2))
     if not (lumens > least_lumens) { break }
-    dimmer = solve(lamp, target, lumens, tolerances) else continue
-    kept = settings_around(lamp, target.color, lumens, dimmer.setting).filter(
-      setting => tolerances.allows_color(setting, target.color) and setting.lumens() >= least_lumens
-    )
-    if kept.max_by(setting => setting.lumens()) is some(setting) {
+    if brightest_in_color(lamp, target, lumens, least_lumens, tolerances) is some(setting) {
       return Rounded { setting, limit: :heat }
     }
   }
@@ -242,6 +285,10 @@ pub fn keep_color(
 
 pub spec fn is_in_color(setting: Setting, wanted: Color, tolerances: Tolerances) -> Bool {
   setting.color() is some(color) and color.distance(wanted) <= tolerances.color
+}
+
+spec fn lumens_to_try(rounded: Rounded, i: Int) -> F64 {
+  rounded.setting.lumens() * (1.0 - (F64(i) / 32.0).powi(2))
 }
 
 // The lamp can overheat with no channel above level 1.
