@@ -50,9 +50,9 @@
   Otherwise it's always lit, even if that's brighter than was asked.
 - At the heat limit, color may cost any amount of light, down to that of the row before.
 - If a `heat_limited` row would be `off_color`, up to 32 ever dimmer brightnesses are tried, and last
-  the levels of the row before. Each try includes other mixes, which may light more channels and draw a
-  little more. It takes the brightest levels of the first try that keeps the color, and if none does,
-  it isn't dimmed.
+  the levels of the row before. Each try includes the other mixes that hold two channels within a level
+  of its own, which may light more channels and draw a little more. The row takes the brightest levels
+  of the first try that keeps the color, and if none does, it isn't dimmed.
 - A row that would be dimmer than the row before it repeats that row's levels, even if they're
   `off_color`.
 - A row that's limited is never `off_brightness`.
