@@ -62,8 +62,12 @@ up or down, while the housing is still at its old temperature. More steps reduce
 | `jump` | One of the two shifts is above `--max-jump` |
 
 ## What's proved, and what's tested
-The proofs start from the lamp's model, which gives the light and temperature of some levels, and from
-the search for an exact mix. They end at the rows and their flags, before those are written.
+Proved, of the input:
+- A lamp is made only from curves that cover 400 to 700 nm, and an observer whose peaks are in order.
+- A request's size is checked before any range is listed, and none that's accepted has over 1000000 rows.
+
+The other proofs start from the lamp's model, which gives the light and temperature of some levels, and
+from the search for an exact mix. They end at the rows and their flags, before those are written.
 
 Proved, of every row that the solver returns:
 - Its figures are what the model gives for its whole-number levels, and its color error is measured
@@ -74,6 +78,8 @@ Proved, of every row that the solver returns:
   are that those would overheat the lamp, are dimmer than the row before, or are `heat_limited` and
   miss the color.
 - If it's `heat_limited`, and the last row with levels before it is within `--max-error`, so is it.
+- If dimmer levels are sought to keep the color, they're the brightest that keep it, of those that the
+  first successful try finds.
 - Its levels are all 0 only if the lamp can overheat with no channel above level 1.
 - It has shifts exactly when it and the last row with levels before it are both lit, and they're
   measured between those two. It's flagged `jump` exactly when the color moves by more than
@@ -90,8 +96,11 @@ Only tested:
   the least power, and is as bright as heat and the driver allow. A search that found nothing would
   pass the proofs. So would one that called a `heat_limited` row `drive_limited`.
 - What happens when a rounding overheats the lamp or misses the color at the heat limit: that little
-  light is lost, and that dimmer levels which keep the color are found.
-- All reading and writing, including the summary.
+  light is lost, and that each try finds the levels that it should.
+- The rest of reading and writing, including the summary. That covers accepting a good file or request,
+  counting repeats toward the limit, and what a refusal says and does.
+
+test/limits.py gives the built program hundreds of requests that are too large, and one of 1000000 rows.
 
 test/model.py compares the built program with a separate, plain model on random lamps. They have whites
 in kelvins and x:y, varied tolerances, and different wavelengths in each file. Each is run with a 32-bit
