@@ -78,8 +78,8 @@ Proved, of every row that the solver returns:
   are that those would overheat the lamp, are dimmer than the row before, or are `heat_limited` and
   miss the color.
 - If it's `heat_limited`, and the last row with levels before it is within `--max-error`, so is it.
-- If dimmer levels are sought to keep the color, they're the brightest that keep it, of those that the
-  first successful try finds.
+- If it's `heat_limited` and would miss the color, and a dimmer try finds levels that keep it, it has
+  the brightest of those from the first such try.
 - Its levels are all 0 only if the lamp can overheat with no channel above level 1.
 - It has shifts exactly when it and the last row with levels before it are both lit, and they're
   measured between those two. It's flagged `jump` exactly when the color moves by more than

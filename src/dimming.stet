@@ -104,6 +104,19 @@ pub fn solve(lamp: Lamp, color: Color, brightnesses: [F64], tolerances: Toleranc
     }
   }
 
+  // A row has the levels that keep_color chose, unless they're dimmer than the row before.
+  claim if Target.of(lamp, color) is some(reachable) {
+    every i, row in result {
+      if row.step is some(step)
+          and rounding.solve(lamp, reachable, brightnesses[i], tolerances) is some(rounded) {
+        earlier = last_setting(result[..i])
+        kept = rounding.keep_color(lamp, reachable, earlier, rounded, tolerances).setting
+        identical(step.setting, kept)
+          or (earlier is some(last) and not (kept.lumens() >= last.lumens()))
+      }
+    }
+  }
+
   // A lamp that can bear its lowest levels is never off.
   claim every row in result {
     if row.step is some(step) and step.setting.levels == rounding.off_levels {
