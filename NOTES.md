@@ -1,23 +1,33 @@
 # Notes
 
+## Open questions
+- Firmware is told to include `max_celsius` in its table, but `--housing` takes only whole degrees.
+  What should a lamp with a limit such as 85.5 °C do? For now its hottest row may be lit, and README.md
+  tells firmware to add a row that's off at the limit.
+
 ## Rules that must always hold
 1. Every drive level is a whole number that the driver accepts.
 2. The color error, brightness and temperature in a row are those of its whole-number levels, once the
-   lamp has warmed up on them.
+   lamp has warmed up on them. With `--housing`, its figures are those at the row's own temperature.
 3. No setting runs the lamp above its temperature limit. When heat is the limit, the lamp gets dimmer
    and keeps its color, if any levels that are tried keep it. The exception is where that clashes with
    rule 6: if only levels dimmer than the row before keep the color, the light doesn't fall, and the
-   row is flagged `off_color`.
-4. A color that the channels can't mix is marked unreachable, and gets no levels.
+   row is flagged `off_color`. With `--housing`, the limit is the row's allowance of heat: no row's
+   whole levels make more, and at `max_celsius` a reachable row is off and `heat_limited`.
+4. A color that the channels can't mix is marked unreachable, and gets no levels. With `--housing`,
+   that's exactly when they can't mix it at the row's temperature, whatever the allowance.
 5. Before rounding, a row has the mix that the spec's repetition settles on from cold, so no other gives
    the same light for less power at that temperature. If the repetition overheats the lamp, falls short,
    loses the color or never settles, the row has the mix that comes closest to the brightness from below,
-   at any temperature that's allowed, and of those the one that draws the least.
-6. Asking for more light never gives less.
+   at any temperature that's allowed, and of those the one that draws the least. With `--housing`, it has
+   the lowest-power mix within the allowance that gives the brightness, or else the brightest.
+6. Asking for more light never gives less. With `--housing`, that holds at each temperature.
 7. Every dimming step with a visible color jump is marked, and no other is.
 8. No table comes from an observer or a spectra file that doesn't cover 400 to 700 nm, or from an
    observer whose peaks are out of order: z̄'s has to come before ȳ's, and ȳ's before x̄'s.
-9. A request for more than 1000000 rows is refused at once, and never crashes.
+9. A request for more than 1000000 rows is refused at once, and never crashes. That counts whites
+   times temperatures times brightnesses, before repeats are dropped.
+10. A row is flagged `drift` exactly when its `midway_error` is above `--max-error`, even if it's off.
 
 ## Other rules
 - The driver is linear: light and power are proportional to the level, from 0 to `max_level`.
@@ -31,16 +41,21 @@
 - A spectrum is straight between its wavelengths, and zero outside them. Its light is added up by the
   trapezoid rule, at both its own wavelengths and the observer's.
 - A lamp is refused if a channel gives no light, or radiates all that it draws, at a measured
-  temperature or anywhere from ambient to the limit. So is an observer whose ȳ doesn't peak near 1.
+  temperature, at one in `--housing`, or anywhere from ambient to the limit. So is an observer whose ȳ
+  doesn't peak near 1.
 - Where the highest value in an observer's column repeats, the first is its peak.
 - A white in kelvins is always a black body. Give a daylight white, such as D65, as x:y.
 - A color just outside the gamut is unreachable, even if it's within `--max-error` of the edge.
-- A color that only a warm lamp can mix is unreachable at the brightnesses where no mix is warm enough.
-  Just above those, it may take a wasteful mix to keep the lamp warm.
-- A color that can be held only in a band of temperatures under a thousandth of the range from ambient
-  to the limit may be missed there.
-- A lamp is also `heat_limited` below its temperature limit, if more heat would give less light or put
-  the color out of reach. But if a channel is then at full drive, it's `drive_limited`.
+- Without `--housing`, a color that only a warm lamp can mix is unreachable at the brightnesses where
+  no mix is warm enough. Just above those, it may take a wasteful mix to keep the lamp warm.
+- Without `--housing`, a color that can be held only in a band of temperatures under a thousandth of
+  the range from ambient to the limit may be missed there.
+- Without `--housing`, a lamp is also `heat_limited` below its temperature limit, if more heat would
+  give less light or put the color out of reach. But if a channel is then at full drive, it's
+  `drive_limited`.
+- With `--housing`, a mix that falls short is `heat_limited` if it uses up the allowance, even with a
+  channel at full drive, and otherwise `drive_limited`. The rules below apply within each white and
+  temperature, and a lamp "overheats" when it passes the allowance.
 - Each channel is rounded up or down, and one that the mix leaves off stays off. The rounding with the
   least color error wins, from those within the color and brightness tolerances if there are any.
 - If that rounding would overheat the lamp, the mix is made cooler and rounded again. A worse rounding
@@ -56,6 +71,8 @@
 - A row that would be dimmer than the row before it repeats that row's levels, even if they're
   `off_color`.
 - A row that's limited is never `off_brightness`.
-- Whites are listed in the order given, and brightnesses from the dimmest up. One that's asked for twice
-  is listed once. `wanted_lumens` has three decimals, or more if it takes more to tell the rows apart.
+- Whites are listed in the order given, temperatures from the coldest up, and brightnesses from the
+  dimmest up. One that's asked for twice is listed once. `wanted_lumens` has three decimals, or more if
+  it takes more to tell the rows apart.
+- A range of temperatures has to rise, so `60..60+5` is refused.
 - `--out` replaces its file all at once, and can't name an input.
