@@ -71,19 +71,21 @@ fn Space.duties(self, point: Vector) -> Duties {
 }
 
 // Of the mixes of this color that come closest to `lumens` from below, returns the one that draws
-// the least power. If `heat` is given, it has to make just that many watts of heat. Returns none if
-// nothing fits but darkness.
+// the least power. If `heat` is given, it has to make just that many watts of heat, and if
+// `max_heat` is, no more than that. Returns none if nothing fits but darkness.
 pub fn lowest_power(
   lamp: Lamp,
   celsius: F64,
   color: Color,
   lumens: F64,
   heat: F64? = none,
+  max_heat: F64? = none,
 ) -> Duties? {
   channels = lamp.channels_at(celsius)
   space = try space_of(channels, color)
   light = space.total(per_channel(i => channels[i].light.lumens()))
   power = space.total(per_channel(i => channels[i].watts))
+  warmth = space.total(per_channel(i => channels[i].heat))
 
   var faces: List<Face> = [Face { normal: light, limit: lumens }]
   for axis in space.axes {
@@ -91,9 +93,10 @@ pub fn lowest_power(
     faces.push(Face { normal: [-axis[0], -axis[1], -axis[2]], limit: 0.0 })
   }
 
+  if max_heat is some(limit) { faces.push(Face { normal: warmth, limit }) }
+
   corners = if heat is some(limit) {
-    normal = space.total(per_channel(i => channels[i].heat))
-    polyhedron.corners_on(Face { normal, limit }, faces)
+    polyhedron.corners_on(Face { normal: warmth, limit }, faces)
   } else {
     polyhedron.corners(faces)
   }
