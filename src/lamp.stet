@@ -14,6 +14,10 @@ pub data Output { light: Light = Light {}, watts: F64 = 0.0, heat: F64 = 0.0 }
 // One color at full drive, at the two temperatures where it was measured.
 pub data Channel { name: Text, cool: Output, hot: Output }
 
+// A housing that's held at one temperature, where the lamp may make `allowance` watts of heat.
+pub data Hold { celsius: F64, allowance: F64 }
+
+// Without a `hold`, the housing warms up until it sheds all of the lamp's heat.
 pub data Lamp {
   channels: [Channel; channel_count],
   cool_celsius: F64,
@@ -22,6 +26,7 @@ pub data Lamp {
   max_celsius: F64,
   kelvins_per_watt: F64,
   max_level: MaxLevel,
+  hold: Hold? = none,
 }
 
 pub fn per_channel<T: Owned>(value_for: fn(Int) -> T) -> [T; channel_count] {
@@ -52,9 +57,32 @@ pub fn Lamp.output(self, duties: Duties, celsius: F64) -> Output {
 // The temperature that the housing reaches if it has to shed this many watts.
 pub fn Lamp.warmed_by(self, heat: F64) -> F64 { @ambient_celsius + @kelvins_per_watt * heat }
 
-// The temperature at which the housing sheds just the heat that these duties make. Returns none if
-// the lamp would pass its limit, which includes thermal runaway.
+// The lamp fades over the last `foldback` kelvins below its limit. Dividing last keeps the
+// allowance 0 at the limit, even for a resistance so small that the rest overflows.
+pub fn Lamp.held_at(self, celsius: F64, foldback: F64) -> Lamp {
+  share = min(1.0, (@max_celsius - celsius) / foldback)
+  allowance = (@max_celsius - @ambient_celsius) * share / @kelvins_per_watt
+  Lamp { ..self, hold: Hold { celsius, allowance } }
+}
+
+// The housing is held where no heat is allowed. An allowance below the normal floats is as good
+// as 0.
+pub fn Lamp.is_cut_off(self) -> Bool {
+  @hold is some(hold) and hold.allowance < F64.smallest_normal()
+}
+
+// The temperature at which to judge duties that overheat the lamp.
+pub fn Lamp.hottest_celsius(self) -> F64 { @hold?.celsius else @max_celsius }
+
+// The temperature at which the housing is held, or else sheds just the heat that these duties make.
+// Returns none if the lamp would overheat, by passing its allowance or its limit. That includes
+// thermal runaway.
 pub fn Lamp.steady_celsius(self, duties: Duties) -> F64? {
+  if @hold is some(hold) {
+    is_allowed = @output(duties, hold.celsius).heat <= hold.allowance
+    return if is_allowed and hold.celsius <= @max_celsius { hold.celsius } else { none }
+  }
+
   span = @max_celsius - @ambient_celsius
   cold_rise = @kelvins_per_watt * @output(duties, @ambient_celsius).heat
   hot_rise = @kelvins_per_watt * @output(duties, @max_celsius).heat

@@ -1,4 +1,4 @@
-import ./samples { example_lamp }
+import ./samples { example_lamp, held_lamp }
 
 test "heat dims red, and shifts its color" {
   lamp = example_lamp()
@@ -28,4 +28,23 @@ test "a dark lamp stays at ambient, and one in runaway has no steady temperature
   expect example_lamp().steady_celsius([0.0; 5]) == 25.0
   insulated = Lamp { ..example_lamp(), kelvins_per_watt: 1e6 }
   expect insulated.steady_celsius([1.0, 0.0, 0.0, 0.0, 0.0]) is none
+}
+
+test "the allowance fades to nothing over the foldback" {
+  expect [-20, 80, 81, 84, 85].map(celsius => held_lamp(celsius).hold?.allowance.round_to(3))
+    == [6.667, 6.667, 5.333, 1.333, 0.0]
+  expect example_lamp().held_at(75.0, 20.0).hold?.allowance.round_to(3) == 3.333
+  expect Lamp { ..example_lamp(), kelvins_per_watt: each(9.0, 1e-320) }.held_at(85.0, 5.0)
+    .is_cut_off()
+  expect not held_lamp(84).is_cut_off() and not example_lamp().is_cut_off()
+}
+
+test "a held lamp stays at its temperature, and overheats only past its allowance" {
+  duties = [0.5, 0.0, 0.5, 0.0, 0.1]
+  heat = example_lamp().output(duties, 10.0).heat
+  var lamp = Lamp { ..example_lamp(), hold: Hold { celsius: 10.0, allowance: heat } }
+  expect lamp.steady_celsius(duties) == 10.0
+  lamp.hold = Hold { celsius: 10.0, allowance: heat * 0.999 }
+  expect lamp.steady_celsius(duties) is none
+  expect held_lamp(85).steady_celsius([0.0; 5]) == 85.0
 }

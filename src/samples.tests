@@ -22,6 +22,8 @@ pub fn lamp_from(description: Str) -> Lamp {
 
 pub fn example_lamp() -> Lamp { lamp_from(lamp_json.utf8_lossy()) }
 
+pub fn held_lamp(celsius: Int) -> Lamp { example_lamp().held_at(F64(celsius), 5.0) }
+
 pub fn white(kelvin: Int) -> Color {
   observer().black_body(F64(kelvin)) else panic("it's hot enough to glow")
 }

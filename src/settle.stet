@@ -3,6 +3,8 @@
 // That's usually done by repetition, as the spec says. But the repetition may overheat the lamp,
 // fall short, lose the color, or flip between two mixes for ever. Then every temperature is
 // searched for the best mix that holds the lamp there.
+//
+// If the housing is held at one temperature, there's nothing to settle.
 import ./color { Color }
 import ./lamp { Duties, Lamp, Output, channel_count, per_channel }
 import ./mix { lowest_power, noise }
@@ -25,10 +27,10 @@ pub data Mix { duties: Duties, celsius: F64, lumens: F64, limit: Limit? }
 type Trial { heat: F64, duties: Duties = [0.0; channel_count], lumens: F64 = 0.0, watts: F64 = 0.0 }
 
 // A color that the lamp can mix, with no more than `max_heat` watts of heat. `survey` has its
-// brightest mixes, from the coolest to the hottest.
+// brightest mixes, from the coolest to the hottest, and is empty if the housing is held.
 pub type Target { pub readonly color: Color, max_heat: F64, survey: Frozen<List<Trial>> }
 
-// A share of every channel. This isn't settled again, so its color drifts as the lamp cools.
+// A share of every channel. This isn't settled again, so its color drifts if the lamp cools.
 pub fn Mix.dimmed(self, lamp: Lamp, share: F64) -> Mix {
   duties = per_channel(i => @duties[i] * share)
   celsius = lamp.steady_celsius(duties) else @celsius
@@ -118,6 +120,11 @@ fn survey(lamp: Lamp, color: Color, max_heat: F64) -> List<Trial> {
 pub fn Target.of(lamp: Lamp, color: Color) -> Target? {
   claim if result is some(target) { identical(target.color, color) }
 
+  if lamp.hold is some(hold) {
+    if lowest_power(lamp, hold.celsius, color, F64.infinity()) is none { return none }
+    return Target { color, max_heat: hold.allowance, survey: Frozen.of([]) }
+  }
+
   max_heat = most_heat(lamp)
   target = Target { color, max_heat, survey: Frozen.of(survey(lamp, color, max_heat)) }
   if target.search(lamp, F64.infinity()) is none { none } else { target }
@@ -183,7 +190,33 @@ fn Target.search(self, lamp: Lamp, lumens: F64) -> Mix? {
   if best.is_lit() { best.mix(lamp, lumens) } else { none }
 }
 
+// The brightest mix, turned down until it's within `lumens` and `max_heat`.
+fn Target.turned_down(self, lamp: Lamp, celsius: F64, lumens: F64) -> Duties? {
+  brightest = try lowest_power(lamp, celsius, @color, F64.infinity())
+  output = lamp.output(brightest, celsius)
+  share = min(1.0, min(lumens / output.light.lumens(), @max_heat / output.heat))
+  per_channel(i => brightest[i] * share)
+}
+
+// A held lamp that can mix a color can mix any less of it. But `lowest_power` finds nothing if no
+// heat is allowed, and floating-point rounding can hide a mix at the gamut's very edge from it.
+fn Target.mix_at(self, lamp: Lamp, celsius: F64, lumens: F64) -> Mix? {
+  duties = lowest_power(lamp, celsius, @color, lumens, max_heat: @max_heat)
+    else try @turned_down(lamp, celsius, lumens)
+  output = lamp.output(duties, celsius)
+  limit: Limit? = if is_enough(output.light.lumens(), lumens) {
+    none
+  } else if output.heat >= @max_heat * (1.0 - 1e-6) {
+    :heat
+  } else {
+    :drive
+  }
+
+  Mix { duties, celsius, lumens: output.light.lumens(), limit }
+}
+
 // Returns none if only a warm lamp can mix the color, and this brightness leaves it too cold.
 pub fn Target.settle(self, lamp: Lamp, lumens: F64) -> Mix? {
+  if lamp.hold is some(hold) { return @mix_at(lamp, hold.celsius, lumens) }
   @repeat(lamp, lumens) else @search(lamp, lumens)
 }

@@ -1,6 +1,6 @@
 import ./color { Light }
 import ./lamp { Channel, Output }
-import ./samples { example_lamp, white }
+import ./samples { example_lamp, held_lamp, white }
 
 type Kelvin = Int where 1800 <= it <= 10_000
 
@@ -119,6 +119,48 @@ test "a mix that flips with the temperature gives way to the lowest-power one th
   // A blend of the two would hold the lamp at 50 °C.
   blend = lowest_power(lamp, 50.0, white(4000), 800.0, 25.0 / 9.0) else panic("it's a white")
   expect lamp.output(found.duties, found.celsius).watts < lamp.output(blend, 50.0).watts
+}
+
+fn held_mix(lamp: Lamp, color: Color, lumens: F64) -> Mix {
+  found = settled(lamp, color, lumens) else panic("the color should be reachable")
+  expect lamp.hold?.celsius == found.celsius
+  expect edge_color(lamp, found.celsius, found.duties).distance(color) < 1e-7
+  found
+}
+
+test "a held lamp is limited by heat only if it uses up its allowance" {
+  expect held_mix(held_lamp(25), white(2700), 800.0).limit is none
+
+  // This has a channel at full drive as well.
+  small = held_mix(held_lamp(60), white(4000), 5000.0)
+  expect small.limit == :heat and small.duties.has(1.0)
+  expect example_lamp().output(small.duties, 60.0).heat.is_near(60.0 / 9.0, 1e-9)
+
+  roomy = Lamp { ..example_lamp(), kelvins_per_watt: 1.0 }.held_at(60.0, 5.0)
+  large = held_mix(roomy, white(4000), 5000.0)
+  expect large.limit == :drive and large.lumens > small.lumens
+}
+
+test "a held lamp reaches a color by its temperature, whatever the brightness or the allowance" {
+  color = edge_color(example_lamp(), 40.0, [1.0, 0.0, 0.0, 0.0, 0.05])
+  lumens = each(1e-300, 1.0, 1e300)
+  expect settled(held_lamp(39), color, lumens) is none
+  expect held_mix(held_lamp(41), color, lumens).lumens > 0.0
+
+  dark = settled(held_lamp(85), color, lumens) else panic("it's mixed at the limit")
+  expect dark.duties == [0.0; 5] and dark.limit == :heat
+}
+
+// Colors are moved past the edge by about as much as floating-point rounding is allowed to.
+test "a held lamp finds a color at the gamut's very edge at every brightness, or at none" {
+  lamp = held_lamp(40)
+  edge = edge_color(lamp, 40.0, [1.0, 0.0, 0.0, 0.0, each(0.0, 0.05, 1.0)])
+  for i in 0..200 {
+    color = Color { ..edge, u: edge.u + 1e-14 * 1.05.powi(i) }
+    if Target.of(lamp, color) is none { continue }
+    expect held_mix(lamp, color, 10.0).limit is none
+    expect held_mix(lamp, color, 5000.0).lumens > 10.0
+  }
 }
 
 fn output(x: F64, y: F64, z: F64, watts: F64, heat: F64) -> Output {
