@@ -117,10 +117,10 @@ pub fn solve(lamp: Lamp, color: Color, brightnesses: [F64], tolerances: Toleranc
     }
   }
 
-  // A lamp that can bear its lowest levels is never off.
+  // A lamp that can bear its lowest levels is never off, unless it's allowed no heat.
   claim every row in result {
     if row.step is some(step) and step.setting.levels == rounding.off_levels {
-      rounding.overheats_on_lowest_levels(lamp)
+      rounding.may_stay_off(lamp)
     }
   }
 
@@ -138,7 +138,7 @@ pub fn solve(lamp: Lamp, color: Color, brightnesses: [F64], tolerances: Toleranc
   var rows = List<Row>(), before: Setting? = none
   for wanted_lumens in brightnesses {
     invariant if before is some(last) and last.levels == rounding.off_levels {
-      rounding.overheats_on_lowest_levels(lamp)
+      rounding.may_stay_off(lamp)
     }
 
     invariant identical(before, last_setting(rows))

@@ -1,5 +1,5 @@
 import ./lamp { per_channel }
-import ./samples { example_lamp, white }
+import ./samples { example_lamp, held_lamp, white }
 
 fn flags_for(lamp: Lamp, color: Color, brightnesses: [F64]) -> List<List<Flag>> {
   solve(lamp, color, brightnesses, Tolerances {}).map(row => row.flags(Tolerances {}))
@@ -143,4 +143,25 @@ test "a color that a cold lamp can mix is lit at every brightness" (
   rows = solve(lamp, color, [0.001, 30.0, 300.0, 30_000.0], Tolerances {})
   expect rows.all(row => row.step is some(step) and step.setting.lumens() > 0.0)
   expect rows[0].lit().limit is none and rows[3].lit().limit is not none
+}
+
+test "at a held temperature, asking for more light never gives less" {
+  lamp = Lamp { ..held_lamp(each(-20, 84)), max_level: each(7, 31, 255) }
+  brightnesses = List.filled_by(150, i => 10.0 * F64(i + 1))
+  rows = solve(lamp, white(each(2700, 6500)), brightnesses, Tolerances {})
+  expect rows.map(row => row.lumens()).is_sorted()
+}
+
+test "a held lamp's color moves only with its levels, so a large step needn't jump" {
+  rows = solve(held_lamp(55), white(2700), [300.0, 1000.0], Tolerances {})
+  shift = rows[1].lit().shift else panic("both are lit")
+  expect shift.instant == shift.settled and rows[1].flags(Tolerances {}) == []
+}
+
+test "a small allowance doesn't cost a warm white its color" {
+  lamp = Lamp { ..held_lamp(each(83, 84)), max_level: 255 }
+  tolerances = Tolerances { color: 0.001 }
+  for kelvin in 1800..2100 by 20 {
+    expect solve(lamp, white(kelvin), [5000.0], tolerances)[0].flags(tolerances) == [:heat_limited]
+  }
 }

@@ -67,7 +67,7 @@ fn rank(lamp: Lamp, color: Color, mix: Mix, tolerances: Tolerances, levels: Leve
   claim identical(result.1, color_error(lamp, levels, color))
 
   duties = duties_of(lamp, levels)
-  light = lamp.output(duties, lamp.steady_celsius(duties) else lamp.max_celsius).light
+  light = lamp.output(duties, lamp.steady_celsius(duties) else lamp.hottest_celsius()).light
   error = light.color()?.distance(color) else F64.infinity()
   is_good = error <= tolerances.color and tolerances.allows_lumens(light.lumens(), mix.lumens)
   (not is_good, error)
@@ -89,6 +89,11 @@ fn best_rounding(lamp: Lamp, color: Color, mix: Mix, tolerances: Tolerances) -> 
     else panic("a mix lights some channel")
 }
 
+fn kept_off(lamp: Lamp) -> Rounded {
+  off = Setting.of(lamp, off_levels) else panic("a lamp that's off makes no heat")
+  Rounded { setting: off, limit: :heat }
+}
+
 // Finds the levels for one brightness. If the best rounding would overheat the lamp, it settles
 // again with less heat to spend. Returns none if the color can't be mixed at this brightness.
 pub fn solve(lamp: Lamp, target: Target, lumens: F64, tolerances: Tolerances) -> Rounded? {
@@ -96,7 +101,9 @@ pub fn solve(lamp: Lamp, target: Target, lumens: F64, tolerances: Tolerances) ->
   claim (result is none) == (target.settle(lamp, lumens) is none)
 
   // The exact mix's best rounding is the answer, unless it's too hot.
-  claim if target.settle(lamp, lumens) is some(exact) and result is some(rounded) {
+  claim if not lamp.is_cut_off()
+      and target.settle(lamp, lumens) is some(exact)
+      and result is some(rounded) {
     levels = best_rounding(lamp, target.color, exact, tolerances)
     if lamp.steady_celsius(duties_of(lamp, levels)) is not none {
       rounded.setting.levels == levels and rounded.limit == exact.limit
@@ -104,10 +111,12 @@ pub fn solve(lamp: Lamp, target: Target, lumens: F64, tolerances: Tolerances) ->
   }
 
   claim if result is some(rounded) and rounded.setting.levels == off_levels {
-    rounded.limit == :heat and overheats_on_lowest_levels(lamp)
+    rounded.limit == :heat and may_stay_off(lamp)
   }
 
   var mix = try target.settle(lamp, lumens)
+  if lamp.is_cut_off() { return kept_off(lamp) }
+
   var limit = mix.limit, levels_to_drop = 0.5, heat = F64.infinity()
   loop {
     levels = best_rounding(lamp, target.color, mix, tolerances)
@@ -133,16 +142,15 @@ pub fn solve(lamp: Lamp, target: Target, lumens: F64, tolerances: Tolerances) ->
   }
 
   // Even the lowest levels that show the color are too hot, so the lamp stays off.
-  off = Setting.of(lamp, off_levels) else panic("a lamp that's off stays at ambient")
-  Rounded { setting: off, limit: :heat }
+  kept_off(lamp)
 }
 
 // Holds two channels at their levels, and lets the other three make up the color and brightness.
 // The result is only rounded and then measured, so it needn't settle exactly.
 fn mix_around(lamp: Lamp, color: Color, lumens: F64, levels: Levels, held: [Int; 2]) -> Mix? {
-  var duties = duties_of(lamp, levels), celsius = lamp.max_celsius
+  var duties = duties_of(lamp, levels), celsius = lamp.hottest_celsius()
   for _ in 0..warming_rounds {
-    celsius = lamp.steady_celsius(duties) else lamp.max_celsius
+    celsius = lamp.steady_celsius(duties) else lamp.hottest_celsius()
     duties = try balanced(lamp, celsius, color, lumens, duties, held)
   }
 
@@ -195,7 +203,7 @@ fn brightest_in_color(
     best.is_sound(lamp)
       and is_in_color(best, target.color, tolerances)
       and best.lumens() >= least_lumens
-      and if best.levels == off_levels { overheats_on_lowest_levels(lamp) }
+      and if best.levels == off_levels { may_stay_off(lamp) }
   }
 
   // No brighter setting that keeps the color is passed over.
@@ -233,7 +241,7 @@ pub fn keep_color(
   claim if result.setting.levels == off_levels {
     rounded.setting.levels == off_levels
       or (before is some(last) and last.levels == off_levels)
-      or overheats_on_lowest_levels(lamp)
+      or may_stay_off(lamp)
   }
 
   // Only levels that heat limits and that miss the color are replaced, and only by some that keep
@@ -291,8 +299,12 @@ spec fn lumens_to_try(rounded: Rounded, i: Int) -> F64 {
   rounded.setting.lumens() * (1.0 - (F64(i) / 32.0).powi(2))
 }
 
+pub spec fn may_stay_off(lamp: Lamp) -> Bool {
+  lamp.is_cut_off() or overheats_on_lowest_levels(lamp)
+}
+
 // The lamp can overheat with no channel above level 1.
-pub spec fn overheats_on_lowest_levels(lamp: Lamp) -> Bool {
+spec fn overheats_on_lowest_levels(lamp: Lamp) -> Bool {
   any levels: Levels {
     (every level in levels { 0 <= level <= 1 })
       and lamp.steady_celsius(duties_of(lamp, levels)) is none
@@ -310,8 +322,12 @@ spec fn is_rounding(lamp: Lamp, mix: Mix, levels: Levels) -> Bool {
   every i in 0..channel_count { is_rounded(lamp, mix.duties[i], levels[i]) }
 }
 
-// Levels that would overheat the lamp are judged at its limit.
+// Levels that would overheat the lamp are judged at its limit, unless its housing is held.
 spec fn warm_light(lamp: Lamp, levels: Levels) -> Light {
+  if lamp.hold is some(hold) {
+    return lamp.output(duties_of(lamp, levels), hold.celsius).light
+  }
+
   match lamp.steady_celsius(duties_of(lamp, levels)) {
     some(celsius) => lamp.output(duties_of(lamp, levels), celsius).light
     none => lamp.output(duties_of(lamp, levels), lamp.max_celsius).light

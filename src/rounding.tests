@@ -1,4 +1,4 @@
-import ./samples { example_lamp, white }
+import ./samples { example_lamp, held_lamp, white }
 
 type Kelvin = Int where 1800 <= it <= 10_000
 type Bits = Int where 1 <= it <= 32
@@ -80,6 +80,36 @@ test "a color that needs all of the lamp's heat is lit, even if rounding overhea
   expect (rounded.setting.color() else panic("it's lit")).distance(color) <= Tolerances {}.color
 }
 
+type Celsius = Int where -40 <= it <= 85
+
+test "a held lamp gets levels within its allowance, on any driver" (
+  kelvin: Kelvin,
+  bits: Bits,
+  brightness: u8,
+  celsius: Celsius,
+  foldback: u8,
+) {
+  kelvins = 1.0 + F64(foldback)
+  lamp = Lamp { ..example_lamp(), max_level: (1 << bits) - 1 }.held_at(F64(celsius), kelvins)
+  setting = solved(lamp, kelvin, 0.01 + 10.0 * F64(brightness)).setting
+  expect setting.output == example_lamp().output(duties_of(lamp, setting.levels), F64(celsius))
+  expect setting.output.heat <= 60.0 / 9.0 * min(1.0, F64(85 - celsius) / kelvins)
+}
+
+test "in the foldback, the lamp uses nearly all of its allowance and keeps its color" (
+  kelvin: Kelvin,
+) {
+  rounded = solved(held_lamp(82), kelvin, 5000.0)
+  expect rounded.limit == :heat and 3.95 < rounded.setting.output.heat <= 4.0
+  expect rounded.error(kelvin) < 0.001
+}
+
+test "a held lamp is off at its limit, and wherever it's allowed less than a level's heat" {
+  (celsius, foldback) = each((85.0, 5.0), (84.0, 1e4), (84.0, 1e308), (84.999_999_999_999, 1e308))
+  rounded = solved(example_lamp().held_at(celsius, foldback), 4000, each(3e-308, 100.0, 1e308))
+  expect rounded.setting.levels == [0; 5] and rounded.limit == :heat
+}
+
 fn determinant(a: Light, b: Light, c: Light) -> F64 {
   a.x * (b.y * c.z - b.z * c.y) - a.y * (b.x * c.z - b.z * c.x) + a.z * (b.x * c.y - b.y * c.x)
 }
@@ -89,7 +119,7 @@ fn determinant(a: Light, b: Light, c: Light) -> F64 {
 fn plain_mix(lamp: Lamp, wanted: Light, start: [F64; 5], free: [Int]) -> [F64; 5]? {
   var duties = start
   for _ in 0..4 {
-    celsius = lamp.steady_celsius(duties) else lamp.max_celsius
+    celsius = lamp.hold?.celsius else lamp.steady_celsius(duties) else lamp.max_celsius
     for i in free { duties[i] = 0.0 }
     rest = wanted.plus(lamp.output(duties, celsius).light.times(-1.0))
     [a, b, c] = free.map(i => lamp.channels_at(celsius)[i].light) else panic("three are free")
@@ -147,7 +177,8 @@ test "a try includes every mix that holds two channels within a level" (
   dimming: u8,
 ) {
   kelvins_per_watt = 1.0 + F64(resistance) / 4.0
-  lamp = Lamp { ..example_lamp(), max_level: (1 << bits) - 1, kelvins_per_watt }
+  free = Lamp { ..example_lamp(), max_level: (1 << bits) - 1, kelvins_per_watt }
+  lamp = each(free, free.held_at(40.0, 60.0))
   brightest = Target.of(lamp, white(kelvin))?.settle(lamp, 5000.0) else panic("it's a white")
   lumens = brightest.lumens * (1.0 - F64(dimming) / 256.0)
   center = solved(lamp, kelvin, lumens).setting

@@ -22,9 +22,12 @@ pub spec fn Setting.is_sound(self, lamp: Lamp) -> Bool {
     and lamp.steady_celsius(duties_of(lamp, @levels)) is some(steady)
     and identical(@celsius, steady)
     and identical(@output, lamp.output(duties_of(lamp, @levels), @celsius))
+    and if lamp.hold is some(hold) {
+      identical(@celsius, hold.celsius) and @output.heat <= hold.allowance
+    }
 }
 
-// Lets the lamp warm up on these levels. Returns none if it would overheat.
+// Lets the lamp warm up on these levels, unless it's held. Returns none if it would overheat.
 pub fn Setting.of(lamp: Lamp, levels: Levels) -> Setting? {
   require every level in levels { 0 <= level <= lamp.max_level }
   claim if result is some(setting) { setting.levels == levels and setting.is_sound(lamp) }
