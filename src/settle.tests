@@ -151,16 +151,23 @@ test "a held lamp reaches a color by its temperature, whatever the brightness or
   expect dark.duties == [0.0; 5] and dark.limit == :heat
 }
 
-// Colors are moved past the edge by about as much as floating-point rounding is allowed to.
-test "a held lamp finds a color at the gamut's very edge at every brightness, or at none" {
+// This closes in on the last color that floating-point rounding lets in.
+test "a held lamp finds a color at the gamut's very edge at every brightness" (
+  pair: Channels,
+  shares: (Share, u8),
+) {
   lamp = held_lamp(40)
-  edge = edge_color(lamp, 40.0, [1.0, 0.0, 0.0, 0.0, each(0.0, 0.05, 1.0)])
-  for i in 0..200 {
-    color = Color { ..edge, u: edge.u + 1e-14 * 1.05.powi(i) }
-    if Target.of(lamp, color) is none { continue }
-    expect held_mix(lamp, color, 10.0).limit is none
-    expect held_mix(lamp, color, 5000.0).lumens > 10.0
+  var duties = [0.0; channel_count]
+  (duties[pair.0], duties[pair.1]) = (F64(shares.0) / 256.0, F64(shares.1) / 256.0)
+  var color = edge_color(lamp, 40.0, duties)
+  outward = if color.u < 0.2 { -1.0 } else { 1.0 }
+  for halving in 1..60 {
+    further = Color { ..color, u: color.u + outward * 0.5.powi(halving) }
+    if Target.of(lamp, further) is not none { color = further }
   }
+
+  for lumens in [1e-307, 0.3, 7.0, 10.0] { expect held_mix(lamp, color, lumens).limit is none }
+  expect held_mix(lamp, color, 5000.0).lumens > 10.0
 }
 
 fn output(x: F64, y: F64, z: F64, watts: F64, heat: F64) -> Output {
