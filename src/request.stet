@@ -1,4 +1,4 @@
-// Reads the whites and brightnesses that the command line asks for.
+// Reads the whites, temperatures and brightnesses that the command line asks for.
 import ./color { Color }
 import ./problem { Problem }
 import ./spectrum { Observer }
@@ -7,17 +7,21 @@ const max_rows = 1_000_000
 
 pub data White { name: Text, color: Color }
 
-// The table has a row for each white at each brightness.
-pub data Request { whites: List<White>, brightnesses: List<F64> }
+// The table has a row for each white at each brightness, and at each of the housing's temperatures
+// if there are any.
+pub data Request { whites: List<White>, temperatures: List<Int>, brightnesses: List<F64> }
 
 type Count = Int where 1 <= it <= max_rows
 
 // What one option asks for. A range isn't listed until all the options have been counted.
 type WhiteOption = color(White) | kelvins(first: Int, step: Int, count: Count)
 type LumensOption { first: F64, last: F64, count: Count }
+type HousingOption { first: Int, step: Int, count: Count }
 
-fn too_many_rows() -> Problem {
-  Problem { message: "--white and --lumens ask for more than {max_rows} rows" }
+const with_housing = "--white, --housing and --lumens"
+
+fn too_many_rows(options: Str = "--white and --lumens") -> Problem {
+  Problem { message: "{options} ask for more than {max_rows} rows" }
 }
 
 // A range with more digits than an Int holds is too large, and not malformed.
@@ -83,6 +87,36 @@ fn list_whites(options: [WhiteOption], observer: Observer) -> List<White> {
   all_whites
 }
 
+// Reads 60, or a rising range such as -20..85+5, whose steps have to land on its end.
+fn parse_housing(text: Str) -> HousingOption? {
+  (first_text, rest) = text.cut_text("..")
+  first = try first_text.to_int()
+  (last_text, step_text) = (rest else return HousingOption { first, step: 1, count: 1 }).cut('+')
+  (last, step) = (try last_text.to_int(), try (try step_text).to_int())
+  span = i128(last) - i128(first)
+  if span <= 0 or step <= 0 or span % step != 0 { return none }
+  HousingOption {
+    first,
+    step,
+    count: Count.of(span / step + 1) else fail too_many_rows(with_housing),
+  }
+}
+
+fn HousingOption.list(self) -> List<Int> {
+  List.filled_by(@count, i => Int(i128(@first) + i128(i) * i128(@step)))
+}
+
+// Returns the temperatures from the coldest to the hottest, each once.
+fn list_temperatures(options: [HousingOption]) -> List<Int> {
+  claim result.size <= options.sum(option => Int(option.count))
+  claim every i in 1..result.size { result[i - 1] < result[i] }
+
+  var temperatures = options.flat_map(option => option.list())
+  temperatures.sort()
+  temperatures.dedup()
+  temperatures
+}
+
 fn parse_lumens(text: Str) -> F64? {
   lumens = try text.to_float()
   if lumens >= F64.smallest_normal() { lumens } else { none }  // Anything less is as good as 0.
@@ -131,13 +165,21 @@ fn list_brightnesses(options: [LumensOption]) -> List<F64> {
 }
 
 // Repeats count, since they can't be found without listing them.
-fn check_size(whites: [WhiteOption], lumens: [LumensOption]) {
+fn check_size(whites: [WhiteOption], housings: [HousingOption], lumens: [LumensOption]) {
   white_count = whites.sum(option => Int(option.count()))
   brightness_count = lumens.sum(option => Int(option.count))
-  if i128(white_count) * i128(brightness_count) > max_rows { fail too_many_rows() }
+  temperature_count = housings.sum(option => Int(option.count))
+  rows_per_temperature = i128(white_count) * i128(brightness_count)
+  if rows_per_temperature > max_rows { fail too_many_rows() }
+  if rows_per_temperature * i128(temperature_count) > max_rows { fail too_many_rows(with_housing) }
 }
 
-pub fn parse(white_texts: [Text], lumens_texts: [Text], observer: Observer) -> Request {
+pub fn parse(
+  white_texts: [Text],
+  lumens_texts: [Text],
+  observer: Observer,
+  housing_texts: [Text] = [],
+) -> Request {
   claim if succeeds {
     every later in 0..result.brightnesses.size {
       every earlier in 0..later {
@@ -146,10 +188,18 @@ pub fn parse(white_texts: [Text], lumens_texts: [Text], observer: Observer) -> R
     }
   }
 
+  claim if succeeds {
+    every i in 1..result.temperatures.size { result.temperatures[i - 1] < result.temperatures[i] }
+  }
+
   claim if succeeds { result.whites.size * result.brightnesses.size <= 1_000_000 }
+  claim if succeeds {
+    result.whites.size * result.brightnesses.size * result.temperatures.size <= 1_000_000
+  }
 
   // Nothing is listed until the size of the whole request has been checked.
   claim before list_whites(listed, _) { check_size(whites: listed) returned _ }
+  claim before list_temperatures(listed) { check_size(housings: listed) returned _ }
   claim before list_brightnesses(listed) { check_size(lumens: listed) returned _ }
 
   whites = white_texts.map(text => parse_white(text) else fail Problem {
@@ -162,6 +212,15 @@ pub fn parse(white_texts: [Text], lumens_texts: [Text], observer: Observer) -> R
       + "of steps (5..800/32)",
   })
 
-  check_size(whites, lumens)
-  Request { whites: list_whites(whites, observer), brightnesses: list_brightnesses(lumens) }
+  housings = housing_texts.map(text => parse_housing(text) else fail Problem {
+    message: "--housing {text}: expected whole degrees Celsius (60), or a rising range whose steps "
+      + "land on its end (-20..85+5)",
+  })
+
+  check_size(whites, housings, lumens)
+  Request {
+    whites: list_whites(whites, observer),
+    temperatures: list_temperatures(housings),
+    brightnesses: list_brightnesses(lumens),
+  }
 }

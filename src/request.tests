@@ -41,3 +41,45 @@ test "a malformed brightness is refused" {
     each("", "0", "-1", "nan", "1e999", "5e-324", "2,5", "5..800", "5..800/1", "800..5/4", "0..5/4")
   expect brightnesses([text]) fails Problem { .. }
 }
+
+fn temperatures(texts: [Text]) -> List<Int> {
+  parse(["2700K"], ["800"], observer(), texts).temperatures
+}
+
+test "temperatures are sorted, and listed once" {
+  expect temperatures(["60", "-20..40+30", "10", "-30..-20+10", "-0"]) == [-30, -20, 0, 10, 40, 60]
+  expect temperatures([]) == []
+  expect temperatures(["-9000000000000000000..9000000000000000000+9000000000000000000"])
+    == [-9_000_000_000_000_000_000, 0, 9_000_000_000_000_000_000]
+}
+
+test "a malformed temperature is refused" {
+  text = each(
+    "",
+    "warm",
+    "60.5",
+    "60C",
+    "20..80",
+    "20..+5",
+    "20..80+0",
+    "20..80+-5",
+    "20..80+7",
+    "20..80+2.5",
+    "80..20+5",
+    "80..20+-5",
+    "60..60+5",
+    "99999999999999999999",
+    "0..99999999999999999999+1",
+    "-9223372036854775808..9223372036854775807+1",
+  )
+  expect temperatures([text]) fails Problem { .. }
+}
+
+test "temperatures count toward the limit on rows, even if they're repeats" {
+  (white_texts, lumens_texts): (List<Text>, List<Text>) = (["2700K..3600K+100"], ["1..800/1000"])
+  expect parse(white_texts, lumens_texts, observer(), ["1..50+1", "1..50+1"]).temperatures.size
+    == 50
+  expect parse(white_texts, lumens_texts, observer(), ["1..50+1", "1..50+1", "1"]) fails Problem {
+    message: "--white, --housing and --lumens ask for more than 1000000 rows",
+  }
+}
