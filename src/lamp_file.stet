@@ -50,7 +50,7 @@ fn measure(observer: Observer, spectrum: Curve, watts: F64) -> Output {
 }
 
 // An Output is linear in the temperature, so what holds at both ends of a range holds throughout.
-fn check_channels(lamp: Lamp, celsius: F64) {
+pub fn check_channels(lamp: Lamp, celsius: F64) {
   for i, output in lamp.channels_at(celsius) {
     subject = "{lamp.channels[i].name} at {celsius} °C"
     if output.light.color() is none { fail Problem { message: "{subject} gives no visible light" } }

@@ -4,11 +4,12 @@ import io
 import parallel
 import system
 import ./dimming
+import ./housing
 import ./lamp { Lamp }
 import ./lamp_file
 import ./problem { Problem }
 import ./report { Section }
-import ./request
+import ./request { Request, White }
 import ./rounding { Tolerances }
 import ./sheets
 import ./spectrum { Observer }
@@ -26,15 +27,19 @@ data Options {
   observer: cli.File,  // the eye's color matching functions, as CSV
   white: OneOrMore,  // 2700K, 2700K..6500K+100, or 0.3127:0.3290 for x:y
   lumens: OneOrMore,  // 800, or 5..800/32 for 32 steps of equal ratio
+  housing: List<Text>,  // the housing's temperature in °C: 60, or -20..85+5 for steps of 5
+  foldback: Positive?,  // how far below max_celsius the lamp starts to fade (default: 5)
   out: cli.File?,  // where to save the table, in place of printing it
   max_error: Positive = defaults.color,  // the color error to allow, in u′v′
   max_jump: Positive = defaults.jump,  // the shift to allow between steps, in u′v′
   max_lumens_error: Positive = 100.0 * defaults.brightness,  // the brightness error to allow
-}
+} where foldback is none or not housing.is_empty(), "--foldback needs --housing"
 
 Options is cli.Cli {
   white as "--white WHITE",
   lumens as "--lumens LUMENS",
+  housing as "--housing CELSIUS",
+  foldback as "--foldback KELVINS",
   max_error as "--max-error DISTANCE",
   max_jump as "--max-jump DISTANCE",
   max_lumens_error as "--max-lumens-error PERCENT"
@@ -64,21 +69,50 @@ fn refuse_to_overwrite_input(options: Options) {
   }
 }
 
+// A white has a section for each of the housing's temperatures, or else one for a warmed-up lamp.
+fn sections_of(
+  lamp: Lamp,
+  white: White,
+  wanted: Request,
+  foldback: F64,
+  tolerances: Tolerances,
+) -> List<Section> {
+  Request { temperatures, brightnesses, .. } = wanted
+  if temperatures.is_empty() {
+    return [
+      Section {
+        white: white.name,
+        rows: dimming.solve(lamp, white.color, brightnesses, tolerances),
+      },
+    ]
+  }
+
+  var sections = List<Section>()
+  curves = housing.solve(lamp, temperatures, foldback, white.color, brightnesses, tolerances)
+  for i, rows in take curves {
+    sections.push(Section { white: white.name, celsius: temperatures[i], rows })
+  }
+
+  sections
+}
+
 fn run(options: Options) {
   refuse_to_overwrite_input(options)
   observer = load(options.observer, text => sheets.read_observer(text))
   lamp = load_lamp(options, observer)
-  wanted = request.parse(options.white, options.lumens, observer)
+  wanted = request.parse(options.white, options.lumens, observer, options.housing)
+  housing.check(lamp, wanted.temperatures)
   tolerances = Tolerances {
     color: options.max_error,
     jump: options.max_jump,
     brightness: options.max_lumens_error / 100.0,
   }
 
-  sections = parallel.map(wanted.whites, white => Section {
-    white: white.name,
-    rows: dimming.solve(lamp, white.color, wanted.brightnesses, tolerances),
-  })
+  foldback = options.foldback else housing.default_foldback
+  by_white =
+    parallel.map(wanted.whites, white => sections_of(lamp, white, wanted, foldback, tolerances))
+  var sections = List<Section>()
+  for own in take by_white { sections.append(own) }
 
   io.save_or_print(options.out?.path(), add => add(report.lookup_table(lamp, sections, tolerances)))
   for line in report.summary(sections, tolerances).lines() { io.print_error(line) }

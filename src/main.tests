@@ -206,3 +206,81 @@ test "dim steps get the decimals that tell them apart" with scenarios {
       == "0.05:0.4: unreachable: 0.0002 lm\n"
   })
 }
+
+test "--housing gives a row for each white, temperature and brightness" with scenarios {
+  with_example(() => {
+    result = run_command("{inputs} --white 2700K --lumens 100 --lumens 800 --housing 25..85+30")
+    expect result.exit_code == 0
+    expect result.stdout.lines() == [
+      "white,housing_celsius,wanted_lumens,status,"
+        + "level_red,level_amber,level_lime,level_green,level_blue,"
+        + "lumens,watts,heat_watts,u_prime,v_prime,color_error,shift",
+      "2700K,25,100.000,ok,67,0,69,0,11,100.646,0.712,0.415,0.26291,0.52663,0.00088,",
+      "2700K,25,800.000,ok,529,0,549,0,84,799.096,5.638,3.290,0.26247,0.52741,0.00002,0.00090",
+      "2700K,55,100.000,ok,82,0,74,0,11,100.423,0.787,0.479,0.26234,0.52735,0.00015,",
+      "2700K,55,800.000,ok,654,0,589,0,87,799.671,6.269,3.814,0.26249,0.52746,0.00007,0.00019",
+      "2700K,85,100.000,heat_limited,0,0,0,0,0,0.000,0.000,0.000,,,,",
+      "2700K,85,800.000,heat_limited,0,0,0,0,0,0.000,0.000,0.000,,,,",
+    ]
+    expect result.stderr.lines() == ["2700K at 85 °C: dimmed by heat: 100.000 to 800.000 lm"]
+  })
+}
+
+test "a temperature that the lamp can't be at is refused" with scenarios {
+  outside = "°C is outside -273 °C to max_celsius, which is 85 °C"
+  (temperatures, message) = each(
+    ("80..90+5", "--housing: 90 {outside}"),
+    ("86", "--housing: 86 {outside}"),
+    ("25 --housing -274", "--housing: -274 {outside}"),
+  )
+  with_example(() => expect_refusal("--white 2700K --lumens 800 --housing {temperatures}", message))
+}
+
+test "a channel that radiates all that it draws at one of the temperatures is refused"
+    with scenarios {
+  with_example(() => {
+    command = "--white 2700K --lumens 800 --housing 25"
+    expect run_command("{inputs} {command} --housing -273").exit_code == 0
+    write_file("lamp.json", samples.lamp_json.utf8_lossy().replace("4.2", "2.5"))
+    expect run_command("{inputs} {command}").exit_code == 0
+    expect_refusal(
+      "{command} --housing -20",
+      "red at -20 °C must radiate a part of the power it draws; are the spectra in W/nm?",
+    )
+  })
+}
+
+test "a channel that gives no light at one of the temperatures is refused" with scenarios {
+  with_example(() => {
+    // With the spectra swapped, the channels fade as they cool.
+    write_file("cool.csv", samples.hot_csv)
+    write_file("hot.csv", samples.cool_csv)
+    command = "--white 2700K --lumens 800 --housing 25"
+    expect run_command("{inputs} {command}").exit_code == 0
+    expect_refusal("{command} --housing -100", "red at -100 °C gives no visible light")
+  })
+}
+
+test "temperatures count toward the million rows" with scenarios {
+  with_example(
+    () => expect_refusal(
+      "--white 2000K..2999K+1 --lumens 1..800/100 --housing 25..75+5",
+      "--white, --housing and --lumens ask for more than 1000000 rows",
+    )
+  )
+}
+
+test "--foldback has to be a number above 0, and needs --housing" with scenarios {
+  with_example(() => {
+    command = "{inputs} --white 2700K --lumens 800"
+    for foldback in ["0", "-5", "nan", "inf", "wide"] {
+      result = run_command("{command} --housing 60 --foldback {foldback}")
+      expect result.exit_code == 2 and result.stdout == ""
+    }
+
+    alone = run_command("{command} --foldback 5")
+    expect alone.exit_code == 2 and alone.stdout == ""
+    expect alone.stderr.contains("--foldback needs --housing")
+    expect run_command("{command} --housing 84 --foldback 0.5").stdout.contains(",ok,")
+  })
+}

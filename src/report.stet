@@ -4,12 +4,16 @@ import ./dimming { Flag, Row }
 import ./lamp { Lamp }
 import ./rounding { Tolerances }
 
-// The dimming curve of one white.
-pub data Section { white: Text, rows: List<Row> }
+// The dimming curve of one white. `celsius` is the housing's, and is none for a warmed-up lamp.
+pub data Section { white: Text, celsius: Int? = none, rows: List<Row> }
 
-const measurement_headings: List<Text> = [
+const warmed_up_headings: List<Text> = [
   "lumens", "watts", "celsius", "u_prime", "v_prime", "color_error", "settled_shift",
   "instant_shift",
+]
+
+const held_headings: List<Text> = [
+  "lumens", "watts", "heat_watts", "u_prime", "v_prime", "color_error", "shift",
 ]
 
 const least_places = 3
@@ -36,24 +40,33 @@ fn status(row: Row, tolerances: Tolerances) -> Text {
 }
 
 // The cells after the status. An unreachable row has none.
-fn step_cells(row: Row) -> List<Text> {
+fn step_cells(row: Row, is_held: Bool) -> List<Text> {
   step = row.step else return []
   setting = step.setting
-  setting.levels.map(level => "{level}") + [
-    setting.lumens().to_fixed(3),
-    setting.output.watts.to_fixed(3),
-    setting.celsius.to_fixed(2),
-    uv_text(setting.color()?.u),
-    uv_text(setting.color()?.v),
-    uv_text(step.color_error),
-    uv_text(step.shift?.settled),
-    uv_text(step.shift?.instant),
-  ]
+  moves: List<Text> = if is_held {
+    [uv_text(step.shift?.largest())]
+  } else {
+    [uv_text(step.shift?.settled), uv_text(step.shift?.instant)]
+  }
+
+  setting.levels.map(level => "{level}")
+    + [
+      setting.lumens().to_fixed(3),
+      setting.output.watts.to_fixed(3),
+      if is_held { setting.output.heat.to_fixed(3) } else { setting.celsius.to_fixed(2) },
+      uv_text(setting.color()?.u),
+      uv_text(setting.color()?.v),
+      uv_text(step.color_error),
+    ]
+    + moves
 }
 
 pub fn lookup_table(lamp: Lamp, sections: [Section], tolerances: Tolerances) -> Text {
   var headings: List<Text> = ["white", "wanted_lumens", "status"]
-  headings += lamp.channels.map(channel => "level_{channel.name}") + measurement_headings
+  is_held = sections.any(section => section.celsius is not none)
+  if is_held { headings.insert(1, "housing_celsius") }
+  headings += lamp.channels.map(channel => "level_{channel.name}")
+  headings += if is_held { held_headings } else { warmed_up_headings }
 
   var writer = csv.Writer.for_programs(',', line_ending: :lf)
   writer.write_row(headings)
@@ -65,7 +78,8 @@ pub fn lookup_table(lamp: Lamp, sections: [Section], tolerances: Tolerances) -> 
         row.wanted_lumens.to_fixed(places),
         status(row, tolerances),
       ]
-      cells += step_cells(row)
+      if section.celsius is some(celsius) { cells.insert(1, "{celsius}") }
+      cells += step_cells(row, is_held)
       cells.grow_to(headings.size, "")
       writer.write_row(cells)
     }
@@ -106,15 +120,16 @@ table describe(flag: Flag) -> Str {
   :jump           => "visible color jumps"
 }
 
-// Has a line for each white and each flag that it has, and is empty if all is well.
+// Has a line for each section and each flag that it has, and is empty if all is well.
 pub fn summary(sections: [Section], tolerances: Tolerances) -> Text {
   var text = ""
   for section in sections {
     places = wanted_places(section.rows)
+    temperature = if section.celsius is some(celsius) { " at {celsius} °C" } else { "" }
     for flag in Flag.all {
       found = stretches(section.rows, places, flag, tolerances)
       if not found.is_empty() {
-        text.add("{section.white}: {describe(flag)}: {found.join(", ")}\n")
+        text.add("{section.white}{temperature}: {describe(flag)}: {found.join(", ")}\n")
       }
     }
   }
