@@ -10,13 +10,26 @@ import ./settle { Limit, Target }
 pub data Shift { settled: F64, instant: F64 }
 
 // `color_error` is none if the lamp is off. `shift` is from the dimmer step before this one, and is
-// none unless both are lit.
-pub data Step { setting: Setting, limit: Limit?, color_error: F64?, shift: Shift? }
+// none unless both are lit. Only a table by the housing's temperature has a `midway_error`.
+pub data Step {
+  setting: Setting,
+  limit: Limit?,
+  color_error: F64?,
+  shift: Shift?,
+  midway_error: F64? = none,
+}
 
 // There's no step if the color is unreachable.
 pub data Row { wanted_lumens: F64, step: Step? }
 
-pub type Flag = unreachable | heat_limited | drive_limited | off_color | off_brightness | jump
+pub type Flag =
+  | unreachable
+  | heat_limited
+  | drive_limited
+  | off_color
+  | off_brightness
+  | jump
+  | drift
 
 // The move at the moment when the levels change from one setting to another. If the lamp went dark
 // then, that would be the largest move of all.
@@ -176,6 +189,7 @@ pub fn Row.has(self, flag: Flag, tolerances: Tolerances) -> Bool {
     :off_brightness =>
       step.limit is none and not tolerances.allows_lumens(step.setting.lumens(), @wanted_lumens)
     :jump => step.shift is some(shift) and shift.largest() > tolerances.jump
+    :drift => step.midway_error is some(error) and error > tolerances.color
   }
 }
 
@@ -196,6 +210,7 @@ pub fn Row.flags(self, tolerances: Tolerances) -> List<Flag> {
         == (step.limit is none
           and not ((step.setting.lumens() - @wanted_lumens).abs()
             <= tolerances.brightness * @wanted_lumens))
+      and result.has(:drift) == (step.midway_error is some(error) and error > tolerances.color)
   }
 
   // A row with no flags hides no limit, no color error and no jump.

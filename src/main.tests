@@ -214,15 +214,99 @@ test "--housing gives a row for each white, temperature and brightness" with sce
     expect result.stdout.lines() == [
       "white,housing_celsius,wanted_lumens,status,"
         + "level_red,level_amber,level_lime,level_green,level_blue,"
-        + "lumens,watts,heat_watts,u_prime,v_prime,color_error,shift",
-      "2700K,25,100.000,ok,67,0,69,0,11,100.646,0.712,0.415,0.26291,0.52663,0.00088,",
-      "2700K,25,800.000,ok,529,0,549,0,84,799.096,5.638,3.290,0.26247,0.52741,0.00002,0.00090",
-      "2700K,55,100.000,ok,82,0,74,0,11,100.423,0.787,0.479,0.26234,0.52735,0.00015,",
-      "2700K,55,800.000,ok,654,0,589,0,87,799.671,6.269,3.814,0.26249,0.52746,0.00007,0.00019",
-      "2700K,85,100.000,heat_limited,0,0,0,0,0,0.000,0.000,0.000,,,,",
-      "2700K,85,800.000,heat_limited,0,0,0,0,0,0.000,0.000,0.000,,,,",
+        + "lumens,watts,heat_watts,u_prime,v_prime,color_error,shift,midway_error",
+      "2700K,25,100.000,ok,67,0,69,0,11,100.646,0.712,0.415,0.26291,0.52663,0.00088,,",
+      "2700K,25,800.000,ok,529,0,549,0,84,799.096,5.638,3.290,0.26247,0.52741,0.00002,0.00090,",
+      "2700K,55,100.000,ok,82,0,74,0,11,100.423,0.787,0.479,0.26234,0.52735,0.00015,,0.00084",
+      "2700K,55,800.000,ok,654,0,589,0,87,"
+        + "799.671,6.269,3.814,0.26249,0.52746,0.00007,0.00019,0.00074",
+      "2700K,85,100.000,heat_limited+drift,0,0,0,0,0,0.000,0.000,0.000,,,,,0.00663",
+      "2700K,85,800.000,heat_limited+drift,0,0,0,0,0,0.000,0.000,0.000,,,,,0.00613",
     ]
-    expect result.stderr.lines() == ["2700K at 85 °C: dimmed by heat: 100.000 to 800.000 lm"]
+    expect result.stderr.lines() == [
+      "2700K at 85 °C: dimmed by heat: 100.000 to 800.000 lm",
+      "2700K at 85 °C: color drifts between temperatures: 100.000 to 800.000 lm",
+    ]
+  })
+}
+
+test "the lamp fades near its limit, and a temperature that's asked for twice has one row"
+    with scenarios {
+  with_example(() => {
+    options =
+      "--white 2700K --lumens 2000 --lumens 400 --housing 84 --housing 81..82+1 --housing 82"
+    expect run_command("{inputs} {options}").stdout.lines()[1..] == [
+      "2700K,81,400.000,ok,412,0,315,0,45,399.836,3.534,2.236,0.26249,0.52741,0.00002,,",
+      "2700K,81,2000.000,heat_limited,982,0,751,0,107,"
+        + "953.186,8.424,5.329,0.26247,0.52746,0.00007,0.00005,",
+      "2700K,82,400.000,ok,416,0,316,0,45,399.916,3.553,2.251,0.26243,0.52744,0.00007,,0.00014",
+      "2700K,82,2000.000,heat_limited,739,0,561,0,80,"
+        + "710.086,6.310,3.998,0.26247,0.52742,0.00003,0.00005,0.00005",
+      "2700K,84,400.000,heat_limited,248,0,185,0,26,"
+        + "232.981,2.094,1.331,0.26267,0.52761,0.00029,,0.00027",
+      "2700K,84,2000.000,heat_limited,248,0,185,0,26,"
+        + "232.981,2.094,1.331,0.26267,0.52761,0.00029,0.00000,0.00016",
+    ]
+  })
+}
+
+test "--foldback sets where the fading starts" with scenarios {
+  with_example(() => {
+    options = "--white 4000K --lumens 400 --lumens 2000 --housing 60..75+15 --foldback 20"
+    expect run_command("{inputs} {options}").stdout.lines()[1..] == [
+      "4000K,60,400.000,ok,204,0,333,0,118,400.877,3.069,1.863,0.22504,0.50157,0.00010,,",
+      "4000K,60,2000.000,heat_limited,485,286,1023,0,415,"
+        + "1375.256,10.657,6.666,0.22511,0.50166,0.00002,0.00012,",
+      "4000K,75,400.000,ok,232,0,344,0,120,399.873,3.218,1.991,0.22509,0.50173,0.00008,,0.00011",
+      "4000K,75,2000.000,heat_limited,388,0,575,0,201,"
+        + "668.464,5.382,3.330,0.22511,0.50164,0.00002,0.00009,0.00014",
+    ]
+  })
+}
+
+test "a color is unreachable at just the temperatures that can't mix it" with scenarios {
+  with_example(() => {
+    options = "--white 0.512:0.206 --white 0.612:0.386 --lumens 150 --housing -20..40+30"
+    expect run_command("{inputs} {options}").stdout.lines()[1..] == [
+      "0.512:0.206,-20,150.000,unreachable,,,,,,,,,,,,,",
+      "0.512:0.206,10,150.000,ok,349,0,0,0,111,149.524,1.778,0.915,0.46110,0.41651,0.00073,,",
+      "0.512:0.206,40,150.000,ok,426,0,2,0,116,"
+        + "149.605,2.077,1.150,0.46048,0.41670,0.00013,,0.00065",
+      "0.612:0.386,-20,150.000,ok,101,128,0,0,0,149.256,1.199,0.743,0.38201,0.54216,0.00003,,",
+      "0.612:0.386,10,150.000,ok,118,139,0,0,0,"
+        + "149.139,1.312,0.841,0.38208,0.54213,0.00006,,0.00028",
+      "0.612:0.386,40,150.000,unreachable,,,,,,,,,,,,,",
+    ]
+  })
+}
+
+test "drift comes after the other flags" with scenarios {
+  with_example(() => {
+    options = "--white 2700K --lumens 5..20/3 --housing 30 --housing 60"
+    expect run_command("{inputs} {options}").stdout.lines()[1..] == [
+      "2700K,30,5.000,off_color+off_brightness,4,0,4,0,1,"
+        + "5.800,0.043,0.025,0.26216,0.51594,0.01145,,",
+      "2700K,30,10.000,jump,7,0,7,0,1,10.113,0.072,0.043,0.26373,0.52851,0.00168,0.01266,",
+      "2700K,30,20.000,ok,14,0,14,0,2,20.226,0.145,0.085,0.26373,0.52851,0.00168,0.00000,",
+      "2700K,60,5.000,off_color+off_brightness+drift,5,0,4,0,1,"
+        + "5.506,0.046,0.028,0.26709,0.51518,0.01305,,0.01572",
+      "2700K,60,10.000,off_brightness+jump+drift,8,0,7,0,1,"
+        + "9.388,0.075,0.046,0.26262,0.52795,0.00057,0.01353,0.00583",
+      "2700K,60,20.000,ok,17,0,15,0,2,20.069,0.160,0.098,0.26220,0.52915,0.00178,0.00127,0.00228",
+    ]
+  })
+}
+
+test "a held lamp that doesn't use up its allowance is limited by the driver" with scenarios {
+  with_example(() => {
+    write_file("lamp.json", samples.lamp_json.utf8_lossy().replace(": 9,", ": 2,"))
+    options = "--white 6500K --lumens 5000 --housing 40..70+30"
+    expect run_command("{inputs} {options}").stdout.lines()[1..] == [
+      "6500K,40,5000.000,drive_limited,787,0,1023,916,1023,"
+        + "1823.758,16.102,10.049,0.20043,0.46568,0.00002,,",
+      "6500K,70,5000.000,drive_limited,956,0,1023,942,1023,"
+        + "1732.993,16.565,10.637,0.20043,0.46566,0.00000,,0.00055",
+    ]
   })
 }
 

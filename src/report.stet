@@ -13,7 +13,7 @@ const warmed_up_headings: List<Text> = [
 ]
 
 const held_headings: List<Text> = [
-  "lumens", "watts", "heat_watts", "u_prime", "v_prime", "color_error", "shift",
+  "lumens", "watts", "heat_watts", "u_prime", "v_prime", "color_error", "shift", "midway_error",
 ]
 
 const least_places = 3
@@ -44,7 +44,7 @@ fn step_cells(row: Row, is_held: Bool) -> List<Text> {
   step = row.step else return []
   setting = step.setting
   moves: List<Text> = if is_held {
-    [uv_text(step.shift?.largest())]
+    [uv_text(step.shift?.largest()), uv_text(step.midway_error)]
   } else {
     [uv_text(step.shift?.settled), uv_text(step.shift?.instant)]
   }
@@ -118,6 +118,7 @@ table describe(flag: Flag) -> Str {
   :off_color      => "color is off after rounding"
   :off_brightness => "brightness is off after rounding"
   :jump           => "visible color jumps"
+  :drift          => "color drifts between temperatures"
 }
 
 // Has a line for each section and each flag that it has, and is empty if all is well.
