@@ -58,6 +58,7 @@
   temperature, and a lamp "overheats" when it passes the allowance.
 - Each channel is rounded up or down, and one that the mix leaves off stays off. The rounding with the
   least color error wins, from those within the color and brightness tolerances if there are any.
+  With `--housing`, levels in the same proportions tie, and either may win.
 - If that rounding would overheat the lamp, the mix is made cooler and rounded again. A worse rounding
   is never taken for being cooler. If a cooler lamp can't mix the color, all the channels are turned
   down by the same share instead.

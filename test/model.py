@@ -4,6 +4,7 @@
 SEED and LAMPS choose other lamps, and more of them.
 """
 import bisect
+import contextlib
 import csv
 import functools
 import io
@@ -24,7 +25,8 @@ FINEST = 2**32 - 1
 SUMMARY_WORDS = dict(
     unreachable="unreachable", heat_limited="dimmed by heat",
     drive_limited="dimmed by the driver's range", off_color="color is off after rounding",
-    off_brightness="brightness is off after rounding", jump="visible color jumps")
+    off_brightness="brightness is off after rounding", jump="visible color jumps",
+    drift="color drifts between temperatures")
 
 # What the lamp does on some whole levels, once it has warmed up. `error` is from the wanted white.
 Setting = namedtuple("Setting", "levels lumens error is_cool")
@@ -97,6 +99,7 @@ class Lamp:
     def see(self, spectrum):
         return [683 * area_of_product(spectrum, self.observer[axis]) for axis in "xyz"]
 
+    @functools.lru_cache
     def white(self, name):
         """X, Y and Z of one lumen of a white, such as 2700K or 0.3127:0.3290."""
         if name.endswith("K"):
@@ -135,6 +138,10 @@ class Lamp:
         light = self.output(duties, min(celsius, limit))[:3]
         error = math.dist(uv(*light), white) if any(levels) else math.inf
         return Setting(list(levels), light[1], error, celsius <= limit)
+
+    def is_tie(self, levels, others):
+        """Whether two sets of levels have just the same color. Any change of heat shifts it."""
+        return levels == others
 
     def three_color_mixes(self, light, celsius):
         """Every way to make this light from three channels, whatever the driver's range."""
@@ -185,7 +192,7 @@ class Lamp:
         files = [f"--{name}={self.folder / name}.csv" for name in ("cool", "hot", "observer")]
         Path("lamp.json").write_text(json.dumps(self.spec))
         command = [os.environ["PROGRAM"], "--lamp=lamp.json", *files, *options]
-        done = subprocess.run(command, capture_output=True, text=True)
+        done = subprocess.run(command, capture_output=True, encoding="utf-8")
         assert done.returncode == 0, done.stderr
         rows = list(csv.DictReader(io.StringIO(done.stdout)))
         assert done.stderr.splitlines() == list(summary(rows)), done.stderr
@@ -200,8 +207,12 @@ def least_watts(survey, lumens):
                 if low <= lumens < high), default=math.inf)
 
 
+def curve_name(row):
+    return row["white"] + (f" at {row['housing_celsius']} °C" if "housing_celsius" in row else "")
+
+
 def summary(rows):
-    for white, curve in itertools.groupby(rows, lambda row: row["white"]):
+    for name, curve in itertools.groupby(rows, curve_name):
         curve = list(curve)
         for flag, words in SUMMARY_WORDS.items():
             stretches, last_lit, was_flagged = [], None, False
@@ -214,7 +225,7 @@ def summary(rows):
                 was_flagged, last_lit = is_flagged, lumens if row["u_prime"] else last_lit
             if stretches:
                 places = [f"{a} lm" if a == b else f"{a} to {b} lm" for a, b in stretches]
-                yield f"{white}: {words}: {', '.join(places)}"
+                yield f"{name}: {words}: {', '.join(places)}"
 
 
 def check_curve(lamp, rows, brightnesses, tolerances, seen):
@@ -292,13 +303,14 @@ def check_curve(lamp, rows, brightnesses, tolerances, seen):
                     assert watts <= lamp.output(rival, celsius)[3] * 1.0005, ("could draw less", row)
 
 
-def best_rounding(lamp, exact_levels, lumens, white, tolerances):
+def best_roundings(lamp, exact_levels, lumens, white, tolerances):
     """The rule in NOTES.md, tried on every way to round each channel up or down."""
     choices = [{math.floor(level), math.ceil(level)} for level in exact_levels]
     settings = [lamp.setting(levels, white) for levels in itertools.product(*choices)]
     good = [setting for setting in settings if setting.error <= tolerances.color
             and abs(setting.lumens - lumens) <= lumens * tolerances.percent / 100]
-    return min(good or settings, key=lambda setting: setting.error)
+    best = min(good or settings, key=lambda setting: setting.error)
+    return [setting for setting in good or settings if lamp.is_tie(setting.levels, best.levels)]
 
 
 def rounding_error_bound(lamp, setting, exact, white):
@@ -330,6 +342,32 @@ def check_color_is_kept(lamp, row, found, brightest, before, tolerances):
         assert all(found.lumens >= rival.lumens * (1 - 8 / max(rival.levels)) for rival in rivals), row
 
 
+def check_levels(lamp, row, fine_row, found, best, exact, before, tolerances, seen):
+    """The row's setting, `found`, follows from `best`, which is the exact mix's best rounding."""
+    white = uv(*lamp.white(row["white"]))
+    if best.is_cool:
+        for limit in ("heat_limited", "drive_limited"):
+            assert (limit in row["status"]) == (limit in fine_row["status"]), row
+        if "heat_limited" in row["status"] and best.error > tolerances.color:
+            seen.update(["kept"] if found.error <= tolerances.color else [])
+            check_color_is_kept(lamp, row, found, best, before, tolerances)
+        else:
+            seen.update(["rounded"])
+            assert found == (before if before and best.lumens < before.lumens else best), (best, row)
+    elif found != before:
+        # Cooling costs no more color than any rounding may. It costs only a few levels of light,
+        # unless the levels are so coarse that more may have been given up to keep the color.
+        seen.update(["cooled"])
+        bound = rounding_error_bound(lamp, found, exact, white)
+        assert found.error <= max(tolerances.color, bound), row
+        share = 1 - 8 / (max(exact.levels) * lamp.spec["max_level"] / FINEST)
+        if not found.error <= tolerances.color < rounding_error_bound(lamp, best, exact, white) / share:
+            one_level_each = lamp.setting([min(level, 1) for level in exact.levels], white).lumens
+            assert found.lumens >= exact.lumens * share - one_level_each, row
+        if "heat_limited" in row["status"] and found.error > tolerances.color:
+            check_color_is_kept(lamp, row, found, found, before, tolerances)
+
+
 def check_rounding(lamp, rows, fine_lamp, fine_rows, brightnesses, tolerances, seen):
     """Compares a real driver's levels with the exact mixes, which the finest driver's rows give."""
     white, top = uv(*lamp.white(rows[0]["white"])), lamp.spec["max_level"]
@@ -343,30 +381,15 @@ def check_rounding(lamp, rows, fine_lamp, fine_rows, brightnesses, tolerances, s
         exact = fine_lamp.setting(fine_lamp.levels(fine_row), white)
         exact_levels = [level * top / FINEST for level in exact.levels]
         lumens = exact.lumens if "limited" in fine_row["status"] else wanted
-        best = best_rounding(lamp, exact_levels, lumens, white, tolerances)
-        if any(0 < level < top and abs(level - round(level)) < top / FINEST for level in exact_levels):
-            pass  # Even the finest driver doesn't show which side of a whole level the mix is on.
-        elif best.is_cool:
-            for limit in ("heat_limited", "drive_limited"):
-                assert (limit in row["status"]) == (limit in fine_row["status"]), row
-            if "heat_limited" in row["status"] and best.error > tolerances.color:
-                seen.update(["kept"] if found.error <= tolerances.color else [])
-                check_color_is_kept(lamp, row, found, best, before, tolerances)
+        # Even the finest driver may not show which side of a whole level the mix is on.
+        if not any(0 < level < top and abs(level - round(level)) < top / FINEST for level in exact_levels):
+            *ties, last = best_roundings(lamp, exact_levels, lumens, white, tolerances)
+            for best in ties:
+                with contextlib.suppress(AssertionError):
+                    check_levels(lamp, row, fine_row, found, best, exact, before, tolerances, seen)
+                    break
             else:
-                seen.update(["rounded"])
-                assert found == (before if before and best.lumens < before.lumens else best), (best, row)
-        elif found != before:
-            # Cooling costs no more color than any rounding may. It costs only a few levels of light,
-            # unless the levels are so coarse that more may have been given up to keep the color.
-            seen.update(["cooled"])
-            bound = rounding_error_bound(lamp, found, exact, white)
-            assert found.error <= max(tolerances.color, bound), row
-            share = 1 - 8 / max(exact_levels)
-            if not found.error <= tolerances.color < rounding_error_bound(lamp, best, exact, white) / share:
-                one_level_each = lamp.setting([min(level, 1) for level in exact.levels], white).lumens
-                assert found.lumens >= exact.lumens * share - one_level_each, row
-            if "heat_limited" in row["status"] and found.error > tolerances.color:
-                check_color_is_kept(lamp, row, found, found, before, tolerances)
+                check_levels(lamp, row, fine_row, found, last, exact, before, tolerances, seen)
         before = found
 
 
