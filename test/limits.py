@@ -9,14 +9,15 @@ EXAMPLE = Path(__file__).resolve().parent.parent / "example"
 COMMAND = [os.environ["PROGRAM"], f"--lamp={EXAMPLE}/lamp.json",
            *(f"--{name}={EXAMPLE / name}.csv" for name in ("cool", "hot", "observer"))]
 REFUSAL = "lampmix: --white and --lumens ask for more than 1000000 rows\n"
+HOUSING_REFUSAL = "lampmix: --white, --housing and --lumens ask for more than 1000000 rows\n"
 
 
-def check_refused(*options):
+def check_refused(*options, refusal=REFUSAL):
     Path("table.csv").write_text("old")
     for out in ([], ["--out=table.csv"]):
         done = subprocess.run([*COMMAND, *options, *out], capture_output=True, text=True, timeout=20)
         said = (done.returncode, done.stdout[:200], done.stderr[:200])
-        assert said == (2, "", REFUSAL), (options[:10], said)
+        assert said == (2, "", refusal), (options[:10], said)
     assert Path("table.csv").read_text() == "old"
 
 
@@ -65,9 +66,26 @@ def check_repeats_count():
     check_refused("--lumens=800", *["--white=1001K..1001000K+1"] * 10_000)
 
 
+def check_temperatures_count():
+    """Whites times brightnesses are within the limit here, so the temperatures decide."""
+    rng = random.Random(2)
+    for _ in range(100):
+        whites, brightnesses = (rng.randint(1, 10 ** rng.randint(0, 3)) for _ in range(2))
+        temperatures = 1_000_000 // (whites * brightnesses) + rng.choice([1, 10 ** rng.randint(1, 18)])
+        housings = [f"--housing=-20..{count - 21}+1" if count > 1 else "--housing=60"
+                    for count in split(rng, temperatures)]
+        check_refused(*draw_request(rng, whites, brightnesses), *housings, refusal=HOUSING_REFUSAL)
+
+    options = ["--white=2700K"] * 100 + ["--lumens=1..9/4"] * 25 + ["--housing=-15..80+5"] * 5
+    assert count_rows(*options) == 20 * 4
+    check_refused(*options, "--housing=60", refusal=HOUSING_REFUSAL)
+    assert count_rows("--white=2100K..7000K+100", "--housing=-14..85+1", "--lumens=1..800/200") == 1_000_000
+
+
 def main():
     check_drawn_requests()
     check_repeats_count()
+    check_temperatures_count()
     check_refused("--white=2700K", "--lumens=1..800/4000000000")
     check_refused("--white=1000K..4000001000K+1", "--lumens=800")
     check_refused("--white=2000K..3000K+1", "--lumens=1..800/1000")
