@@ -58,6 +58,10 @@ fn Space.total(self, amounts: [F64; channel_count]) -> Vector {
   total
 }
 
+fn Space.heat_face(self, channels: [Output; channel_count], limit: F64) -> Face {
+  Face { normal: @total(per_channel(i => channels[i].heat)), limit }
+}
+
 // A channel that's off or at full drive is made exactly so, or rounding might light it.
 fn Space.duties(self, point: Vector) -> Duties {
   var duties = per_channel(i => dot(@axes[i], point))
@@ -85,7 +89,6 @@ pub fn lowest_power(
   space = try space_of(channels, color)
   light = space.total(per_channel(i => channels[i].light.lumens()))
   power = space.total(per_channel(i => channels[i].watts))
-  warmth = space.total(per_channel(i => channels[i].heat))
 
   var faces: List<Face> = [Face { normal: light, limit: lumens }]
   for axis in space.axes {
@@ -93,10 +96,10 @@ pub fn lowest_power(
     faces.push(Face { normal: [-axis[0], -axis[1], -axis[2]], limit: 0.0 })
   }
 
-  if max_heat is some(limit) { faces.push(Face { normal: warmth, limit }) }
+  if max_heat is some(limit) { faces.push(space.heat_face(channels, limit)) }
 
   corners = if heat is some(limit) {
-    polyhedron.corners_on(Face { normal: warmth, limit }, faces)
+    polyhedron.corners_on(space.heat_face(channels, limit), faces)
   } else {
     polyhedron.corners(faces)
   }
