@@ -1,6 +1,7 @@
 // Solves all the brightness steps of one white, and judges each.
 import ./color { Color }
 import ./lamp { Lamp }
+import ./mix { lowest_power }
 import ./rounding { Rounded, Tolerances, is_in_color }
 import ./setting { Levels, Setting, duties_of }
 import ./settle { Limit, Target }
@@ -52,7 +53,7 @@ spec fn Step.is_sound(self, lamp: Lamp, wanted: Color) -> Bool {
   @setting.is_sound(lamp) and identical(@color_error, @setting.color()?.distance(wanted))
 }
 
-spec fn is_dimmer(a: Step?, b: Step?) -> Bool {
+pub spec fn is_dimmer(a: Step?, b: Step?) -> Bool {
   a is some(first) and b is some(second) and first.setting.lumens() < second.setting.lumens()
 }
 
@@ -68,7 +69,7 @@ fn next_step(lamp: Lamp, color: Color, before: Setting?, rounded: Rounded) -> St
   }
 
   claim result.is_measured_from(lamp, before)
-  claim result.limit == rounded.limit
+  claim result.limit == rounded.limit and result.midway_error is none
   claim if before is some(dimmer) and not (rounded.setting.lumens() >= dimmer.lumens()) {
     identical(result.setting, dimmer)
   } else {
@@ -145,6 +146,15 @@ pub fn solve(lamp: Lamp, color: Color, brightnesses: [F64], tolerances: Toleranc
   claim every i, row in result {
     row.has(:jump, tolerances)
       == is_visible_jump(lamp, last_setting(result[..i]), row.step?.setting, tolerances.jump)
+  }
+
+  claim every row in result { row.step?.midway_error is none }
+
+  // Neither the brightness nor the allowance puts a color out of a held lamp's reach.
+  claim if lamp.hold is some(hold) {
+    every row in result {
+      (row.step is none) == (lowest_power(lamp, hold.celsius, color, F64.infinity()) is none)
+    }
   }
 
   target = Target.of(lamp, color)
@@ -249,7 +259,7 @@ spec fn Step.comes_from(
 }
 
 // How far from `color` these levels are while the housing is at this temperature.
-spec fn distance_at(lamp: Lamp, levels: Levels, celsius: F64, color: Color) -> F64 {
+pub spec fn distance_at(lamp: Lamp, levels: Levels, celsius: F64, color: Color) -> F64 {
   match lamp.output(duties_of(lamp, levels), celsius).light.color() {
     some(seen) => seen.distance(color)
     none => F64.infinity()

@@ -77,6 +77,14 @@ fn sections_of(
   foldback: F64,
   tolerances: Tolerances,
 ) -> List<Section> {
+  proved require every celsius in wanted.temperatures {
+    -273 <= celsius and F64(celsius) <= lamp.max_celsius
+  }
+
+  proved require every t in 1..wanted.temperatures.size {
+    wanted.temperatures[t - 1] < wanted.temperatures[t]
+  }
+
   Request { temperatures, brightnesses, .. } = wanted
   if temperatures.is_empty() {
     return [

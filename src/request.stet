@@ -218,9 +218,22 @@ pub fn parse(
   })
 
   check_size(whites, housings, lumens)
-  Request {
+  request = Request {
     whites: list_whites(whites, observer),
     temperatures: list_temperatures(housings),
     brightnesses: list_brightnesses(lumens),
   }
+
+  proof product_is_no_larger(
+    request.whites.size * request.brightnesses.size,
+    request.temperatures.size,
+    whites.sum(option => Int(option.count())) * lumens.sum(option => Int(option.count)),
+    housings.sum(option => Int(option.count)),
+  )
+  request
+}
+
+proof fn product_is_no_larger(a: Int, b: Int, most_a: Int, most_b: Int) {
+  require 0 <= a <= most_a, 0 <= b <= most_b
+  claim a * b <= most_a * most_b
 }

@@ -1,7 +1,7 @@
 // Turns an exact mix into whole-number drive levels.
 import ./color { Color, Light }
 import ./lamp { Lamp, channel_count, per_channel }
-import ./mix { balanced }
+import ./mix { balanced, lowest_power }
 import ./setting { Levels, Setting, duties_of }
 import ./settle { Limit, Mix, Target }
 
@@ -99,6 +99,9 @@ fn kept_off(lamp: Lamp) -> Rounded {
 pub fn solve(lamp: Lamp, target: Target, lumens: F64, tolerances: Tolerances) -> Rounded? {
   claim if result is some(rounded) { rounded.setting.is_sound(lamp) }
   claim (result is none) == (target.settle(lamp, lumens) is none)
+  claim if lamp.hold is some(hold) and result is none {
+    lowest_power(lamp, hold.celsius, target.color, F64.infinity()) is none
+  }
 
   // The exact mix's best rounding is the answer, unless it's too hot.
   claim if not lamp.is_cut_off()

@@ -119,6 +119,9 @@ fn survey(lamp: Lamp, color: Color, max_heat: F64) -> List<Trial> {
 // Returns none if the channels can't mix the color at any temperature that's tried.
 pub fn Target.of(lamp: Lamp, color: Color) -> Target? {
   claim if result is some(target) { identical(target.color, color) }
+  claim if lamp.hold is some(hold) {
+    (result is none) == (lowest_power(lamp, hold.celsius, color, F64.infinity()) is none)
+  }
 
   if lamp.hold is some(hold) {
     if lowest_power(lamp, hold.celsius, color, F64.infinity()) is none { return none }
@@ -217,6 +220,10 @@ fn Target.mix_at(self, lamp: Lamp, celsius: F64, lumens: F64) -> Mix? {
 
 // Returns none if only a warm lamp can mix the color, and this brightness leaves it too cold.
 pub fn Target.settle(self, lamp: Lamp, lumens: F64) -> Mix? {
+  claim if lamp.hold is some(hold) and result is none {
+    lowest_power(lamp, hold.celsius, @color, F64.infinity()) is none
+  }
+
   if lamp.hold is some(hold) { return @mix_at(lamp, hold.celsius, lumens) }
   @repeat(lamp, lumens) else @search(lamp, lumens)
 }
