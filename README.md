@@ -4,6 +4,7 @@
 finds the lowest-power mix, recomputes the lamp's temperature, and repeats until both settle. If they
 don't, it searches every temperature that's allowed. It rounds the mix to whole drive levels, measures
 the color that those give, and shows where a dimming step would cause a visible color jump.
+With `--housing`, it makes a table for each temperature of the housing instead.
 
 ## Running it
 `stet build` writes the program to tmp/main. This tries it on the lamp in example/:
@@ -31,11 +32,13 @@ and with 3 if the table couldn't be written.
 | `--observer` | CSV with the wavelength in nm, x̄, ȳ and z̄. A header is optional, and the columns go by position. It's refused unless z̄ peaks at a shorter wavelength than ȳ, and ȳ than x̄ |
 | `--white` | A black body (`2700K`), a range of them (`2700K..6500K+100`), or an x:y color (`0.3127:0.3290`). Can be repeated |
 | `--lumens` | A brightness (`800`), or a number of steps of equal ratio (`5..800/32`). Can be repeated |
+| `--housing` | The housing's temperature in whole °C (`60`), or a rising range of them (`-20..85+5`), from -273 to `max_celsius`. Can be repeated |
+| `--foldback` | The kelvins below `max_celsius` over which the lamp fades, by default 5. Needs `--housing` |
 | `--max-error`, `--max-jump` | Distances in CIE 1976 u′v′, by default 0.003 and 0.002 |
 | `--max-lumens-error` | A percentage, by default 5 |
 
-A request for more than 1000000 rows is refused. That's the whites times the brightnesses, over all the
-options, before repeats are dropped.
+A request for more than 1000000 rows is refused. That's the whites times any temperatures times the
+brightnesses, over all the options, before repeats are dropped.
 
 The CSV files are UTF-8, may use semicolons and decimal commas, and needn't share their wavelengths.
 Each has to start at 400 nm or less and end at 700 nm or more, or it's refused. Light past a file's ends
@@ -45,10 +48,10 @@ The example's spectra are made up, and its observer is a coarse 10 nm table of C
 own for real work.
 
 ## The table
-Each row has the five levels, and the `lumens`, `watts`, `celsius`, color and `color_error` of the lamp
-once it has warmed up on them. Two columns say how far the color moves from the step before.
-`settled_shift` compares the warmed-up colors. `instant_shift` is what's seen at the moment of the step,
-up or down, while the housing is still at its old temperature. More steps reduce that.
+Without `--housing`, each row has the five levels, and the `lumens`, `watts`, `celsius`, color and
+`color_error` of the lamp once it has warmed up on them. Two columns say how far the color moves from the
+step before. `settled_shift` compares the warmed-up colors. `instant_shift` is what's seen at the moment
+of the step, up or down, while the housing is still at its old temperature. More steps reduce that.
 
 `status` is `ok`, or some of these, joined by `+`:
 
@@ -59,36 +62,86 @@ up or down, while the housing is still at its old temperature. More steps reduce
 | `drive_limited` | The lamp was dimmed because a channel is at full drive |
 | `off_color` | Whole levels leave an error above `--max-error` |
 | `off_brightness` | Whole levels miss the brightness by more than `--max-lumens-error` |
-| `jump` | One of the two shifts is above `--max-jump` |
+| `jump` | A shift is above `--max-jump` |
+| `drift` | `midway_error` is above `--max-error`. Only with `--housing` |
+
+## Tables by the housing's temperature
+The table above holds only for a warmed-up lamp at one ambient. If the firmware can measure the
+housing, ask for levels at each temperature:
+
+    tmp/main --lamp example/lamp.json --cool example/cool.csv --hot example/hot.csv \
+      --observer example/observer.csv --white 2700K --lumens 800 \
+      --housing 20..80+60 --housing 83 --housing 85
+
+    white,housing_celsius,wanted_lumens,status,level_red,level_amber,level_lime,level_green,level_blue,lumens,watts,heat_watts,u_prime,v_prime,color_error,shift,midway_error
+    2700K,20,800.000,ok,514,0,544,0,84,800.660,5.565,3.226,0.26249,0.52733,0.00007,,
+    2700K,80,800.000,drift,817,0,629,0,90,800.657,7.040,4.447,0.26251,0.52741,0.00004,,0.00338
+    2700K,83,800.000,heat_limited,494,0,372,0,53,469.622,4.197,2.663,0.26251,0.52740,0.00004,,0.00021
+    2700K,85,800.000,heat_limited,0,0,0,0,0,0.000,0.000,0.000,,,,,0.00063
+
+    2700K at 80 °C: color drifts between temperatures: 800.000 lm
+    2700K at 83 °C: dimmed by heat: 800.000 lm
+    2700K at 85 °C: dimmed by heat: 800.000 lm
+
+Each row is solved, rounded and measured with the housing held at its temperature T. It's `unreachable`
+if the color can't be mixed there. So that the lamp fades before it gets too hot, `heat_watts` stays
+within this allowance, and a row that's dimmed for it is `heat_limited`:
+
+    (max_celsius - ambient_celsius) / kelvins_per_watt × min(1, (max_celsius - T) / foldback)
+
+`shift` is how far the color moves from the dimmer row before, with both at T. `midway_error` is the
+color error halfway to the next colder temperature, on the average of the two rows' levels, with halves
+rounded up. It's empty at the coldest temperature, if either row is unreachable, or if both are off.
+`drift` usually means that the temperatures are too far apart, and `20..80+30` cures it here. In dim
+rows it can also come from the levels being coarse.
+
+For the firmware:
+- **Blend** the levels of the two temperatures around the one that's measured, in a straight line. An
+  `unreachable` row has no levels to blend.
+- **Include `max_celsius` in the table, and stay off above it.** That row is off, so the blend fades to
+  nothing. If `max_celsius` isn't a whole number, add a row of zeros for it yourself.
+
+The allowance is kept by the rows. A blend of two can make slightly more heat than the formula gives.
 
 ## What's proved, and what's tested
 Proved, of the input:
 - A lamp is made only from curves that cover 400 to 700 nm, and an observer whose peaks are in order.
 - A request's size is checked before any range is listed, and none that's accepted has over 1000000 rows.
+- The temperatures that are solved are from -273 °C to `max_celsius`, and rising.
 
 The other proofs start from the lamp's model, which gives the light and temperature of some levels, and
 from the search for an exact mix. They end at the rows and their flags, before those are written.
 
-Proved, of every row that the solver returns:
+Proved, of every row that the solver returns. With `--housing`, these hold within each white and
+temperature, and to overheat is to pass the allowance:
 - Its figures are what the model gives for its whole-number levels, and its color error is measured
   from those.
 - It's no dimmer than an earlier row of the same white, and the brightnesses are sorted.
 - It's `unreachable`, with no levels, exactly when the search finds no mix.
 - Its levels are the best way to round that mix up or down, by the rule in NOTES.md. The exceptions
   are that those would overheat the lamp, are dimmer than the row before, or are `heat_limited` and
-  miss the color.
+  miss the color, or that the lamp is allowed no heat.
 - If it's `heat_limited`, and the last row with levels before it is within `--max-error`, so is it.
 - If it's `heat_limited` and would miss the color, and a dimmer try finds levels that keep it, it has
   the brightest of those from the first such try.
-- Its levels are all 0 only if the lamp can overheat with no channel above level 1.
+- Its levels are all 0 only if the lamp can overheat with no channel above level 1, or is allowed no
+  heat.
 - It has shifts exactly when it and the last row with levels before it are both lit, and they're
   measured between those two. It's flagged `jump` exactly when the color moves by more than
   `--max-jump`, once settled or at the moment of the step up or down.
 - Each other flag is there exactly when the row's figures, or the limit that the solver found, call
   for it.
 
+Proved as well, with `--housing`:
+- A row's figures are what the model gives for its levels at its own temperature.
+- It's `unreachable` exactly when the search finds no mix at that temperature, with no limit on light
+  or heat.
+- Its `midway_error` is measured, or is empty, as described above, and it's flagged `drift` exactly
+  when that's above `--max-error`.
+
 Checked on every call, with a proof that no row skips the check: each level is within the driver's
-range, and the modeled temperature is within the limit. That a mix lights some channel is checked too.
+range, the modeled temperature is within the limit, and with `--housing`, the modeled heat is within the
+formula's allowance. That a mix lights some channel is checked too, unless no heat is allowed.
 
 Only tested:
 - The model's physics, the color of a black body, and distances between colors.
@@ -97,13 +150,18 @@ Only tested:
   pass the proofs. So would one that called a `heat_limited` row `drive_limited`.
 - What happens when a rounding overheats the lamp or misses the color at the heat limit: that little
   light is lost, and that each try finds the levels that it should.
+- That a reachable row is off and `heat_limited` at `max_celsius`, and that a lamp's channels are
+  checked at each temperature.
 - The rest of reading and writing, including the summary. That covers accepting a good file or request,
   counting repeats toward the limit, and what a refusal says and does.
 
-test/limits.py gives the built program hundreds of requests that are too large, and one of 1000000 rows.
+test/limits.py gives the built program hundreds of requests that are too large, and two of 1000000 rows.
 
 test/model.py compares the built program with a separate, plain model on random lamps. They have whites
 in kelvins and x:y, varied tolerances, and different wavelengths in each file. Each is run with a 32-bit
 driver, which shows the exact mixes, and with a coarser one. From 8 to 16 bits, its levels are compared
 with a plain choice among the roundings of those mixes. In small housings, and for colors at the gamut's
 edge, its rows are also compared with every mix that holds the lamp at one of 24 temperatures.
+
+test/housing_model.py does the same for tables by temperature, with varied foldbacks. It works out each
+row's figures and flags again, and compares the exact mixes with every extreme mix within the allowance.
