@@ -183,5 +183,13 @@ test "a try includes every mix that holds two channels within a level" (
   lumens = brightest.lumens * (1.0 - F64(dimming) / 256.0)
   center = solved(lamp, kelvin, lumens).setting
   tried = settings_around(lamp, white(kelvin), lumens, center).map(setting => setting.levels)
-  expect Set.of(tried) == plain_try(lamp, white(kelvin), lumens, center.levels)
+  if lamp.hold is none {
+    expect Set.of(tried) == plain_try(lamp, white(kelvin), lumens, center.levels)
+    return
+  }
+
+  // A held lamp's brightest mix can put a duty at just 1, which floating point may miss either way.
+  less = plain_try(lamp, white(kelvin), lumens * (1.0 - 1e-12), center.levels)
+  more = plain_try(lamp, white(kelvin), lumens * (1.0 + 1e-12), center.levels)
+  expect Set.of(tried).has_all(less.intersection(more)) and less.union(more).has_all(Set.of(tried))
 }
