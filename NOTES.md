@@ -1,12 +1,11 @@
 # Notes
 
 ## Open questions
-- Firmware is told to include `max_celsius` in its table, but `--housing` takes only whole degrees.
-  What should a lamp with a limit such as 85.5 °C do? For now its hottest row may be lit, and README.md
-  tells firmware to add a row that's off at the limit.
+None.
 
 ## Rules that must always hold
-1. Every drive level is a whole number that the driver accepts.
+1. Every drive level is a whole number that the driver accepts: 0, or from `min_level` to `max_level`.
+   No row has a level above 0 and below `min_level`.
 2. The color error, brightness and temperature in a row are those of its whole-number levels, once the
    lamp has warmed up on them. With `--housing`, its figures are those at the row's own temperature.
 3. No setting runs the lamp above its temperature limit. When heat is the limit, the lamp gets dimmer
@@ -28,9 +27,10 @@
 9. A request for more than 1000000 rows is refused at once, and never crashes. That counts whites
    times temperatures times brightnesses, before repeats are dropped.
 10. A row is flagged `drift` exactly when its `midway_error` is above `--max-error`, even if it's off.
+11. A lamp without `min_level` gets the same answers as with it at 1, where no level is ruled out.
 
 ## Other rules
-- The driver is linear: light and power are proportional to the level, from 0 to `max_level`.
+- The driver is linear: light and power are proportional to the level, at each one that it accepts.
 - All five channels share one temperature.
 - Spectra and power follow a straight line through the two measurements, between them and beyond.
 - Power alone chooses the mix, and color rendering isn't judged.
@@ -59,16 +59,20 @@
 - Each channel is rounded up or down, and one that the mix leaves off stays off. The rounding with the
   least color error wins, from those within the color and brightness tolerances if there are any.
   With `--housing`, levels in the same proportions tie, and either may win.
+- The exact mix takes no account of `min_level`. An exact level above 0 and below it rounds down to 0,
+  or up to `min_level`.
 - If that rounding would overheat the lamp, the mix is made cooler and rounded again. A worse rounding
   is never taken for being cooler. If a cooler lamp can't mix the color, all the channels are turned
   down by the same share instead.
 - If even the lowest levels that show the color overheat the lamp, it's off, and `heat_limited`.
-  Otherwise it's always lit, even if that's brighter than was asked.
+  Otherwise it's always lit, even if that's brighter than was asked. The lowest levels are the best
+  rounding of a mix that has every channel below `min_level`.
 - At the heat limit, color may cost any amount of light, down to that of the row before.
 - If a `heat_limited` row would be `off_color`, up to 32 ever dimmer brightnesses are tried, and last
   the levels of the row before. Each try includes the other mixes that hold two channels within a level
   of its own, which may light more channels and draw a little more. The row takes the brightest levels
-  of the first try that keeps the color, and if none does, it isn't dimmed.
+  of the first try that keeps the color, and if none does, it isn't dimmed. Here 0 and `min_level` are
+  one level apart.
 - A row that would be dimmer than the row before it repeats that row's levels, even if they're
   `off_color`.
 - A row that's limited is never `off_brightness`.
