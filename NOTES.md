@@ -43,6 +43,8 @@ None.
 - A lamp is refused if a channel gives no light, or radiates all that it draws, at a measured
   temperature, at one in `--housing`, or anywhere from ambient to the limit. So is an observer whose ȳ
   doesn't peak near 1.
+- A description that isn't JSON is refused by line and column, even if the fault is in `min_level`, as
+  with `NaN`. Like `max_level`, it's written without a point, so `8.0` is refused.
 - Where the highest value in an observer's column repeats, the first is its peak.
 - A white in kelvins is always a black body. Give a daylight white, such as D65, as x:y.
 - A color just outside the gamut is unreachable, even if it's within `--max-error` of the edge.

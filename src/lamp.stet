@@ -17,6 +17,7 @@ pub data Channel { name: Text, cool: Output, hot: Output }
 // A housing that's held at one temperature, where the lamp may make `allowance` watts of heat.
 pub data Hold { celsius: F64, allowance: F64 }
 
+// The driver can't make the short pulses of a level above 0 and below `min_level`.
 // Without a `hold`, the housing warms up until it sheds all of the lamp's heat.
 pub data Lamp {
   channels: [Channel; channel_count],
@@ -25,9 +26,10 @@ pub data Lamp {
   ambient_celsius: F64,
   max_celsius: F64,
   kelvins_per_watt: F64,
+  min_level: Int = 1,
   max_level: MaxLevel,
   hold: Hold? = none,
-}
+} where 1 <= min_level <= max_level
 
 pub fn per_channel<T: Owned>(value_for: fn(Int) -> T) -> [T; channel_count] {
   [value_for(0), value_for(1), value_for(2), value_for(3), value_for(4)]

@@ -17,6 +17,7 @@ pub type LampFile {
   max_celsius: Celsius,
   cool_celsius: Celsius,
   hot_celsius: Celsius,
+  min_level: Int = 1,
   max_level: MaxLevel,
   channels: [ChannelEntry; channel_count],
 }
@@ -34,6 +35,10 @@ pub fn parse(text: Str) -> LampFile {
 
   if file.ambient_celsius >= file.max_celsius {
     fail Problem { message: "max_celsius must be above ambient_celsius" }
+  }
+
+  if not (1 <= file.min_level <= file.max_level) {
+    fail Problem { message: "min_level must be from 1 to max_level, which is {file.max_level}" }
   }
 
   if Set.of(file.names()).size < channel_count {
@@ -82,6 +87,7 @@ pub fn LampFile.lamp(self, observer: Observer, cool: [Curve], hot: [Curve]) -> L
     ambient_celsius: @ambient_celsius,
     max_celsius: @max_celsius,
     kelvins_per_watt: @kelvins_per_watt,
+    min_level: @min_level,
     max_level: @max_level,
   }
 

@@ -32,3 +32,9 @@ test "a channel that can't exist is refused" {
     == "red at 200 °C gives no visible light"
   expect refusal(`"max_celsius": 85`, `"max_celsius": 110`) == "accepted"
 }
+
+test "min_level is from 1 to max_level, and is 1 if it's left out" {
+  level = each(1, 8, 1023)
+  expect samples.lamp_from(samples.with_min_level("{level}")).min_level == level
+  expect samples.example_lamp().min_level == 1
+}

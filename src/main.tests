@@ -368,3 +368,32 @@ test "--foldback has to be a number above 0, and needs --housing" with scenarios
     expect run_command("{command} --housing 84 --foldback 0.5").stdout.contains(",ok,")
   })
 }
+
+test "a min_level outside the driver's range is refused" with scenarios {
+  description = samples.with_min_level(each("0", "-8", "1024", "4294967296"))
+  with_example(() => {
+    write_file("lamp.json", description)
+    expect_refusal(
+      "--white 2700K --lumens 800",
+      "lamp.json: min_level must be from 1 to max_level, which is 1023",
+    )
+  })
+}
+
+test "a min_level that isn't a whole number is refused by name" with scenarios {
+  with_example(() => {
+    for value in ["8.5", `"8"`, "null", "true", "[8]", "1e400", "99999999999999999999"] {
+      write_file("lamp.json", samples.with_min_level(value))
+      result = run_command("{inputs} --white 2700K --lumens 800")
+      expect result.exit_code == 2 and result.stdout == "" and result.stderr.contains("min_level")
+    }
+
+    // This isn't JSON at all, so it has no fields to name.
+    write_file("lamp.json", samples.with_min_level("NaN"))
+    expect_refusal(
+      "--white 2700K --lumens 800",
+      "lamp.json: must be JSON, which doesn't allow NaN or Infinity (send null or a string), "
+        + "but has one at line 7, column 16",
+    )
+  })
+}

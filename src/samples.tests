@@ -20,6 +20,11 @@ pub fn lamp_from(description: Str) -> Lamp {
   file.lamp(observer(), cool, hot)
 }
 
+// The example's description, with this JSON as its `min_level`.
+pub fn with_min_level(value: Str) -> Text {
+  lamp_json.utf8_lossy().replace(`"max_level"`, `"min_level": ` + value + `, "max_level"`)
+}
+
 pub fn example_lamp() -> Lamp { lamp_from(lamp_json.utf8_lossy()) }
 
 pub fn held_lamp(celsius: Int) -> Lamp { example_lamp().held_at(F64(celsius), 5.0) }
