@@ -165,3 +165,24 @@ test "a small allowance doesn't cost a warm white its color" {
     expect solve(lamp, white(kelvin), [5000.0], tolerances)[0].flags(tolerances) == [:heat_limited]
   }
 }
+
+type Kelvin = Int where 1800 <= it <= 10_000
+type AnyBits = Int where 1 <= it <= 32
+
+test "whatever min_level is, the levels skip what's below it, and the light never falls" (
+  kelvin: Kelvin,
+  bits: AnyBits,
+  share: u8,
+  resistance: u8,
+) {
+  max_level = (1 << bits) - 1
+  min_level = 1 + (max_level - 1) * Int(share).pow(3) / 255.pow(3)
+  kelvins_per_watt = 0.1 + F64(resistance) / 4.0
+  free = Lamp { ..example_lamp(), min_level, max_level, kelvins_per_watt }
+  lamp = each(free, free.held_at(82.0, 5.0))
+  rows = solve(lamp, white(kelvin), [0.001, 30.0, 300.0, 30_000.0], Tolerances {})
+  expect rows.map(row => row.lumens()).is_sorted()
+  for row in rows {
+    expect row.lit().setting.levels.all(level => level == 0 or min_level <= level <= max_level)
+  }
+}

@@ -43,6 +43,17 @@ fn Output.times(self, factor: F64) -> Output {
   Output { light: @light.times(factor), watts: @watts * factor, heat: @heat * factor }
 }
 
+pub fn Lamp.accepts(self, level: Int) -> Bool { level == 0 or @min_level <= level <= @max_level }
+
+// The nearest levels at or below, and at or above, that aren't too short for the driver.
+pub fn Lamp.level_down(self, level: Int) -> Int {
+  if 0 < level < @min_level { 0 } else { level }
+}
+
+pub fn Lamp.level_up(self, level: Int) -> Int {
+  if 0 < level < @min_level { @min_level } else { level }
+}
+
 // Each channel at full drive. An Output is linear in the spectrum, so blending two of them is the
 // same as blending their spectra.
 pub fn Lamp.channels_at(self, celsius: F64) -> [Output; channel_count] {

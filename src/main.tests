@@ -397,3 +397,67 @@ test "a min_level that isn't a whole number is refused by name" with scenarios {
     )
   })
 }
+
+// The rows of a table for the example lamp with this `min_level`.
+fn rows_with(min_level: Int, options: Str) -> List<Text> {
+  write_file("lamp.json", samples.with_min_level("{min_level}"))
+  result = run_command("{inputs} {options}")
+  expect result.exit_code == 0
+  result.stdout.lines()[1..].map(line => "{line}")
+}
+
+test "a level below min_level becomes 0 or min_level, whichever rounding is better" with scenarios {
+  with_example(() => {
+    expect rows_with(8, "--white 2700K --lumens 20 --lumens 45 --lumens 200") == [
+      "2700K,20.000,off_color,13,0,14,0,0,20.046,0.135,25.72,0.26196,0.54682,0.01944,,",
+      "2700K,45.000,off_color+jump,31,0,32,0,8,"
+        + "46.523,0.338,26.77,0.26096,0.51601,0.01149,0.03083,0.03085",
+      "2700K,200.000,jump,139,0,140,0,21,"
+        + "200.167,1.446,32.68,0.26232,0.52764,0.00030,0.01171,0.01219",
+    ]
+    expect rows_with(8, "--white 6500K --lumens 2 --lumens 20 --lumens 45") == [
+      "6500K,2.000,off_color+off_brightness,0,0,8,0,8,9.087,0.070,25.36,0.17861,0.42463,0.04648,,",
+      "6500K,20.000,off_color+off_brightness+jump,8,0,17,0,11,"
+        + "21.971,0.165,25.85,0.21985,0.46910,0.01972,0.06065,0.06073",
+      "6500K,45.000,jump,9,0,37,0,24,44.620,0.324,26.68,0.19985,0.46574,0.00058,0.02028,0.02019",
+    ]
+  })
+}
+
+test "a channel that joins a bright mix skips the levels below min_level too" with scenarios {
+  with_example(() => {
+    expect rows_with(16, "--white 6500K --lumens 1123 --lumens 1126 --lumens 1130") == [
+      "6500K,1123.000,ok,329,0,1023,0,651,1121.397,8.992,73.94,0.20033,0.46558,0.00013,,",
+      "6500K,1126.000,ok,323,16,1023,0,654,"
+        + "1128.229,9.066,74.46,0.20059,0.46580,0.00021,0.00034,0.00042",
+      "6500K,1130.000,ok,317,22,1023,0,657,"
+        + "1130.168,9.084,74.60,0.20044,0.46565,0.00002,0.00021,0.00019",
+    ]
+  })
+}
+
+test "min_level holds with --housing" with scenarios {
+  with_example(() => {
+    expect rows_with(8, "--white 2700K --lumens 30 --lumens 100 --housing 20 --housing 60") == [
+      "2700K,20,30.000,off_color,19,0,20,0,0,29.329,0.196,0.115,0.26517,0.54654,0.01933,,",
+      "2700K,20,100.000,jump,64,0,68,0,10,99.962,0.693,0.402,0.26233,0.52822,0.00084,0.01854,",
+      "2700K,60,30.000,off_color+drift,26,0,23,0,0,"
+        + "30.599,0.236,0.146,0.26430,0.54633,0.01903,,0.01925",
+      "2700K,60,100.000,jump,86,0,75,0,11,"
+        + "100.677,0.806,0.494,0.26279,0.52747,0.00032,0.01892,0.00084",
+    ]
+  })
+}
+
+test "a min_level of 1 changes nothing" with scenarios {
+  with_example(() => {
+    command = "{inputs} --white 2700K --lumens 0.1..2000/20{each("", " --housing 25..85+30")}"
+    without = run_command(command)
+    expect rows_with(1, "--white 2700K --lumens 20 --lumens 45 --lumens 200") == [
+      "2700K,20.000,ok,13,0,13,0,2,19.055,0.135,25.71,0.26484,0.52723,0.00236,,",
+      "2700K,45.000,jump,31,0,32,0,5,46.384,0.329,26.73,0.26230,0.52699,0.00044,0.00255,0.00226",
+      "2700K,200.000,ok,139,0,140,0,21,200.167,1.446,32.68,0.26232,0.52764,0.00030,0.00065,0.00193",
+    ]
+    expect run_command(command) == without
+  })
+}

@@ -42,8 +42,9 @@ fn roundings(lamp: Lamp, mix: Mix) -> List<Levels> {
     }
 
     exact = duty * F64(lamp.max_level)
-    down = exact.floor().to_int(0, lamp.max_level) else panic("a duty is from 0 to 1")
-    up = exact.ceil().to_int(0, lamp.max_level) else panic("a duty is from 0 to 1")
+    below = exact.floor().to_int(0, lamp.max_level) else panic("a duty is from 0 to 1")
+    above = exact.ceil().to_int(0, lamp.max_level) else panic("a duty is from 0 to 1")
+    (down, up) = (lamp.level_down(below), lamp.level_up(above))
     lowered = found.map(levels => with_level(levels, channel, down))
     raised = if up == down { [] } else { found.map(levels => with_level(levels, channel, up)) }
     prove every levels: Levels {
@@ -125,8 +126,8 @@ pub fn solve(lamp: Lamp, target: Target, lumens: F64, tolerances: Tolerances) ->
     levels = best_rounding(lamp, target.color, mix, tolerances)
     if Setting.of(lamp, levels) is some(setting) { return Rounded { setting, limit } }
 
-    if mix.duties.all(duty => duty * F64(lamp.max_level) < 1.0) {
-      prove every i in 0..channel_count { 0 <= levels[i] <= 1 } by {
+    if mix.duties.all(duty => duty * F64(lamp.max_level) < F64(lamp.min_level)) {
+      prove every i in 0..channel_count { levels[i] == 0 or levels[i] == lamp.min_level } by {
         rounds_to_lowest_level(lamp, mix.duties[i], levels[i])
       }
 
@@ -306,10 +307,10 @@ pub spec fn may_stay_off(lamp: Lamp) -> Bool {
   lamp.is_cut_off() or overheats_on_lowest_levels(lamp)
 }
 
-// The lamp can overheat with no channel above level 1.
+// The lamp can overheat with each channel off or at `min_level`.
 spec fn overheats_on_lowest_levels(lamp: Lamp) -> Bool {
   any levels: Levels {
-    (every level in levels { 0 <= level <= 1 })
+    (every level in levels { level == 0 or level == lamp.min_level })
       and lamp.steady_celsius(duties_of(lamp, levels)) is none
   }
 }
@@ -317,6 +318,7 @@ spec fn overheats_on_lowest_levels(lamp: Lamp) -> Bool {
 // The level is the duty's exact level, rounded down or up.
 spec fn is_rounded(lamp: Lamp, duty: F64, level: Int) -> Bool {
   exact = duty * F64(lamp.max_level)
+  if 0.0 < exact < F64(lamp.min_level) { return level == 0 or level == lamp.min_level }
   exact.floor().to_int(0, lamp.max_level) == level
     or exact.ceil().to_int(0, lamp.max_level) == level
 }
@@ -371,8 +373,6 @@ spec fn is_better(
 }
 
 proof fn rounds_to_lowest_level(lamp: Lamp, duty: F64, level: Int) {
-  require is_rounded(lamp, duty, level), duty * F64(lamp.max_level) < 1.0
-  claim 0 <= level <= 1
-
-  prove not ((duty * F64(lamp.max_level)).floor() > 1.0)
+  require is_rounded(lamp, duty, level), duty * F64(lamp.max_level) < F64(lamp.min_level)
+  claim level == 0 or level == lamp.min_level
 }

@@ -18,6 +18,21 @@ test "a channel that's off or at full drive has one rounding, and the others hav
     == [[0, 10, 2, 0, 0], [0, 10, 2, 0, 1], [0, 10, 3, 0, 0], [0, 10, 3, 0, 1]]
 }
 
+test "an exact level above 0 and below min_level rounds to one of those, and no other does" {
+  (exact, levels) = each(
+    (0.0, [0, 0]),
+    (1e-300, [0, 8]),
+    (1.0, [0, 8]),
+    (5.0, [0, 8]),
+    (7.5, [0, 8]),
+    (8.0, [8, 8]),
+    (8.5, [8, 9]),
+  )
+  mix = Mix { duties: [exact / 16.0, 1.0, 0.0, 0.0, 0.0], celsius: 25.0, lumens: 1.0, limit: none }
+  found = roundings(Lamp { ..example_lamp(), min_level: 8, max_level: 16 }, mix)
+  expect Set.of(found) == Set.of(levels.map(level => [level, 16, 0, 0, 0]))
+}
+
 test "any driver gets levels in its range that don't overheat the lamp" (
   kelvin: Kelvin,
   bits: Bits,
@@ -51,6 +66,16 @@ test "less light than one level gives still lights the lamp" {
 test "a lamp that overheats on its lowest levels stays off" {
   rounded = solved(Lamp { ..example_lamp(), max_level: 1, kelvins_per_watt: 100.0 }, 4000, 100.0)
   expect rounded.setting.levels == [0; 5] and rounded.limit == :heat
+}
+
+test "a lamp is lit if it can bear min_level, and off if it can't" {
+  small = Lamp { ..example_lamp(), kelvins_per_watt: 100.0 }
+  (lamp, lumens) = (each(small, small.held_at(60.0, 5.0)), each(0.001, 5000.0))
+  lit = solved(Lamp { ..lamp, min_level: 40 }, 4000, lumens).setting
+  expect lit.lumens() > 0.0 and lit.levels.all(level => level == 0 or level >= 40)
+
+  off = solved(Lamp { ..lamp, min_level: each(200, 1023) }, 4000, lumens)
+  expect off.setting.levels == [0; 5] and off.limit == :heat
 }
 
 // Here a slightly dimmer mix swaps red for amber, and is just as hot.

@@ -17,7 +17,9 @@ pub fn duties_of(lamp: Lamp, levels: Levels) -> Duties {
 
 // The driver accepts the levels, they don't overheat the lamp, and the figures are theirs.
 pub spec fn Setting.is_sound(self, lamp: Lamp) -> Bool {
-  (every level in @levels { 0 <= level <= lamp.max_level })
+  (every level in @levels {
+    0 <= level <= lamp.max_level and not (0 < level < lamp.min_level)
+  })
     and @celsius <= lamp.max_celsius
     and lamp.steady_celsius(duties_of(lamp, @levels)) is some(steady)
     and identical(@celsius, steady)
@@ -29,7 +31,7 @@ pub spec fn Setting.is_sound(self, lamp: Lamp) -> Bool {
 
 // Lets the lamp warm up on these levels, unless it's held. Returns none if it would overheat.
 pub fn Setting.of(lamp: Lamp, levels: Levels) -> Setting? {
-  require every level in levels { 0 <= level <= lamp.max_level }
+  require every level in levels { lamp.accepts(level) }
   claim if result is some(setting) { setting.levels == levels and setting.is_sound(lamp) }
   claim (result is none) == (lamp.steady_celsius(duties_of(lamp, levels)) is none)
 
