@@ -68,7 +68,7 @@ None.
   down by the same share instead.
 - If even the lowest levels that show the color overheat the lamp, it's off, and `heat_limited`.
   Otherwise it's always lit, even if that's brighter than was asked. The lowest levels are the best
-  rounding of a mix that has every channel below `min_level`.
+  rounding of a mix that's been cooled until every channel is below level 1, so each is 0 or `min_level`.
 - At the heat limit, color may cost any amount of light, down to that of the row before.
 - If a `heat_limited` row would be `off_color`, up to 32 ever dimmer brightnesses are tried, and last
   the levels of the row before. Each try includes the other mixes that hold two channels within a level

@@ -126,7 +126,8 @@ pub fn solve(lamp: Lamp, target: Target, lumens: F64, tolerances: Tolerances) ->
     levels = best_rounding(lamp, target.color, mix, tolerances)
     if Setting.of(lamp, levels) is some(setting) { return Rounded { setting, limit } }
 
-    if mix.duties.all(duty => duty * F64(lamp.max_level) < F64(lamp.min_level)) {
+    // This doesn't stop at `min_level`, since a cooler mix may use other channels, or round better.
+    if mix.duties.all(duty => duty * F64(lamp.max_level) < 1.0) {
       prove every i in 0..channel_count { levels[i] == 0 or levels[i] == lamp.min_level } by {
         rounds_to_lowest_level(lamp, mix.duties[i], levels[i])
       }
@@ -373,6 +374,6 @@ spec fn is_better(
 }
 
 proof fn rounds_to_lowest_level(lamp: Lamp, duty: F64, level: Int) {
-  require is_rounded(lamp, duty, level), duty * F64(lamp.max_level) < F64(lamp.min_level)
+  require is_rounded(lamp, duty, level), duty * F64(lamp.max_level) < 1.0
   claim level == 0 or level == lamp.min_level
 }

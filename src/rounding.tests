@@ -78,6 +78,12 @@ test "a lamp is lit if it can bear min_level, and off if it can't" {
   expect off.setting.levels == [0; 5] and off.limit == :heat
 }
 
+// The mix that draws the least has amber here, and a cooler one has red in its place.
+test "a mix that's all below min_level is still made cooler, before the lamp is left off" {
+  lamp = Lamp { ..example_lamp(), kelvins_per_watt: 100.0, min_level: 16 }.held_at(84.0, 5.0)
+  expect solved(lamp, 2800, 5.0).setting.levels == [16, 0, 16, 0, 0]
+}
+
 // Here a slightly dimmer mix swaps red for amber, and is just as hot.
 test "making room for rounding costs under half a percent of the light" {
   lamp = Lamp { ..example_lamp(), kelvins_per_watt: 12.0 }
