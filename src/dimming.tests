@@ -186,3 +186,10 @@ test "whatever min_level is, the levels skip what's below it, and the light neve
     expect row.lit().setting.levels.all(level => level == 0 or min_level <= level <= max_level)
   }
 }
+
+// The mix needs about three levels of blue, so neither of its roundings keeps the color.
+test "at the heat limit, a channel may be raised from 0 to min_level to keep the color" {
+  lamp = Lamp { ..example_lamp(), kelvins_per_watt: 100.0, min_level: 8 }
+  row = solve(each(lamp, lamp.held_at(80.0, 5.0)), white(2150), [5000.0], Tolerances {})[0]
+  expect row.flags(Tolerances {}) == [:heat_limited] and row.lit().setting.levels[4] == 8
+}

@@ -162,8 +162,9 @@ fn mix_around(lamp: Lamp, color: Color, lumens: F64, levels: Levels, held: [Int;
   Mix { duties, celsius, lumens, limit: :heat }
 }
 
+// For the driver, 0 and `min_level` are beside each other.
 fn levels_beside(lamp: Lamp, level: Int) -> List<Int> {
-  [level - 1, level, level + 1].filter(other => 0 <= other <= lamp.max_level)
+  [lamp.level_down(level - 1), level, lamp.level_up(level + 1)].filter(other => lamp.accepts(other))
 }
 
 // `center`, and other settings with about this color and brightness. A white may need half a level

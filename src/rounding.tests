@@ -164,6 +164,15 @@ fn plain_mix(lamp: Lamp, wanted: Light, start: [F64; 5], free: [Int]) -> [F64; 5
   duties
 }
 
+// A level's place in the list of those that the driver accepts, and the level at a place.
+fn place_of(lamp: Lamp, level: Int) -> Int {
+  if level == 0 { 0 } else { level - lamp.min_level + 1 }
+}
+
+fn level_at(lamp: Lamp, place: Int) -> Int {
+  if place <= 0 { place } else { place + lamp.min_level - 1 }
+}
+
 // What a try includes, from NOTES.md: `center`, and each rounding that's lit and cool enough, of
 // each mix that holds two channels within a level of it.
 fn plain_try(lamp: Lamp, color: Color, lumens: F64, center: Levels) -> Set<Levels> {
@@ -179,15 +188,19 @@ fn plain_try(lamp: Lamp, color: Color, lumens: F64, center: Levels) -> Set<Level
     [a, b] = [0, 1, 2, 3, 4].filter(i => not free.has(i)) else continue
     for moves in 0..9 {
       var start = center
-      start[a] += moves / 3 - 1
-      start[b] += moves % 3 - 1
+      start[a] = level_at(lamp, place_of(lamp, center[a]) + moves / 3 - 1)
+      start[b] = level_at(lamp, place_of(lamp, center[b]) + moves % 3 - 1)
       if not start.all(level => 0 <= level <= lamp.max_level) { continue }
       duties = plain_mix(lamp, wanted, duties_of(lamp, start), free) else continue
       for ups in 0..32 {
         levels = per_channel(i => {
           exact = duties[i] * F64(lamp.max_level)
-          (if ((ups >> i) & 1) == 1 { exact.ceil() } else { exact.floor() }).to_int()
-            else panic("it's a level")
+          is_up = ((ups >> i) & 1) == 1
+          if 0.0 < exact < F64(lamp.min_level) {
+            return if is_up { lamp.min_level } else { 0 }
+          }
+
+          (if is_up { exact.ceil() } else { exact.floor() }).to_int() else panic("it's a level")
         })
 
         if levels != [0; 5] and Setting.of(lamp, levels) is not none { found.add(levels) }
@@ -206,9 +219,11 @@ test "a try includes every mix that holds two channels within a level" (
   bits: CoarseBits,
   resistance: u8,
   dimming: u8,
+  gap: u8,
 ) {
   kelvins_per_watt = 1.0 + F64(resistance) / 4.0
-  free = Lamp { ..example_lamp(), max_level: (1 << bits) - 1, kelvins_per_watt }
+  min_level = each(1, 2 + (Int(gap) << bits) / 2048)
+  free = Lamp { ..example_lamp(), min_level, max_level: (1 << bits) - 1, kelvins_per_watt }
   lamp = each(free, free.held_at(40.0, 60.0))
   brightest = Target.of(lamp, white(kelvin))?.settle(lamp, 5000.0) else panic("it's a white")
   lumens = brightest.lumens * (1.0 - F64(dimming) / 256.0)
