@@ -187,7 +187,7 @@ test "whatever min_level is, the levels skip what's below it, and the light neve
   }
 }
 
-// The mix needs about three levels of blue, so neither of its roundings keeps the color.
+// The mix needs under four levels of blue, and neither of its roundings keeps the color.
 test "at the heat limit, a channel may be raised from 0 to min_level to keep the color" {
   lamp = Lamp { ..example_lamp(), kelvins_per_watt: 100.0, min_level: 8 }
   row = solve(each(lamp, lamp.held_at(80.0, 5.0)), white(2150), [5000.0], Tolerances {})[0]

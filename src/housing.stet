@@ -32,8 +32,9 @@ pub fn check(lamp: Lamp, temperatures: [Int]) {
   }
 }
 
-// The color error of the two settings' average levels, halfway between their temperatures. If a
-// blend that's driven gave no light, that would be the largest error of all.
+// The color error of the two settings' average levels, halfway between their temperatures. Firmware
+// raises an average that's too short for the driver, which is never nearer to 0. If a blend that's
+// driven gave no light, that would be the largest error of all.
 fn midway_error(lamp: Lamp, color: Color, colder: Setting, hotter: Setting) -> F64? {
   claim identical(
     result,
@@ -41,7 +42,7 @@ fn midway_error(lamp: Lamp, color: Color, colder: Setting, hotter: Setting) -> F
   )
 
   if colder.levels == off_levels and hotter.levels == off_levels { return none }
-  levels = per_channel(i => (colder.levels[i] + hotter.levels[i]).ceil_div(2))
+  levels = per_channel(i => lamp.level_up((colder.levels[i] + hotter.levels[i]).ceil_div(2)))
   light = lamp.output(duties_of(lamp, levels), (colder.celsius + hotter.celsius) / 2.0).light
   light.color()?.distance(color) else F64.infinity()
 }
@@ -195,10 +196,19 @@ spec fn blend_error(
   if a == [0; 5] and b == [0; 5] { return none }
   dimming.distance_at(
     lamp,
-    [half(a[0], b[0]), half(a[1], b[1]), half(a[2], b[2]), half(a[3], b[3]), half(a[4], b[4])],
+    [
+      half(lamp, a[0], b[0]),
+      half(lamp, a[1], b[1]),
+      half(lamp, a[2], b[2]),
+      half(lamp, a[3], b[3]),
+      half(lamp, a[4], b[4]),
+    ],
     (a_celsius + b_celsius) / 2.0,
     color,
   )
 }
 
-spec fn half(a: Int, b: Int) -> Int { (a + b + 1).floor_div(2) }
+// An average that's above 0 and below `min_level` counts as `min_level`.
+spec fn half(lamp: Lamp, a: Int, b: Int) -> Int {
+  if 0 < a + b < 2 * lamp.min_level { lamp.min_level } else { (a + b + 1).floor_div(2) }
+}

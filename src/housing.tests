@@ -10,6 +10,12 @@ test "the midway levels round halves up, and are judged halfway between the temp
   expect midway_error(lamp, color, held(20, [8, 1, 7, 0, 1]), held(45, [9, 0, 9, 0, 2])) == 0.0
 }
 
+test "a midway level above 0 and below min_level counts as min_level" {
+  lamp = Lamp { ..example_lamp(), min_level: 8 }
+  color = lamp.output(duties_of(lamp, [9, 8, 8, 0, 8]), 32.5).light.color() else panic("it's lit")
+  expect midway_error(lamp, color, held(20, [17, 8, 0, 0, 8]), held(45, [0, 0, 14, 0, 8])) == 0.0
+}
+
 test "there's a midway error unless both rows are off" {
   (lamp, color, dim) = (example_lamp(), white(2700), [1, 0, 1, 0, 0])
   expect midway_error(lamp, color, held(84, off_levels), held(85, off_levels)) is none

@@ -449,6 +449,16 @@ test "min_level holds with --housing" with scenarios {
   })
 }
 
+test "a channel that's lit at only one of two temperatures is at min_level midway" with scenarios {
+  with_example(() => {
+    expect rows_with(16, "--white 6500K --lumens 1140 --housing 65 --housing 70") == [
+      "6500K,65,1140.000,ok,310,0,1019,0,651,1139.043,8.943,5.358,0.20041,0.46566,0.00002,,",
+      "6500K,70,1140.000,ok,310,18,1023,0,657,"
+        + "1139.724,9.059,5.467,0.20046,0.46570,0.00004,,0.00045",
+    ]
+  })
+}
+
 test "a min_level of 1 changes nothing" with scenarios {
   with_example(() => {
     command = "{inputs} --white 2700K --lumens 0.1..2000/20{each("", " --housing 25..85+30")}"
