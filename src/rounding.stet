@@ -29,22 +29,36 @@ fn with_level(levels: Levels, channel: Int, level: Int) -> Levels {
   per_channel(i => if i == channel { level } else { levels[i] })
 }
 
+// The duty's exact level, rounded down and up to levels that the driver accepts.
+fn levels_around(lamp: Lamp, duty: F64) -> (Int, Int) {
+  claim lamp.accepts(result.0) and lamp.accepts(result.1)
+  claim every level: Int {
+    is_rounded(lamp, duty, level) == (level == result.0 or level == result.1)
+  }
+
+  exact = duty * F64(lamp.max_level)
+  if 0.0 < exact < F64(lamp.min_level) { return (0, lamp.min_level) }
+  down = exact.floor().to_int(0, lamp.max_level) else panic("a duty is from 0 to 1")
+  up = exact.ceil().to_int(0, lamp.max_level) else panic("a duty is from 0 to 1")
+  proof floor_keeps_order(exact, down, lamp.min_level)
+  (down, up)
+}
+
 // Every way to round each channel up or down.
 fn roundings(lamp: Lamp, mix: Mix) -> List<Levels> {
   claim every levels: Levels { result.has(levels) == is_rounding(lamp, mix, levels) }
+  claim every levels in result { is_accepted(lamp, levels) }
 
   var found: List<Levels> = [off_levels]
   for channel, duty in mix.duties {
+    invariant every levels in found { is_accepted(lamp, levels) }
     invariant every levels: Levels {
       found.has(levels) == every i in 0..channel_count {
         if i < channel { is_rounded(lamp, mix.duties[i], levels[i]) } else { levels[i] == 0 }
       }
     }
 
-    exact = duty * F64(lamp.max_level)
-    below = exact.floor().to_int(0, lamp.max_level) else panic("a duty is from 0 to 1")
-    above = exact.ceil().to_int(0, lamp.max_level) else panic("a duty is from 0 to 1")
-    (down, up) = (lamp.level_down(below), lamp.level_up(above))
+    (down, up) = levels_around(lamp, duty)
     lowered = found.map(levels => with_level(levels, channel, down))
     raised = if up == down { [] } else { found.map(levels => with_level(levels, channel, up)) }
     prove every levels: Levels {
@@ -79,6 +93,7 @@ fn rank(lamp: Lamp, color: Color, mix: Mix, tolerances: Tolerances, levels: Leve
 // color.
 fn best_rounding(lamp: Lamp, color: Color, mix: Mix, tolerances: Tolerances) -> Levels {
   claim is_rounding(lamp, mix, result) and result != off_levels
+  claim is_accepted(lamp, result)
   claim every rival: Levels {
     if is_rounding(lamp, mix, rival) and rival != off_levels {
       not is_better(lamp, color, mix, tolerances, rival, result)
@@ -177,9 +192,17 @@ fn settings_around(lamp: Lamp, color: Color, lumens: F64, center: Setting) -> Li
 
   var found = List<Levels>()
   for a in 0..channel_count {
+    invariant every levels in found { is_accepted(lamp, levels) }
+
     for b in 0..a {
+      invariant every levels in found { is_accepted(lamp, levels) }
+
       for level_a in levels_beside(lamp, center.levels[a]) {
+        invariant every levels in found { is_accepted(lamp, levels) }
+
         for level_b in levels_beside(lamp, center.levels[b]) {
+          invariant every levels in found { is_accepted(lamp, levels) }
+
           levels = with_level(with_level(center.levels, a, level_a), b, level_b)
           mix = mix_around(lamp, color, lumens, levels, [a, b]) else continue
           found += roundings(lamp, mix)
@@ -317,6 +340,10 @@ spec fn overheats_on_lowest_levels(lamp: Lamp) -> Bool {
   }
 }
 
+spec fn is_accepted(lamp: Lamp, levels: Levels) -> Bool {
+  every level in levels { lamp.accepts(level) }
+}
+
 // The level is the duty's exact level, rounded down or up.
 spec fn is_rounded(lamp: Lamp, duty: F64, level: Int) -> Bool {
   exact = duty * F64(lamp.max_level)
@@ -372,6 +399,11 @@ spec fn is_better(
   a_is_within = is_within(lamp, color, mix, tolerances, a)
   if a_is_within != is_within(lamp, color, mix, tolerances, b) { return a_is_within }
   color_error(lamp, a, color) < color_error(lamp, b, color)
+}
+
+proof fn floor_keeps_order(exact: F64, floor: Int, level: Int) {
+  require exact.floor().to_int() == floor, 1 <= level <= 4_294_967_295
+  claim (exact < F64(level)) == (floor < level)
 }
 
 proof fn rounds_to_lowest_level(lamp: Lamp, duty: F64, level: Int) {
