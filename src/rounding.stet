@@ -195,14 +195,8 @@ fn settings_around(lamp: Lamp, color: Color, lumens: F64, center: Setting) -> Li
     invariant every levels in found { is_accepted(lamp, levels) }
 
     for b in 0..a {
-      invariant every levels in found { is_accepted(lamp, levels) }
-
       for level_a in levels_beside(lamp, center.levels[a]) {
-        invariant every levels in found { is_accepted(lamp, levels) }
-
         for level_b in levels_beside(lamp, center.levels[b]) {
-          invariant every levels in found { is_accepted(lamp, levels) }
-
           levels = with_level(with_level(center.levels, a, level_a), b, level_b)
           mix = mix_around(lamp, color, lumens, levels, [a, b]) else continue
           found += roundings(lamp, mix)
