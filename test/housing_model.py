@@ -72,7 +72,8 @@ def vertices(rules):
 def midway_error(lamp, row, colder_row, white):
     if not colder_row or colder_row["status"] == "unreachable":
         return None
-    levels = [math.floor((a + b) / 2 + 0.5) for a, b in zip(lamp.levels(row), lamp.levels(colder_row))]
+    averages = [(a + b) / 2 for a, b in zip(lamp.levels(row), lamp.levels(colder_row))]
+    levels = [lamp.min_level if 0 < level < lamp.min_level else math.floor(level + 0.5) for level in averages]
     celsius = (lamp.celsius + int(colder_row["housing_celsius"])) / 2
     light = lamp.output([level / lamp.spec["max_level"] for level in levels], celsius)[:3]
     return math.dist(uv(*light), white) if any(levels) else None
@@ -93,11 +94,11 @@ def check_figures(lamp, rows, colder_rows, brightnesses, tolerances, seen):
         levels = lamp.levels(row)
         *light, watts, heat = lamp.measure(levels)
         color, lumens = uv(*light) if any(levels) else None, light[1]
-        assert all(0 <= level <= lamp.spec["max_level"] for level in levels), row
+        assert all(lamp.accepts(level) for level in levels), row
         assert heat <= lamp.allowance * (1 + 1e-12) and lumens >= old_lumens, row
         if not color:
             seen.add("off")
-            assert "heat_limited" in flags and lamp.measure([1] * 5)[4] > lamp.allowance, row
+            assert "heat_limited" in flags and lamp.measure([lamp.min_level] * 5)[4] > lamp.allowance, row
 
         error = color and math.dist(color, white)
         shift = color and old_color and math.dist(color, old_color)
@@ -159,7 +160,7 @@ def check_lamp(lamp, rng, seen):
                *(f"--housing={celsius}" for celsius in singles), f"--housing={first}..{first + step}+{step}",
                *([] if foldback == 5 else [f"--foldback={foldback}"])]
 
-    fine_lamp = Lamp(lamp.folder, **lamp.spec | dict(max_level=FINEST))
+    fine_lamp = Lamp(lamp.folder, **lamp.spec | dict(min_level=1, max_level=FINEST))
     rows, fine_rows = lamp.run(*options), fine_lamp.run(*options)
     assert [(row["white"], row["housing_celsius"]) for row in rows] == [
         (white, str(celsius)) for white in whites for celsius in temperatures for _ in range(20)]

@@ -96,6 +96,17 @@ class Lamp:
                 spectrum, watts = sheet[channel["name"]], channel[f"{state}_watts"]
                 self.measured[-1].append(self.see(spectrum) + [watts, watts - area(spectrum)])
 
+    @property
+    def min_level(self):
+        return self.spec.get("min_level", 1)
+
+    def accepts(self, level):
+        return level == 0 or self.min_level <= level <= self.spec["max_level"]
+
+    def largest_step(self, levels):
+        """A channel at min_level may have been raised by that many levels, with their light and heat."""
+        return self.min_level if self.min_level in levels else 1
+
     def see(self, spectrum):
         return [683 * area_of_product(spectrum, self.observer[axis]) for axis in "xyz"]
 
@@ -247,7 +258,7 @@ def check_curve(lamp, rows, brightnesses, tolerances, seen):
             continue
         assert any(mixes(1, ambient + (limit - ambient) * i / 20) for i in range(21)), row
 
-        assert all(0 <= int(cell) <= top for cell in cells), row
+        assert all(lamp.accepts(int(cell)) for cell in cells), row
         duties = [int(cell) / top for cell in cells]
         celsius = lamp.warm_up(duties)
         *light, watts, _ = lamp.output(duties, celsius)
@@ -279,7 +290,7 @@ def check_curve(lamp, rows, brightnesses, tolerances, seen):
             assert abs(float(row[name]) - value) <= 0.5001 * 10**-places, (name, value, row)
 
         # With a fine driver, the levels are all but the exact mix.
-        if top < 2**24:
+        if top < 2**24 or lamp.min_level > 1:
             continue
         assert error < 1e-5, row
         if is_limited:
@@ -305,7 +316,8 @@ def check_curve(lamp, rows, brightnesses, tolerances, seen):
 
 def best_roundings(lamp, exact_levels, lumens, white, tolerances):
     """The rule in NOTES.md, tried on every way to round each channel up or down."""
-    choices = [{math.floor(level), math.ceil(level)} for level in exact_levels]
+    choices = [{0, lamp.min_level} if 0 < level < lamp.min_level else {math.floor(level), math.ceil(level)}
+               for level in exact_levels]
     settings = [lamp.setting(levels, white) for levels in itertools.product(*choices)]
     good = [setting for setting in settings if setting.error <= tolerances.color
             and abs(setting.lumens - lumens) <= lumens * tolerances.percent / 100]
@@ -314,12 +326,18 @@ def best_roundings(lamp, exact_levels, lumens, white, tolerances):
 
 
 def rounding_error_bound(lamp, setting, exact, white):
-    """How far the color could be from an exact mix's, if each lit channel is half a level out."""
+    """How far the color could be from an exact mix's, if each lit channel is half a level out.
+
+    A channel at min_level may also have been raised across the gap below it, and one that's off may
+    have been up to halfway across, even if only a cooler mix lights it."""
     duties = [level / lamp.spec["max_level"] for level in setting.levels]
     channels = lamp.channels(lamp.warm_up(duties))
     weights = [x + 15 * y + 3 * z for x, y, z, *_ in channels]
     pulls = [weight * math.dist(uv(*channel[:3]), white) for weight, channel in zip(weights, channels)]
-    return (sum(pull for pull, *levels in zip(pulls, setting.levels, exact.levels) if any(levels)) / 2
+    gap = lamp.min_level - 1
+    errors = [(0.5 if level or exact_level else 0) + {0: gap / 2, lamp.min_level: gap}.get(level, 0)
+              for level, exact_level in zip(setting.levels, exact.levels)]
+    return (sum(pull * error for pull, error in zip(pulls, errors))
             / sum(weight * level for weight, level in zip(weights, setting.levels)))
 
 
@@ -339,7 +357,8 @@ def check_color_is_kept(lamp, row, found, brightest, before, tolerances):
         assert not rivals and found == (before if brightest.lumens < least else brightest), (rivals, row)
     else:
         # A try that's cooled and rounded again isn't among the rivals, and may be a little dimmer.
-        assert all(found.lumens >= rival.lumens * (1 - 8 / max(rival.levels)) for rival in rivals), row
+        assert all(found.lumens >= rival.lumens * (1 - 8 * lamp.largest_step(rival.levels) / max(rival.levels))
+                   for rival in rivals), row
 
 
 def check_levels(lamp, row, fine_row, found, best, exact, before, tolerances, seen):
@@ -360,7 +379,8 @@ def check_levels(lamp, row, fine_row, found, best, exact, before, tolerances, se
         seen.update(["cooled"])
         bound = rounding_error_bound(lamp, found, exact, white)
         assert found.error <= max(tolerances.color, bound), row
-        share = 1 - 8 / (max(exact.levels) * lamp.spec["max_level"] / FINEST)
+        step = lamp.largest_step(best.levels + found.levels)
+        share = 1 - 8 * step / (max(exact.levels) * lamp.spec["max_level"] / FINEST)
         if not found.error <= tolerances.color < rounding_error_bound(lamp, best, exact, white) / share:
             one_level_each = lamp.setting([min(level, 1) for level in exact.levels], white).lumens
             assert found.lumens >= exact.lumens * share - one_level_each, row
@@ -455,11 +475,12 @@ def check_lamp(lamp, rng, seen):
         options += options_for(tolerances)
     elif rng.random() < 0.4:
         # A small housing leaves an 8-bit driver so few levels that heat and color are at odds.
-        lamp = Lamp(lamp.folder, max_level=255, kelvins_per_watt=rng.uniform(20, 40))
+        lamp = Lamp(lamp.folder, max_level=255, kelvins_per_watt=rng.uniform(20, 40),
+                    min_level=min(lamp.min_level, 8))
         tolerances = DEFAULTS._replace(color=0.001)
         options.append("--max-error=0.001")
 
-    fine_lamp = Lamp(lamp.folder, **lamp.spec | dict(max_level=FINEST))
+    fine_lamp = Lamp(lamp.folder, **lamp.spec | dict(min_level=1, max_level=FINEST))
     rows, fine_rows = lamp.run(*options), fine_lamp.run(*options)
     assert [row["white"] for row in rows] == [white for white in whites for _ in range(30)]
     for start in range(0, len(rows), 30):

@@ -1,0 +1,47 @@
+#!/usr/bin/env python3
+"""Runs the checks of model.py and housing_model.py on drivers whose min_level is above 1.
+
+SEED and LAMPS choose other lamps, and more of them.
+"""
+import os
+import random
+
+import housing_model
+import model
+from model import DEFAULTS, EXAMPLE, FINEST, Lamp, random_lamp
+
+
+def with_min_level(lamp, rng):
+    """The lamp on a driver of up to 16 bits, whose min_level is up to a 25th of its range."""
+    top = min(lamp.spec["max_level"], 65535)
+    return Lamp(lamp.folder, max_level=top, min_level=rng.randint(2, top // 25))
+
+
+def check_small_housing(seen):
+    """These whites need a few levels of blue at the heat limit, so they keep their color by dimming."""
+    lamp = Lamp(EXAMPLE, kelvins_per_watt=100, min_level=8)
+    fine_lamp = Lamp(EXAMPLE, kelvins_per_watt=100, max_level=FINEST)
+    for kelvin in range(2000, 2800, 50):
+        options, brightnesses = (f"--white={kelvin}K", "--lumens=40..160/3"), [40, 80, 160]
+        rows, fine_rows = lamp.run(*options), fine_lamp.run(*options)
+        model.check_curve(lamp, rows, brightnesses, DEFAULTS, seen)
+        model.check_rounding(lamp, rows, fine_lamp, fine_rows, brightnesses, DEFAULTS, seen)
+
+
+def main():
+    seed, seen_warm, seen_held = os.environ.get("SEED", "1"), set(), set()
+    check_small_housing(seen_warm)
+    for number in range(int(os.environ.get("LAMPS", 24))):
+        rng = random.Random(f"{seed} {number}")
+        try:
+            lamp = with_min_level(random_lamp(rng) if number else Lamp(EXAMPLE), rng)
+            model.check_lamp(lamp, rng, seen_warm)
+            housing_model.check_lamp(lamp, rng, seen_held)
+        except AssertionError as failure:
+            raise AssertionError(f"lamp {number} of seed {seed}") from failure
+    for seen, count in ((seen_warm, 10), (seen_held, 12)):
+        assert len(seen) == count, f"some statuses or kinds of rounding were never tried: {seen}"
+
+
+if __name__ == "__main__":
+    main()
