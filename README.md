@@ -27,7 +27,7 @@ and with 3 if the table couldn't be written.
 ## Input
 | Option | What it takes |
 |-|-|
-| `--lamp` | JSON like example/lamp.json: the housing's thermal resistance, the ambient temperature, the highest that's allowed, the two at which the spectra were measured, the driver's highest level, and each channel's name and electrical watts at full drive |
+| `--lamp` | JSON like example/lamp.json: the housing's thermal resistance, the ambient temperature, the highest that's allowed, the two at which the spectra were measured, the driver's highest level and optionally its lowest, and each channel's name and electrical watts at full drive |
 | `--cool`, `--hot` | CSV with the wavelength in nm, and then a column under each channel's name, in W/nm at full drive |
 | `--observer` | CSV with the wavelength in nm, x̄, ȳ and z̄. A header is optional, and the columns go by position. It's refused unless z̄ peaks at a shorter wavelength than ȳ, and ȳ than x̄ |
 | `--white` | A black body (`2700K`), a range of them (`2700K..6500K+100`), or an x:y color (`0.3127:0.3290`). Can be repeated |
@@ -46,6 +46,16 @@ counts as none, so measure further if a channel gives light there.
 
 The example's spectra are made up, and its observer is a coarse 10 nm table of CIE 1931, so use your
 own for real work.
+
+### The driver's shortest pulse
+If a channel stays dark below some level, add that to the lamp's description, as in `"min_level": 8`.
+It's a whole number from 1 to `max_level`, by default 1. Every level in the table is then 0, or from
+`min_level` to `max_level`, with or without `--housing`. The exact mix is the same, and a channel that it
+puts above 0 and below `min_level` is rounded down to 0 or up to `min_level`.
+
+A higher `min_level` makes the dim end coarser, so expect more rows that are `off_color`,
+`off_brightness` or `jump`. On the example, 2700K at 45 lm has blue at level 5 and is 0.0004 off. With a
+`min_level` of 8, it has blue at 8 and is 0.011 off.
 
 ## The table
 Without `--housing`, each row has the five levels, and the `lumens`, `watts`, `celsius`, color and
@@ -91,17 +101,22 @@ within this allowance, and a row that's dimmed for it is `heat_limited`:
 
 `shift` is how far the color moves from the dimmer row before, with both at T. `midway_error` is the
 color error halfway to the next colder temperature, on the average of the two rows' levels, with halves
-rounded up. It's empty at the coldest temperature, if either row is unreachable, or if both are off.
+rounded up. An average that's above 0 and below `min_level` counts as `min_level`. The error is empty at
+the coldest temperature, if either row is unreachable, or if both are off.
 `drift` usually means that the temperatures are too far apart, and `20..80+30` cures it here. In dim
 rows it can also come from the levels being coarse.
 
 For the firmware:
 - **Blend** the levels of the two temperatures around the one that's measured, in a straight line. An
   `unreachable` row has no levels to blend.
+- **Move a blended level that's above 0 and below `min_level` to the nearer of those,** with halves going
+  up. With a `min_level` of 8, 3.9 becomes 0, and 4 becomes 8.
 - **Include `max_celsius` in the table, and stay off above it.** That row is off, so the blend fades to
-  nothing. If `max_celsius` isn't a whole number, add a row of zeros for it yourself.
+  nothing. `--housing` takes whole degrees, so if `max_celsius` isn't one, add a row of zeros for it
+  yourself.
 
 The allowance is kept by the rows. A blend of two can make slightly more heat than the formula gives.
+Moving a level up to `min_level` adds more, by as much as half of `min_level` in each channel.
 
 ## What's proved, and what's tested
 Proved, of the input:
@@ -114,18 +129,20 @@ from the search for an exact mix. They end at the rows and their flags, before t
 
 Proved, of every row that the solver returns. With `--housing`, these hold within each white and
 temperature, and to overheat is to pass the allowance:
+- Each of its levels is 0, or from `min_level` to `max_level`.
 - Its figures are what the model gives for its whole-number levels, and its color error is measured
   from those.
 - It's no dimmer than an earlier row of the same white, and the brightnesses are sorted.
 - It's `unreachable`, with no levels, exactly when the search finds no mix.
-- Its levels are the best way to round that mix up or down, by the rule in NOTES.md. The exceptions
-  are that those would overheat the lamp, are dimmer than the row before, or are `heat_limited` and
-  miss the color, or that the lamp is allowed no heat.
+- Its levels are the best way to round that mix up or down, by the rule in NOTES.md, where an exact
+  level above 0 and below `min_level` goes to one of those. The exceptions are that those levels would
+  overheat the lamp, are dimmer than the row before, or are `heat_limited` and miss the color, or that
+  the lamp is allowed no heat.
 - If it's `heat_limited`, and the last row with levels before it is within `--max-error`, so is it.
 - If it's `heat_limited` and would miss the color, and a dimmer try finds levels that keep it, it has
   the brightest of those from the first such try.
-- Its levels are all 0 only if the lamp can overheat with no channel above level 1, or is allowed no
-  heat.
+- Its levels are all 0 only if the lamp can overheat with no channel above `min_level`, or is allowed
+  no heat.
 - It has shifts exactly when it and the last row with levels before it are both lit, and they're
   measured between those two. It's flagged `jump` exactly when the color moves by more than
   `--max-jump`, once settled or at the moment of the step up or down.
@@ -139,9 +156,9 @@ Proved as well, with `--housing`:
 - Its `midway_error` is measured, or is empty, as described above, and it's flagged `drift` exactly
   when that's above `--max-error`.
 
-Checked on every call, with a proof that no row skips the check: each level is within the driver's
-range, the modeled temperature is within the limit, and with `--housing`, the modeled heat is within the
-formula's allowance. That a mix lights some channel is checked too, unless no heat is allowed.
+Checked on every call, with a proof that no row skips the check: the modeled temperature is within the
+limit, and with `--housing`, the modeled heat is within the formula's allowance.
+That a mix lights some channel is checked too, unless no heat is allowed.
 
 Only tested:
 - The model's physics, the color of a black body, and distances between colors.
@@ -152,6 +169,7 @@ Only tested:
   light is lost, and that each try finds the levels that it should.
 - That a reachable row is off and `heat_limited` at `max_celsius`, and that a lamp's channels are
   checked at each temperature.
+- That a `min_level` outside its range is refused, and that one of 1 is the same as none.
 - The rest of reading and writing, including the summary. That covers accepting a good file or request,
   counting repeats toward the limit, and what a refusal says and does.
 
@@ -165,3 +183,5 @@ edge, its rows are also compared with every mix that holds the lamp at one of 24
 
 test/housing_model.py does the same for tables by temperature, with varied foldbacks. It works out each
 row's figures and flags again, and compares the exact mixes with every extreme mix within the allowance.
+
+test/min_level_model.py runs both comparisons on drivers whose `min_level` is above 1.
