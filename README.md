@@ -134,31 +134,35 @@ temperature, and to overheat is to pass the allowance:
   from those.
 - It's no dimmer than an earlier row of the same white, and the brightnesses are sorted.
 - It's `unreachable`, with no levels, exactly when the search finds no mix.
-- Its levels are the best way to round that mix up or down, by the rule in NOTES.md, where an exact
-  level above 0 and below `min_level` goes to one of those. The exceptions are that those levels would
-  overheat the lamp, are dimmer than the row before, or are `heat_limited` and miss the color, or that
-  the lamp is allowed no heat.
+- Its levels are the best way to round that mix up or down, by the rule in NOTES.md. An exact level
+  between 0 and `min_level` goes to one of those two. This doesn't apply if the best rounding would
+  overheat the lamp, be dimmer than the row before, or be `heat_limited` and miss the color, or if the
+  lamp is allowed no heat.
 - If it's `heat_limited`, and the last row with levels before it is within `--max-error`, so is it.
-- If it's `heat_limited` and would miss the color, and a dimmer try finds levels that keep it, it has
-  the brightest of those from the first such try.
-- Its levels are all 0 only if the lamp can overheat with no channel above `min_level`, or is allowed
-  no heat.
+- If it's `heat_limited` and would miss the color, lower brightnesses are tried in turn, down to the
+  row before. It has the brightest levels that keep the color, from the first try that finds any.
+- It's never off if the lamp is allowed heat, and can't overheat with each channel at 0 or `min_level`,
+  even with all five lit.
 - It has shifts exactly when it and the last row with levels before it are both lit, and they're
   measured between those two. It's flagged `jump` exactly when the color moves by more than
   `--max-jump`, once settled or at the moment of the step up or down.
 - Each other flag is there exactly when the row's figures, or the limit that the solver found, call
   for it.
 
+So "heat costs brightness before color" is proved only in part, and only of rows that are flagged
+`heat_limited`. If the best rounding would overheat the lamp, a cooler mix is rounded instead. That row
+can be `off_color` and not `heat_limited`, even though dimmer levels keep the color. REVIEWS.md has cases.
+
 Proved as well, with `--housing`:
 - A row's figures are what the model gives for its levels at its own temperature.
 - It's `unreachable` exactly when the search finds no mix at that temperature, with no limit on light
   or heat.
 - Its `midway_error` is measured, or is empty, as described above, and it's flagged `drift` exactly
-  when that's above `--max-error`.
+  when that's above `--max-error`. That covers only the midpoint. Other blends can be further off.
 
 Checked on every call, with a proof that no row skips the check: the modeled temperature is within the
 limit, and with `--housing`, the modeled heat is within the formula's allowance.
-That a mix lights some channel is checked too, unless no heat is allowed.
+The program also checks that each mix it rounds lights some channel, and stops if one doesn't.
 
 Only tested:
 - The model's physics, the color of a black body, and distances between colors.
@@ -170,6 +174,7 @@ Only tested:
 - That a reachable row is off and `heat_limited` at `max_celsius`, and that a lamp's channels are
   checked at each temperature.
 - That a `min_level` outside its range is refused, and that one of 1 is the same as none.
+- That the solver gets the numbers that you gave, such as `min_level`, `max_celsius` and the tolerances.
 - The rest of reading and writing, including the summary. That covers accepting a good file or request,
   counting repeats toward the limit, and what a refusal says and does.
 
