@@ -57,3 +57,53 @@ These follow the rules as they're written, but could hurt a user.
 - **Should more kinds of damaged spectra be refused?** At 2700K and 800 lm, each of these gives an `ok` row.
   With cool.csv as both `--cool` and `--hot`, it's really 0.0096 off, at 721 lm. With the lines from 635 to
   695 nm missing from hot.csv, it's 0.0033 off.
+
+## 2027-01-07, at 174656f
+This looked where the review above didn't. The code is the same, so that review's bug and questions stand.
+Cases use the files in example/ as above, with the changes that they name.
+
+### What was tried
+- 745 made-up lamps of other kinds, such as red, green and blue with two phosphor whites, or with far red or
+  violet. They went through the checks of test/model.py and test/housing_model.py, and no row was wrong.
+- About 1700 extreme lamps: identical channels, a nearly dark one, noise below zero, no change with heat, and
+  drivers of 1 to 32 bits. Colors included those of one channel, and of two. Nothing crashed.
+- On about 440 lamps, each row near the heat limit against the next temperature's, and against the same row
+  in a table with more brightnesses. That gave the last two questions below.
+- Files as spreadsheets save them: headings with commas or Swedish letters, quotes, exponents, empty cells,
+  and input from pipes. That found the bug below. Also the wrong kind of observer, and odd whites and lumens.
+- About 24000 tables of 256 rows, with coarse drivers and tight tolerances, of which the slowest took 1 s.
+  940200 rows from files in steps of 0.1 nm took 21 s.
+- The 24 cases of examples.jsonl and ticket.jsonl, which all match.
+
+### Bug, a small one: a good file with semicolons is refused if its headings hold enough commas
+- **Input:** observer.csv with semicolons and decimal commas, as in `380;0,0014;0,0000;0,0065`, under the
+  header `Våglängd, nm;x, 2°;y, 2°;z, 2°`. Ask for `--white 2700K --lumens 800`.
+- **Right:** the example's row, `ok` with 683,0,597,0,88. README.md says that the files "may use semicolons and
+  decimal commas", and that the observer's columns go by position. Every line has four cells. The same file
+  gives that row with no header, with quoted headings, or with decimal points.
+- **Got:** exit code 2 and no table, with `line 2: expected 5 cells, but found 4`, which blames a good line.
+
+The header `nm;x, CIE 1931, 2°;y, CIE 1931, 2°;z, CIE 1931, 2°` is refused too, and so is a spectra file with
+a comma in all six headings. No such file gave a wrong table.
+
+### For the owner to decide
+These follow the rules as they're written, but could hurt a user.
+- **Should an observer that isn't x̄, ȳ and z̄ on one scale be refused?** Two kinds pass the checks on its peaks.
+  With each column scaled to peak at 1, `--white 0.3127:0.3290 --lumens 800` is `ok`, and is really 0.057 off.
+  With cone responses (L, M and S, each peaking at 1), it's `ok` and 0.059 off, and 2700K at 800 lm is `ok`
+  and really 917 lm.
+- **Should a blend that loses light be flagged?** Only its color is judged. With `--white 5000K --lumens 800
+  --housing 25..85+20`, the rows up to 65 °C are `ok`, and the summary names only 85 °C. But firmware that
+  blends as README.md says gives 388 lm at 75 °C and 191 lm at 80 °C, where the lamp can give all 800. README.md
+  says to include `max_celsius`, but not the temperature where the foldback starts.
+- **Should `--cool` and `--hot` the wrong way round be noticed?** Every channel then gains light as it warms.
+  `--white 2700K --lumens 1100` is reported as 0.00003 off at 1099 lm, and is really 0.010 off at 992 lm.
+- **Should the light fall steadily as the housing warms?** Each temperature is solved alone, so it can rise.
+  With `"max_level": 255` and `"min_level": 16`, `--white 2300K --lumens 800 --housing 70..80+1 --foldback 20`
+  gives 511 lm at 74 °C, and then 582 lm, `off_color`, at 75 °C. On made-up lamps with that driver, the light
+  tripled from one degree to the next, with both rows in color.
+- **Should rule 6 hold between tables too?** "Asking for more light never gives less" holds only among the
+  brightnesses of one run, and NOTES.md doesn't say so. With `"max_level": 255` and 12 K/W, `--white 2900K
+  --housing 84 --foldback 20` is `ok` at 40.4 lm for `--lumens 41`, but gives 28.6 lm for `--lumens 45`. With
+  `"max_level": 255` and `"min_level": 8`, `--white 2000K --housing 84 --foldback 40` gives 18.9 lm, `off_color`,
+  for `--lumens 15`, and is off for `--lumens 800`.
