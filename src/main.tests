@@ -399,12 +399,7 @@ test "a min_level that isn't a whole number is refused by name" with scenarios {
 }
 
 // The rows of a table for the example lamp with this `min_level`.
-fn rows_with(min_level: Int, options: Str) -> List<Text> {
-  write_file("lamp.json", samples.with_min_level("{min_level}"))
-  result = run_command("{inputs} {options}")
-  expect result.exit_code == 0
-  result.stdout.lines()[1..].map(line => "{line}")
-}
+fn rows_with(min_level: Int, options: Str) -> List<Text> { rows_on(min_level, 1023, 9, options) }
 
 test "a level below min_level becomes 0 or min_level, whichever rounding is better" with scenarios {
   with_example(() => {
@@ -469,5 +464,49 @@ test "a min_level of 1 changes nothing" with scenarios {
       "2700K,200.000,ok,139,0,140,0,21,200.167,1.446,32.68,0.26232,0.52764,0.00030,0.00065,0.00193",
     ]
     expect run_command(command) == without
+  })
+}
+
+// The rows of a table for the example lamp, with this driver and thermal resistance.
+fn rows_on(min_level: Int, max_level: Int, kelvins_per_watt: Int, options: Str) -> List<Text> {
+  description = samples.with_min_level("{min_level}")
+    .replace("1023", "{max_level}")
+    .replace(": 9,", ": {kelvins_per_watt},")
+  write_file("lamp.json", description)
+  result = run_command("{inputs} {options}")
+  expect result.exit_code == 0
+  result.stdout.lines()[1..].map(line => "{line}")
+}
+
+test "just below the allowance, a row keeps its color" with scenarios {
+  with_example(() => {
+    faded = "--housing 84 --foldback 20"
+    expect rows_on(8, 1023, 9, "--white 4100K --lumens 58 --lumens 60 {faded}") == [
+      "4100K,84,58.000,ok,0,40,34,0,20,57.366,0.477,0.322,0.22350,0.49935,0.00049,,",
+      "4100K,84,60.000,heat_limited+jump,32,8,51,0,19,"
+        + "61.752,0.514,0.327,0.22502,0.50197,0.00273,0.00303,",
+    ]
+
+    kept = "0,16,3,0,2,49.782,0.455,0.327,0.26874,0.52701,0.00280"
+    expect rows_on(2, 255, 9, "--white 2600K --lumens 51 --lumens 52 --lumens 800 {faded}") == [
+      "2600K,84,51.000,ok,{kept},,",
+      "2600K,84,52.000,heat_limited,{kept},0.00000,",
+      "2600K,84,800.000,heat_limited,{kept},0.00000,",
+    ]
+
+    warm = "8,31,3,0,2,92.396,0.923,0.662,0.30460,0.53604,0.00262"
+    expect rows_on(2, 255, 9, "--white 2000K --lumens 92 --lumens 93 --housing 83 --foldback 20")
+      == ["2000K,83,92.000,ok,{warm},,", "2000K,83,93.000,heat_limited,{warm},0.00000,"]
+  })
+}
+
+test "just below the temperature limit, a row keeps its color" with scenarios {
+  with_example(() => {
+    kept = "255,38,105,0,0,724.313,7.270,81.71,0.31379,0.54249,0.00291"
+    expect rows_on(8, 255, 12, "--white 1900K --lumens 722 --lumens 733 --lumens 800") == [
+      "1900K,722.000,ok,{kept},,",
+      "1900K,733.000,heat_limited,{kept},0.00000,0.00000",
+      "1900K,800.000,heat_limited,{kept},0.00000,0.00000",
+    ]
   })
 }
