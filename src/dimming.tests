@@ -193,3 +193,31 @@ test "at the heat limit, a channel may be raised from 0 to min_level to keep the
   row = solve(each(lamp, lamp.held_at(80.0, 5.0)), white(2150), [5000.0], Tolerances {})[0]
   expect row.flags(Tolerances {}) == [:heat_limited] and row.lit().setting.levels[4] == 8
 }
+
+type MinLevel = Int where 1 <= it <= 8
+type SmallHousing = Int where 9 <= it <= 60
+
+// This doesn't ask how the limit changed a row. It compares with a lamp that may get far hotter.
+// Warm whites trade amber for red near the limit, which is where they lose their color.
+test "if the row before keeps the color, a row misses it only where more heat wouldn't help" (
+  offset: u8,
+  min_level: MinLevel,
+  resistance: SmallHousing,
+) {
+  free = Lamp { ..example_lamp(), min_level, max_level: 255, kelvins_per_watt: F64(resistance) }
+  hotter = Lamp { ..free, max_celsius: 125.0 }
+  (lamp, roomy) = each((free, hotter), (free.held_at(83.0, 5.0), hotter.held_at(83.0, 5.0)))
+  for kelvin in 1800..3000 by 256 {
+    color = white(kelvin + offset)
+    most = Target.of(lamp, color)?.settle(lamp, 5000.0) else panic("it's a white")
+    target = Target.of(roomy, color) else panic("it's a white")
+    brightnesses = List.filled_by(16, i => most.lumens * (0.86 + 0.01 * F64(i)))
+    rows = solve(lamp, color, brightnesses, Tolerances {})
+    for i in 1..rows.size {
+      if rows[i].has(:off_color, Tolerances {}) and not rows[i - 1].has(:off_color, Tolerances {}) {
+        unlimited = rounding.solve(roomy, target, brightnesses[i], Tolerances {})
+        expect unlimited is some(rounded) and not Tolerances {}.allows_color(rounded.setting, color)
+      }
+    }
+  }
+}

@@ -8,8 +8,8 @@ import math
 import os
 import random
 
-from model import (DEFAULTS, EXAMPLE, FINEST, Lamp, Setting, Tolerances, check_rounding, options_for,
-                   random_lamp, uv)
+from model import (DEFAULTS, EXAMPLE, FINEST, Lamp, Setting, Tolerances, check_rounding, corners,
+                   options_for, random_lamp, uv)
 
 
 class HeldLamp(Lamp):
@@ -33,6 +33,12 @@ class HeldLamp(Lamp):
     def is_tie(self, levels, others):
         """At one temperature, levels in the same proportions have the same color."""
         return any(levels) and all(a * sum(others) == b * sum(levels) for a, b in zip(levels, others))
+
+    def is_mix_changed_by_heat(self, one_lumen, lumens, levels):
+        channels = self.channels(self.celsius)
+        mixes = corners([channel[:3] for channel in channels], [lumens * value for value in one_lumen])
+        *_, heat = min((self.output(duties, self.celsius) for duties in mixes), key=lambda output: output[3])
+        return heat > self.allowance
 
     def run(self, *options):
         return super().run(f"--housing={self.celsius}", f"--foldback={self.foldback}", *options)

@@ -3,6 +3,7 @@
 
 SEED and LAMPS choose other lamps, and more of them.
 """
+import itertools
 import os
 import random
 
@@ -28,9 +29,20 @@ def check_small_housing(seen):
         model.check_rounding(lamp, rows, fine_lamp, fine_rows, brightnesses, DEFAULTS, seen)
 
 
+def check_just_below_limit(seen_warm, seen_held):
+    """On 8 bits, the cooler mixes that these whites are moved to often round off color."""
+    for kelvins_per_watt, kelvin in itertools.product((12, 40), range(1800, 4400, 200)):
+        lamps = [Lamp(EXAMPLE, kelvins_per_watt=kelvins_per_watt, **driver)
+                 for driver in (dict(min_level=8, max_level=255), dict(max_level=FINEST))]
+        model.check_near_heat_limit(*lamps, f"{kelvin}K", seen_warm)
+        held = [housing_model.HeldLamp(lamp, 83, 5) for lamp in lamps]
+        model.check_near_heat_limit(*held, f"{kelvin}K", seen_held)
+
+
 def main():
     seed, seen_warm, seen_held = os.environ.get("SEED", "1"), set(), set()
     check_small_housing(seen_warm)
+    check_just_below_limit(seen_warm, seen_held)
     for number in range(int(os.environ.get("LAMPS", 24))):
         rng = random.Random(f"{seed} {number}")
         try:

@@ -165,8 +165,8 @@ class Lamp:
             if min(duties) >= 0:
                 yield duties
 
-    def settled_watts(self, light):
-        """The spec's repetition, from cold. None if it meets a limit, or doesn't settle."""
+    def repetition(self, light):
+        """The spec's repetition, from cold. Returns the watts if it settles, and whether it overheats."""
         ambient = celsius = self.spec["ambient_celsius"]
         for _ in range(1000):
             watts_of = lambda duties: self.output(duties, celsius)[3]
@@ -175,12 +175,18 @@ class Lamp:
                 duties = min(corners([channel[:3] for channel in self.channels(celsius)], light),
                              default=None, key=watts_of)
             if duties is None or celsius > self.spec["max_celsius"]:
-                return None
+                return None, celsius > self.spec["max_celsius"]
             *_, watts, heat = self.output(duties, celsius)
             previous, celsius = celsius, ambient + self.spec["kelvins_per_watt"] * heat
             if abs(celsius - previous) < 1e-5:
-                return watts
-        return None
+                return watts, False
+        return None, False
+
+    def is_mix_changed_by_heat(self, one_lumen, lumens, levels):
+        """Whether these levels, which are all but the exact mix for `lumens`, stand in for a hotter one."""
+        celsius = self.warm_up([level / self.spec["max_level"] for level in levels])
+        _, overheats = self.repetition([lumens * value for value in one_lumen])
+        return overheats or celsius > self.spec["max_celsius"] - 1e-4
 
     def steady_mixes(self, one_lumen, celsius):
         """Lumens and watts of the mixes of a color that hold the lamp at just this temperature.
@@ -304,7 +310,7 @@ def check_curve(lamp, rows, brightnesses, tolerances, seen):
                         assert not lumens * 1.001 < steady <= wanted, ("could be brighter", row)
         else:
             assert abs(lumens - wanted) < 0.002, row
-            settled = lamp.settled_watts(light)
+            settled, _ = lamp.repetition(light)
             if settled is None:
                 assert watts <= least_watts(lamp.survey(one_lumen), lumens) * 1.0005, ("wasteful", row)
                 continue
@@ -342,7 +348,7 @@ def rounding_error_bound(lamp, setting, exact, white):
 
 
 def check_color_is_kept(lamp, row, found, brightest, before, tolerances):
-    """Heat limits this row to `brightest`, which misses the color. Anything dimmer that shows it wins."""
+    """The heat limit changed this row to `brightest`, which misses the color. Anything dimmer that shows it wins."""
     white, least = uv(*lamp.white(row["white"])), before.lumens if before else 0
     tries = [brightest.lumens * (1 - (i / 32) ** 2) for i in range(1, 32)]
     rivals = [before] if before else []
@@ -361,14 +367,16 @@ def check_color_is_kept(lamp, row, found, brightest, before, tolerances):
                    for rival in rivals), row
 
 
-def check_levels(lamp, row, fine_row, found, best, exact, before, tolerances, seen):
+def check_levels(lamp, row, fine_row, is_cooled, found, best, exact, before, tolerances, seen):
     """The row's setting, `found`, follows from `best`, which is the exact mix's best rounding."""
     white = uv(*lamp.white(row["white"]))
     if best.is_cool:
-        for limit in ("heat_limited", "drive_limited"):
-            assert (limit in row["status"]) == (limit in fine_row["status"]), row
-        if "heat_limited" in row["status"] and best.error > tolerances.color:
-            seen.update(["kept"] if found.error <= tolerances.color else [])
+        looks_for_color = is_cooled and best.error > tolerances.color
+        is_kept = looks_for_color and found.error <= tolerances.color
+        assert ("heat_limited" in row["status"]) == (is_kept or "heat_limited" in fine_row["status"]), row
+        assert ("drive_limited" in row["status"]) == ("drive_limited" in fine_row["status"]), row
+        if looks_for_color:
+            seen.update(["kept"] if is_kept else [])
             check_color_is_kept(lamp, row, found, best, before, tolerances)
         else:
             seen.update(["rounded"])
@@ -384,13 +392,14 @@ def check_levels(lamp, row, fine_row, found, best, exact, before, tolerances, se
         if not found.error <= tolerances.color < rounding_error_bound(lamp, best, exact, white) / share:
             one_level_each = lamp.setting([min(level, 1) for level in exact.levels], white).lumens
             assert found.lumens >= exact.lumens * share - one_level_each, row
-        if "heat_limited" in row["status"] and found.error > tolerances.color:
+        if found.error > tolerances.color:
             check_color_is_kept(lamp, row, found, found, before, tolerances)
 
 
 def check_rounding(lamp, rows, fine_lamp, fine_rows, brightnesses, tolerances, seen):
     """Compares a real driver's levels with the exact mixes, which the finest driver's rows give."""
-    white, top = uv(*lamp.white(rows[0]["white"])), lamp.spec["max_level"]
+    one_lumen, top = lamp.white(rows[0]["white"]), lamp.spec["max_level"]
+    white = uv(*one_lumen)
     before = None
     for row, fine_row, wanted in zip(rows, fine_rows, brightnesses, strict=True):
         assert (row["status"] == "unreachable") == (fine_row["status"] == "unreachable"), row
@@ -401,15 +410,17 @@ def check_rounding(lamp, rows, fine_lamp, fine_rows, brightnesses, tolerances, s
         exact = fine_lamp.setting(fine_lamp.levels(fine_row), white)
         exact_levels = [level * top / FINEST for level in exact.levels]
         lumens = exact.lumens if "limited" in fine_row["status"] else wanted
+        is_cooled = ("heat_limited" in fine_row["status"] if "limited" in fine_row["status"]
+                     else fine_lamp.is_mix_changed_by_heat(one_lumen, wanted, exact.levels))
         # Even the finest driver may not show which side of a whole level the mix is on.
         if not any(0 < level < top and abs(level - round(level)) < top / FINEST for level in exact_levels):
             *ties, last = best_roundings(lamp, exact_levels, lumens, white, tolerances)
             for best in ties:
                 with contextlib.suppress(AssertionError):
-                    check_levels(lamp, row, fine_row, found, best, exact, before, tolerances, seen)
+                    check_levels(lamp, row, fine_row, is_cooled, found, best, exact, before, tolerances, seen)
                     break
             else:
-                check_levels(lamp, row, fine_row, found, last, exact, before, tolerances, seen)
+                check_levels(lamp, row, fine_row, is_cooled, found, last, exact, before, tolerances, seen)
         before = found
 
 
@@ -491,6 +502,14 @@ def check_lamp(lamp, rng, seen):
             check_rounding(lamp, curve, fine_lamp, fine_curve, brightnesses, tolerances, seen)
 
 
+def check_near_heat_limit(lamp, fine_lamp, white, seen):
+    """Just below the most light that the lamp can give, heat changes a mix without dimming it."""
+    [brightest] = fine_lamp.run(f"--white={white}", "--lumens=5000")
+    brightnesses = [round(float(brightest["lumens"]) * (0.855 + i / 100), 2) for i in range(16)]
+    options = [f"--white={white}", *(f"--lumens={lumens}" for lumens in brightnesses)]
+    check_rounding(lamp, lamp.run(*options), fine_lamp, fine_lamp.run(*options), brightnesses, DEFAULTS, seen)
+
+
 def check_search(lamp, rng):
     """No row is unreachable, dimmed or wasteful where a mix at any temperature does better.
 
@@ -521,7 +540,7 @@ def check_search(lamp, rng):
             assert found.is_cool and found.error < 1e-5 and found.lumens < wanted + 0.002, row
             if float(row["watts"]) > least_watts(steady, wanted) + 0.001:
                 # Only the spec's repetition may pass over a mix that draws less.
-                settled = lamp.settled_watts([wanted * value for value in one_lumen])
+                settled, _ = lamp.repetition([wanted * value for value in one_lumen])
                 assert settled and abs(float(row["watts"]) - settled) < 0.001, ("wasteful", row)
 
 
