@@ -9,10 +9,11 @@ None.
 2. The color error, brightness and temperature in a row are those of its whole-number levels, once the
    lamp has warmed up on them. With `--housing`, its figures are those at the row's own temperature.
 3. No setting runs the lamp above its temperature limit. When heat is the limit, the lamp gets dimmer
-   and keeps its color, if any levels that are tried keep it. The exception is where that clashes with
-   rule 6: if only levels dimmer than the row before keep the color, the light doesn't fall, and the
-   row is flagged `off_color`. With `--housing`, the limit is the row's allowance of heat: no row's
-   whole levels make more, and at `max_celsius` a reachable row is off and `heat_limited`.
+   and keeps its color, if any levels that are tried keep it. If the row before keeps the color, the heat
+   limit never costs a row its color. The exception is where dimming clashes with rule 6: if only levels
+   dimmer than the row before keep the color, the light doesn't fall, and the row is flagged `off_color`.
+   With `--housing`, the limit is the row's allowance of heat: no row's whole levels make more, and at
+   `max_celsius` a reachable row is off and `heat_limited`.
 4. A color that the channels can't mix is marked unreachable, and gets no levels. With `--housing`,
    that's exactly when they can't mix it at the row's temperature, whatever the allowance.
 5. Before rounding, a row has the mix that the spec's repetition settles on from cold, so no other gives
@@ -70,11 +71,18 @@ None.
   Otherwise it's always lit, even if that's brighter than was asked. The lowest levels are the best
   rounding of a mix that's been cooled until every channel is below level 1, so each is 0 or `min_level`.
 - At the heat limit, color may cost any amount of light, down to that of the row before.
-- If a `heat_limited` row would be `off_color`, up to 32 ever dimmer brightnesses are tried, and last
-  the levels of the row before. Each try includes the other mixes that hold two channels within a level
-  of its own, which may light more channels and draw a little more. The row takes the brightest levels
-  of the first try that keeps the color, and if none does, it isn't dimmed. Here 0 and `min_level` are
-  one level apart.
+- The heat limit has changed a row if the row is `heat_limited`, if its best rounding would overheat the
+  lamp, or if its exact mix stands in for a hotter one. With `--housing`, that's a mix that uses up the
+  allowance. Without, it's one that runs at `max_celsius`, or one that isn't `drive_limited` and is taken
+  because the repetition overheated.
+- Without `--housing`, a rounding that would overheat the lamp is judged at `max_celsius`, since the lamp
+  isn't modeled above that. One that loses there doesn't count as a change by the heat limit.
+- If the heat limit has changed a row, and its levels miss the color, up to 32 ever dimmer brightnesses
+  are tried, and last the levels of the row before. Each try includes the other mixes that hold two
+  channels within a level of its own, which may light more channels and draw a little more. Here 0 and
+  `min_level` are one level apart. The row takes the brightest levels of the first try that keeps the
+  color, and is then `heat_limited`, even if they give all the light that was asked for. If no try keeps
+  the color, its levels and flags stay.
 - A row that would be dimmer than the row before it repeats that row's levels, even if they're
   `off_color`.
 - A row that's limited is never `off_brightness`.

@@ -68,7 +68,7 @@ of the step, up or down, while the housing is still at its old temperature. More
 | Status | Meaning |
 |-|-|
 | `unreachable` | The channels can't mix this color, at this brightness or any lower one. The rest of the row is empty |
-| `heat_limited` | The lamp was dimmed because of heat. It keeps its color, unless the row is also `off_color` |
+| `heat_limited` | The lamp was dimmed because of heat, or took other levels so that heat wouldn't cost it its color. It keeps its color, unless the row is also `off_color` |
 | `drive_limited` | The lamp was dimmed because a channel is at full drive |
 | `off_color` | Whole levels leave an error above `--max-error` |
 | `off_brightness` | Whole levels miss the brightness by more than `--max-lumens-error` |
@@ -136,11 +136,12 @@ temperature, and to overheat is to pass the allowance:
 - It's `unreachable`, with no levels, exactly when the search finds no mix.
 - Its levels are the best way to round that mix up or down, by the rule in NOTES.md. An exact level
   between 0 and `min_level` goes to one of those two. This doesn't apply if the best rounding would
-  overheat the lamp, be dimmer than the row before, or be `heat_limited` and miss the color, or if the
-  lamp is allowed no heat.
-- If it's `heat_limited`, and the last row with levels before it is within `--max-error`, so is it.
-- If it's `heat_limited` and would miss the color, lower brightnesses are tried in turn, down to the
-  row before. It has the brightest levels that keep the color, from the first try that finds any.
+  overheat the lamp, be dimmer than the row before, or miss the color on a mix that the heat limit
+  changed, or if the lamp is allowed no heat.
+- If the heat limit changed its mix or its levels, and the last row with levels before it is within
+  `--max-error`, so is it.
+- If the heat limit changed it and it would miss the color, lower brightnesses are tried in turn, down to
+  the row before. It has the brightest levels that keep the color, from the first try that finds any.
 - It's never off if the lamp is allowed heat, and can't overheat with each channel at 0 or `min_level`,
   even with all five lit.
 - It has shifts exactly when it and the last row with levels before it are both lit, and they're
@@ -149,9 +150,9 @@ temperature, and to overheat is to pass the allowance:
 - Each other flag is there exactly when the row's figures, or the limit that the solver found, call
   for it.
 
-So "heat costs brightness before color" is proved only in part, and only of rows that are flagged
-`heat_limited`. If the best rounding would overheat the lamp, a cooler mix is rounded instead. That row
-can be `off_color` and not `heat_limited`, even though dimmer levels keep the color. REVIEWS.md has cases.
+Here the heat limit changed a row if its best rounding would overheat the lamp, or if the search says that
+heat changed its exact mix. That the search says so at the right times is only tested, against a lamp that
+may get hotter.
 
 Proved as well, with `--housing`:
 - A row's figures are what the model gives for its levels at its own temperature.

@@ -111,7 +111,18 @@ pub fn solve(lamp: Lamp, color: Color, brightnesses: [F64], tolerances: Toleranc
     every row in result { row.step is none }
   }
 
-  // Heat never takes a white out of its color.
+  // Heat never takes a white out of its color, whether or not it costs the row any light.
+  claim if Target.of(lamp, color) is some(reachable) {
+    every i, row in result {
+      if row.step is some(step)
+          and rounding.solve(lamp, reachable, brightnesses[i], tolerances) is some(rounded)
+          and rounded.is_changed_by_heat()
+          and last_setting(result[..i]) is some(last) {
+        if is_in_color(last, color, tolerances) { is_in_color(step.setting, color, tolerances) }
+      }
+    }
+  }
+
   claim every i, row in result {
     if row.step is some(step) and step.limit == :heat and last_setting(result[..i]) is some(last) {
       if is_in_color(last, color, tolerances) { is_in_color(step.setting, color, tolerances) }
@@ -240,7 +251,7 @@ spec fn last_setting(rows: [Row]) -> Setting? {
 }
 
 // The step has the rounded levels, unless they're dimmer than the setting before, which it then
-// repeats, or heat limits them and they miss the color.
+// repeats, or heat has changed them and they miss the color. Heat is then its limit.
 spec fn Step.comes_from(
   self,
   rounded: Rounded,
@@ -248,14 +259,14 @@ spec fn Step.comes_from(
   color: Color,
   tolerances: Tolerances,
 ) -> Bool {
-  @limit == rounded.limit
-    and (identical(@setting, rounded.setting)
-      or (before is some(last)
-        and identical(@setting, last)
-        and not (rounded.setting.lumens() >= last.lumens()))
-      or (rounded.limit == :heat
-        and not is_in_color(rounded.setting, color, tolerances)
-        and is_in_color(@setting, color, tolerances)))
+  is_repeat = before is some(last)
+    and identical(@setting, last)
+    and not (rounded.setting.lumens() >= last.lumens())
+  (@limit == rounded.limit and (identical(@setting, rounded.setting) or is_repeat))
+    or (@limit == :heat
+      and rounded.is_changed_by_heat()
+      and not is_in_color(rounded.setting, color, tolerances)
+      and is_in_color(@setting, color, tolerances))
 }
 
 // How far from `color` these levels are while the housing is at this temperature.

@@ -14,7 +14,10 @@ const warming_rounds = 4
 // `color` and `jump` are distances in u′v′, and `brightness` is a share of what was asked for.
 pub data Tolerances { color: F64 = 0.003, jump: F64 = 0.002, brightness: F64 = 0.05 }
 
-pub data Rounded { setting: Setting, limit: Limit? }
+// It `is_cooled` if the heat limit changed its mix or its levels, even with no loss of light.
+pub data Rounded { setting: Setting, limit: Limit?, is_cooled: Bool = false }
+
+pub fn Rounded.is_changed_by_heat(self) -> Bool { @limit == :heat or @is_cooled }
 
 pub fn Tolerances.allows_lumens(self, lumens: F64, wanted: F64) -> Bool {
   (lumens - wanted).abs() <= @brightness * wanted
@@ -125,7 +128,11 @@ pub fn solve(lamp: Lamp, target: Target, lumens: F64, tolerances: Tolerances) ->
       and result is some(rounded) {
     levels = best_rounding(lamp, target.color, exact, tolerances)
     if lamp.steady_celsius(duties_of(lamp, levels)) is not none {
-      rounded.setting.levels == levels and rounded.limit == exact.limit
+      rounded.setting.levels == levels
+        and rounded.limit == exact.limit
+        and rounded.is_cooled == exact.is_cooled
+    } else {
+      rounded.is_changed_by_heat()
     }
   }
 
@@ -136,10 +143,10 @@ pub fn solve(lamp: Lamp, target: Target, lumens: F64, tolerances: Tolerances) ->
   var mix = try target.settle(lamp, lumens)
   if lamp.is_cut_off() { return kept_off(lamp) }
 
-  var limit = mix.limit, levels_to_drop = 0.5, heat = F64.infinity()
+  var limit = mix.limit, is_cooled = mix.is_cooled, levels_to_drop = 0.5, heat = F64.infinity()
   loop {
     levels = best_rounding(lamp, target.color, mix, tolerances)
-    if Setting.of(lamp, levels) is some(setting) { return Rounded { setting, limit } }
+    if Setting.of(lamp, levels) is some(setting) { return Rounded { setting, limit, is_cooled } }
 
     // This doesn't stop at `min_level`, since a cooler mix may use other channels, or round better.
     if mix.duties.all(duty => duty * F64(lamp.max_level) < 1.0) {
@@ -158,6 +165,7 @@ pub fn solve(lamp: Lamp, target: Target, lumens: F64, tolerances: Tolerances) ->
     // A cooler lamp may have the color just out of reach, and then the last mix is the nearest.
     mix = cooler else mix.dimmed(lamp, share)
     limit = if mix.limit is none { none } else { :heat }
+    is_cooled = true
     levels_to_drop *= 2.0
   }
 
@@ -245,8 +253,8 @@ fn brightest_in_color(
   kept.max_by(setting => setting.lumens())
 }
 
-// Heat costs brightness before color. If the levels at the heat limit miss the color, this looks
-// for dimmer ones that don't, down to those of the step before.
+// Heat costs brightness before color. If levels that the heat limit has changed miss the color,
+// this looks for others that don't, down to those of the step before.
 pub fn keep_color(
   lamp: Lamp,
   target: Target,
@@ -258,7 +266,6 @@ pub fn keep_color(
     result.setting.is_sound(lamp)
   }
 
-  claim result.limit == rounded.limit
   claim identical(result, rounded)
     or (if before is some(last) { result.setting.lumens() >= last.lumens() })
   claim if result.setting.levels == off_levels {
@@ -267,13 +274,14 @@ pub fn keep_color(
       or may_stay_off(lamp)
   }
 
-  // Only levels that heat limits and that miss the color are replaced, and only by some that keep
-  // it.
+  // Only levels that heat has changed and that miss the color are replaced, and only by some that
+  // keep it.
   claim identical(result, rounded)
-    or (rounded.limit == :heat
+    or (rounded.is_changed_by_heat()
+      and result.limit == :heat
       and not is_in_color(rounded.setting, target.color, tolerances)
       and is_in_color(result.setting, target.color, tolerances))
-  claim if rounded.limit == :heat
+  claim if rounded.is_changed_by_heat()
       and before is some(last)
       and is_in_color(last, target.color, tolerances) {
     is_in_color(result.setting, target.color, tolerances)
@@ -281,7 +289,8 @@ pub fn keep_color(
 
   // The first try that keeps the color wins, of those that are brighter than the step before.
   spec least = before?.lumens() else 0.0
-  claim if rounded.limit == :heat and not is_in_color(rounded.setting, target.color, tolerances) {
+  claim if rounded.is_changed_by_heat()
+      and not is_in_color(rounded.setting, target.color, tolerances) {
     every i in 0..32 {
       if (every j in 0..=i { lumens_to_try(rounded, j) > least })
           and (every j in 0..i {
@@ -294,7 +303,7 @@ pub fn keep_color(
     }
   }
 
-  if rounded.limit != :heat or tolerances.allows_color(rounded.setting, target.color) {
+  if not rounded.is_changed_by_heat() or tolerances.allows_color(rounded.setting, target.color) {
     return rounded
   }
 

@@ -19,8 +19,11 @@ const halvings = 32
 // What keeps a setting from being as bright as was asked.
 pub type Limit = heat | drive
 
-// An exact mix, at the temperature that it keeps the lamp at.
-pub data Mix { duties: Duties, celsius: F64, lumens: F64, limit: Limit? }
+// An exact mix, at the temperature that it keeps the lamp at. It `is_cooled` if it stands in for
+// one that would overheat the lamp, which it may do with no loss of light.
+pub data Mix { duties: Duties, celsius: F64, lumens: F64, limit: Limit?, is_cooled: Bool = false }
+
+type Repetition = settled(Mix) | overheated | unsettled
 
 // The best mix that makes just `heat` watts, at the temperature that this brings the lamp to. It's
 // dark if there's none.
@@ -83,7 +86,7 @@ fn Trial.mix(self, lamp: Lamp, wanted_lumens: F64) -> Mix {
     :heat
   }
 
-  Mix { duties: @duties, celsius, lumens: @lumens, limit }
+  Mix { duties: @duties, celsius, lumens: @lumens, limit, is_cooled: not has_headroom }
 }
 
 // The last lit trial on the way from a lit one to a dark one.
@@ -138,24 +141,25 @@ pub fn Target.with_heat_up_to(self, heat: F64) -> Target {
 }
 
 // Finds the lowest-power mix, recomputes the temperature, and repeats until neither changes.
-// Returns none unless it gets there, with all the light that's asked for.
-fn Target.repeat(self, lamp: Lamp, lumens: F64) -> Mix? {
+// It's unsettled if it loses the color, falls short of `lumens` or never gets there.
+fn Target.repeat(self, lamp: Lamp, lumens: F64) -> Repetition {
   var celsius = lamp.ambient_celsius, previous: Duties = [0.0; channel_count]
   for _ in 0..max_rounds {
-    duties = try lowest_power(lamp, celsius, @color, lumens)
+    duties = lowest_power(lamp, celsius, @color, lumens) else return :unsettled
     output = lamp.output(duties, celsius)
-    if not (output.heat <= @max_heat and is_enough(output.light.lumens(), lumens)) { return none }
+    if not is_enough(output.light.lumens(), lumens) { return :unsettled }
+    if not (output.heat <= @max_heat) { return :overheated }
 
     next = celsius_for(lamp, output.heat)
     if next.is_near(celsius, noise * (lamp.max_celsius - lamp.ambient_celsius))
         and every i in 0..channel_count { duties[i].is_near(previous[i], noise * duties.sum()) } {
-      return Mix { duties, celsius, lumens: output.light.lumens(), limit: none }
+      return :settled(Mix { duties, celsius, lumens: output.light.lumens(), limit: none })
     }
 
     (celsius, previous) = (next, duties)
   }
 
-  none
+  :unsettled
 }
 
 // Closes in on the best trial whose heat is from `low` to `high`, given one that beats both ends.
@@ -207,15 +211,16 @@ fn Target.mix_at(self, lamp: Lamp, celsius: F64, lumens: F64) -> Mix? {
   duties = lowest_power(lamp, celsius, @color, lumens, max_heat: @max_heat)
     else try @turned_down(lamp, celsius, lumens)
   output = lamp.output(duties, celsius)
+  uses_all_heat = output.heat >= @max_heat * (1.0 - 1e-6)
   limit: Limit? = if is_enough(output.light.lumens(), lumens) {
     none
-  } else if output.heat >= @max_heat * (1.0 - 1e-6) {
+  } else if uses_all_heat {
     :heat
   } else {
     :drive
   }
 
-  Mix { duties, celsius, lumens: output.light.lumens(), limit }
+  Mix { duties, celsius, lumens: output.light.lumens(), limit, is_cooled: uses_all_heat }
 }
 
 // Returns none if only a warm lamp can mix the color, and this brightness leaves it too cold.
@@ -225,5 +230,14 @@ pub fn Target.settle(self, lamp: Lamp, lumens: F64) -> Mix? {
   }
 
   if lamp.hold is some(hold) { return @mix_at(lamp, hold.celsius, lumens) }
-  @repeat(lamp, lumens) else @search(lamp, lumens)
+  match @repeat(lamp, lumens) {
+    :settled(mix) => mix
+    :unsettled => @search(lamp, lumens)
+    :overheated => {
+      found = try @search(lamp, lumens)
+
+      // More heat wouldn't help a mix that the driver limits.
+      Mix { ..found, is_cooled: found.limit != :drive }
+    }
+  }
 }

@@ -39,7 +39,7 @@ test "every white settles on the lowest-power mix for its temperature" (
     expect own.watts <= rival.watts * (1.0 + 1e-6)
       or (rival.heat > own.heat
         and Target.of(lamp, white(kelvin)) is some(target)
-        and target.repeat(lamp, found.lumens) is none)
+        and target.repeat(lamp, found.lumens) is not :settled(_))
   }
 }
 
@@ -529,4 +529,20 @@ test "of two mixes that give the light, the search takes the one that draws less
   color = Color.from_xy(0.124, 0.3962) else panic("it's a color")
   found = checked(lamp, color, 103.0 + F64(each(0..25)) / 4.0)
   expect found.limit is none and found.celsius < 60.0
+}
+
+// Near the limit, these whites take red in place of amber, which draws more but makes less heat.
+test "a mix is cooled exactly when a lamp that may get hotter would have another" {
+  free = Lamp { ..example_lamp(), kelvins_per_watt: each(2.0, 12.0, 40.0) }
+  hotter = Lamp { ..free, max_celsius: 125.0 }
+  (lamp, roomy) = each((free, hotter), (free.held_at(83.0, 5.0), hotter.held_at(83.0, 5.0)))
+  color = white(each(1900, 2600, 4100))
+  most = settled(lamp, color, 5000.0) else panic("it's a white")
+  for percent in [50, 90, 94, 97, 99, 101, 200] {
+    lumens = most.lumens * F64(percent) / 100.0
+    own = settled(lamp, color, lumens) else panic("it's a white")
+    other = settled(roomy, color, lumens) else panic("it's a white")
+    is_same = every i in 0..channel_count { own.duties[i].is_near(other.duties[i], 1e-6) }
+    expect own.is_cooled == not is_same
+  }
 }
