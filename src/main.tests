@@ -510,3 +510,27 @@ test "just below the temperature limit, a row keeps its color" with scenarios {
     ]
   })
 }
+
+// The example's observer, with its x and z columns divided by these.
+fn observer_over(x_divisor: F64, z_divisor: F64) -> Text {
+  eye = samples.observer()
+  var text = ""
+  for i, y in eye.y.samples {
+    (x, z) = (eye.x.samples[i].value / x_divisor, eye.z.samples[i].value / z_divisor)
+    text.add("{y.nanometers},{x},{y.value},{z}\n")
+  }
+
+  text
+}
+
+test "an observer whose columns each peak at 1 is refused" with scenarios {
+  eye = samples.observer()
+  with_example(() => {
+    write_file("observer.csv", observer_over(eye.x.peak().value, eye.z.peak().value))
+    expect_refusal(
+      "--white 0.3127:0.3290 --lumens 800",
+      "observer.csv: the columns must share one scale, so the areas under x and z must be within 5% "
+        + "of that under y, but they're 100.573 for x, 106.856 for y and 60.232 for z",
+    )
+  })
+}
