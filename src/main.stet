@@ -105,6 +105,10 @@ fn sections_of(
 }
 
 fn run(options: Options) {
+  claim before report.lookup_table(_, _, _) {
+    every sheets.read_observer(_) returned eye { eye.has_one_scale() }
+  }
+
   refuse_to_overwrite_input(options)
   observer = load(options.observer, text => sheets.read_observer(text))
   lamp = load_lamp(options, observer)

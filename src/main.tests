@@ -534,3 +534,17 @@ test "an observer whose columns each peak at 1 is refused" with scenarios {
     )
   })
 }
+
+test "there's a table exactly when x and z are within 5% of their true scale" with scenarios {
+  (x, z) = (each(10, 94, 96, 104, 106), each(94, 96, 104, 106, 1000))
+  with_example(() => {
+    write_file("observer.csv", observer_over(100.0 / F64(x), 100.0 / F64(z)))
+    result = run_command("{inputs} --white 4000K --lumens 800")
+    if 95 <= x <= 105 and 95 <= z <= 105 {
+      expect result.exit_code == 0 and result.stdout.lines().size == 2
+    } else {
+      expect result.exit_code == 2 and result.stdout == ""
+      expect result.stderr.starts_with("lampmix: observer.csv: the columns must share one scale")
+    }
+  })
+}

@@ -98,3 +98,8 @@ spec fn Curve.peaks_before(self, other: Curve) -> Bool {
 pub spec fn Observer.has_peaks_in_order(self) -> Bool {
   @z.peaks_before(@y) and @y.peaks_before(@x)
 }
+
+// The areas under x̄ and z̄ are each within 5% of the area under ȳ.
+pub spec fn Observer.has_one_scale(self) -> Bool {
+  0.95 <= @x.area() / @y.area() <= 1.05 and 0.95 <= @z.area() / @y.area() <= 1.05
+}
