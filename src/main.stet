@@ -114,6 +114,12 @@ fn run(options: Options) {
   lamp = load_lamp(options, observer)
   wanted = request.parse(options.white, options.lumens, observer, options.housing)
   housing.check(lamp, wanted.temperatures)
+
+  // This comes last, since other mistakes can break it as well.
+  sheets.check_scale(observer) catch problem {
+    fail Problem { message: "{options.observer}: {problem.message}" }
+  }
+
   tolerances = Tolerances {
     color: options.max_error,
     jump: options.max_jump,

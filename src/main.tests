@@ -548,3 +548,15 @@ test "there's a table exactly when x and z are within 5% of their true scale" wi
     }
   })
 }
+
+test "any other mistake is reported before an observer's scale" with scenarios {
+  with_example(() => {
+    write_file("observer.csv", observer_over(1.0, 2.0))
+    expect_refusal(
+      "--white 2700K --lumens 800 --housing 86",
+      "--housing: 86 °C is outside -273 °C to max_celsius, which is 85 °C",
+    )
+    write_file("hot.csv", "")
+    expect_refusal("--white 2700K --lumens 800", "hot.csv: the file is empty")
+  })
+}

@@ -102,6 +102,21 @@ pub fn read_observer(text: Str) -> Observer {
   Observer { x, y, z }
 }
 
+// White light with the same power at each wavelength has equal X, Y and Z. If the columns don't say
+// so, every color that's given as x:y is missed.
+pub fn check_scale(observer: Observer) {
+  claim succeeds == observer.has_one_scale()
+
+  (x, y, z) = (observer.x.area(), observer.y.area(), observer.z.area())
+  if not (0.95 <= x / y <= 1.05 and 0.95 <= z / y <= 1.05) {
+    fail Problem {
+      message: "the columns must share one scale, so the areas under x and z must be within 5% of "
+        + "that under y, but they're {x.to_fixed(3)} for x, {y.to_fixed(3)} for y and "
+        + "{z.to_fixed(3)} for z",
+    }
+  }
+}
+
 // Returns the spectrum under each of the names, in the order of `names`.
 pub fn read_spectra(text: Str, names: [Text]) -> List<Curve> {
   claim if succeeds {

@@ -90,3 +90,16 @@ test "the example's observer is refused for its order in every other one" {
 
   expect observer_refusal(rows.join("")).starts_with("expected the columns in the order")
 }
+
+// The steps are uneven, and x and z lie partly outside 400 to 700 nm. Under y, the area is 100.
+test "areas that are just 5% apart share one scale" {
+  (x, z) = (each(0.949, 0.95, 1.05, 1.051), each(0.949, 0.95, 1.05, 1.051))
+  observer = read_observer(
+    "300,0,0,0\n350,0,0,{z}\n500,0,0,0\n550,0,1,0\n700,0,0,0\n800,{x},0,0\n900,0,0,0\n"
+  )
+  if 0.95 <= x <= 1.05 and 0.95 <= z <= 1.05 {
+    check_scale(observer)
+  } else {
+    expect check_scale(observer) fails Problem { .. }
+  }
+}
