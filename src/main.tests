@@ -560,3 +560,16 @@ test "any other mistake is reported before an observer's scale" with scenarios {
     expect_refusal("--white 2700K --lumens 800", "hot.csv: the file is empty")
   })
 }
+
+test "spectra that are swapped, or the same, are refused" with scenarios {
+  (cool, cool_lumens) = each((samples.hot_csv, "2302.906"), (samples.cool_csv, "2746.490"))
+  with_example(() => {
+    write_file("cool.csv", cool)
+    write_file("hot.csv", samples.cool_csv)
+    expect_refusal(
+      "--white 2700K --lumens 1100",
+      "the channels together must give fewer lumens hot than cool, but at full drive they give "
+        + "{cool_lumens} lm by --cool cool.csv, and 2746.490 lm by --hot hot.csv",
+    )
+  })
+}
