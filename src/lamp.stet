@@ -105,3 +105,10 @@ pub fn Lamp.steady_celsius(self, duties: Duties) -> F64? {
   celsius = @ambient_celsius + span * (cold_rise / (cold_rise + (span - hot_rise)))
   if celsius <= @max_celsius { celsius } else { none }
 }
+
+// At full drive, the five channels together give fewer lumens hot than cool.
+pub spec fn Lamp.dims_with_heat(self) -> Bool {
+  [a, b, c, d, e] = @channels
+  a.hot.light.y + b.hot.light.y + c.hot.light.y + d.hot.light.y + e.hot.light.y
+    < a.cool.light.y + b.cool.light.y + c.cool.light.y + d.cool.light.y + e.cool.light.y
+}

@@ -109,6 +109,8 @@ fn run(options: Options) {
     every sheets.read_observer(_) returned eye { eye.has_one_scale() }
   }
 
+  claim before report.lookup_table(solved, _, _) { solved.dims_with_heat() }
+
   refuse_to_overwrite_input(options)
   observer = load(options.observer, text => sheets.read_observer(text))
   lamp = load_lamp(options, observer)

@@ -573,3 +573,39 @@ test "spectra that are swapped, or the same, are refused" with scenarios {
     )
   })
 }
+
+// Writes the example's spectra, with each of these channels' cool and hot columns swapped.
+fn swap_spectra(channels: [Int]) {
+  (cool, hot) = (samples.cool_csv.utf8_lossy(), samples.hot_csv.utf8_lossy())
+  var cool_text = "", hot_text = ""
+  hot_lines = hot.lines()
+  for i, line in cool.lines() {
+    var cool_cells = line.split(',').list(), hot_cells = hot_lines[i].split(',').list()
+    for channel in channels {
+      swap(edit cool_cells[channel + 1], edit hot_cells[channel + 1])
+    }
+
+    cool_text.add(cool_cells.join(",") + "\n")
+    hot_text.add(hot_cells.join(",") + "\n")
+  }
+
+  write_file("cool.csv", cool_text)
+  write_file("hot.csv", hot_text)
+}
+
+test "there's a table exactly when the channels lose more light to heat than they gain"
+    with scenarios {
+  losses = [165, 111, 129, 43, -5]  // the example's, in lumens
+  bits = each(0..32)
+  swapped = [0, 1, 2, 3, 4].filter(i => ((bits >> i) & 1) == 1)
+  with_example(() => {
+    swap_spectra(swapped)
+    result = run_command("{inputs} --white 4000K --lumens 800")
+    if losses.sum() > 2 * swapped.sum(i => losses[i]) {
+      expect result.exit_code == 0 and result.stdout.lines().size == 2
+    } else {
+      expect result.exit_code == 2 and result.stdout == ""
+      expect result.stderr.contains("must give fewer lumens hot than cool")
+    }
+  })
+}
