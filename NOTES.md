@@ -25,7 +25,8 @@ None.
 7. Every dimming step with a visible color jump is marked, and no other is.
 8. No table comes from an observer or a spectra file that doesn't cover 400 to 700 nm, or from an
    observer whose peaks are out of order: z̄'s has to come before ȳ's, and ȳ's before x̄'s. Nor does one
-   come from an observer unless the areas under x̄ and z̄ are each within 5% of the area under ȳ.
+   come from an observer unless the areas under x̄ and z̄ are each within 5% of the area under ȳ, or from
+   spectra unless the five channels together, at full drive, give fewer lumens hot than cool.
 9. A request for more than 1000000 rows is refused at once, and never crashes. That counts whites
    times temperatures times brightnesses, before repeats are dropped.
 10. A row is flagged `drift` exactly when its `midway_error` is above `--max-error`, even if it's off.
@@ -47,8 +48,8 @@ None.
   doesn't peak near 1.
 - A description that isn't JSON is refused by line and column, even if the fault is in `min_level`, as
   with `NaN`. Like `max_level`, it's written without a point, so `8.0` is refused.
-- An observer's areas are taken by the trapezoid rule, over the whole file. They're checked after
-  everything else, so any other mistake in the files or the request is reported first.
+- An observer's areas are taken by the trapezoid rule, over the whole file. They're checked last
+  but for the spectra's totals, so any other mistake in the files or the request is reported first.
 - Where the highest value in an observer's column repeats, the first is its peak.
 - A white in kelvins is always a black body. Give a daylight white, such as D65, as x:y.
 - A color just outside the gamut is unreachable, even if it's within `--max-error` of the edge.

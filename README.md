@@ -28,7 +28,7 @@ and with 3 if the table couldn't be written.
 | Option | What it takes |
 |-|-|
 | `--lamp` | JSON like example/lamp.json: the housing's thermal resistance, the ambient temperature, the highest that's allowed, the two at which the spectra were measured, the driver's highest level and optionally its lowest, and each channel's name and electrical watts at full drive |
-| `--cool`, `--hot` | CSV with the wavelength in nm, and then a column under each channel's name, in W/nm at full drive |
+| `--cool`, `--hot` | CSV with the wavelength in nm, and then a column under each channel's name, in W/nm at full drive. The pair is refused unless the five channels together give fewer lumens hot than cool. A single channel may gain |
 | `--observer` | CSV with the wavelength in nm, x̄, ȳ and z̄. A header is optional, and the columns go by position. It's refused unless z̄ peaks at a shorter wavelength than ȳ, and ȳ than x̄. The columns must share one scale, so it's also refused unless the areas under x̄ and z̄ are each within 5% of that under ȳ |
 | `--white` | A black body (`2700K`), a range of them (`2700K..6500K+100`), or an x:y color (`0.3127:0.3290`). Can be repeated |
 | `--lumens` | A brightness (`800`), or a number of steps of equal ratio (`5..800/32`). Can be repeated |
@@ -121,7 +121,8 @@ Moving a level up to `min_level` adds more, by as much as half of `min_level` in
 ## What's proved, and what's tested
 Proved, of the input:
 - A lamp is made only from curves that cover 400 to 700 nm, and an observer whose peaks are in order.
-- No table is written from an observer whose areas are more than 5% from ȳ's. Adding up an area is only
+- No table is written from an observer whose areas are more than 5% from ȳ's, or from spectra whose
+  channels together don't give fewer lumens hot than cool. Adding up an area or a channel's lumens is only
   tested.
 - A request's size is checked before any range is listed, and none that's accepted has over 1000000 rows.
 - The temperatures that are solved are from -273 °C to `max_celsius`, and rising.

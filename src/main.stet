@@ -60,6 +60,21 @@ fn load_lamp(options: Options, observer: Observer) -> Lamp {
   description.lamp(observer, cool, hot)
 }
 
+// Catches spectra that are swapped, or the same. A single channel may gain light as it warms.
+fn refuse_mixed_up_spectra(options: Options, lamp: Lamp) {
+  claim succeeds == lamp.dims_with_heat()
+
+  cool = lamp.channels.sum(channel => channel.cool.light.lumens())
+  hot = lamp.channels.sum(channel => channel.hot.light.lumens())
+  if not (hot < cool) {
+    fail Problem {
+      message: "the channels together must give fewer lumens hot than cool, but at full drive they "
+        + "give {cool.to_fixed(3)} lm by --cool {options.cool}, and {hot.to_fixed(3)} lm by --hot "
+        + "{options.hot}",
+    }
+  }
+}
+
 fn refuse_to_overwrite_input(options: Options) {
   out = options.out else return
   for input in [options.lamp, options.cool, options.hot, options.observer] {
@@ -117,10 +132,12 @@ fn run(options: Options) {
   wanted = request.parse(options.white, options.lumens, observer, options.housing)
   housing.check(lamp, wanted.temperatures)
 
-  // This comes last, since other mistakes can break it as well.
+  // These two come last, since other mistakes can break them as well.
   sheets.check_scale(observer) catch problem {
     fail Problem { message: "{options.observer}: {problem.message}" }
   }
+
+  refuse_mixed_up_spectra(options, lamp)
 
   tolerances = Tolerances {
     color: options.max_error,

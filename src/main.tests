@@ -336,9 +336,7 @@ test "a channel that radiates all that it draws at one of the temperatures is re
 
 test "a channel that gives no light at one of the temperatures is refused" with scenarios {
   with_example(() => {
-    // With the spectra swapped, the channels fade as they cool.
-    write_file("cool.csv", samples.hot_csv)
-    write_file("hot.csv", samples.cool_csv)
+    swap_spectra([0])  // Red now fades as it cools.
     command = "--white 2700K --lumens 800 --housing 25"
     expect run_command("{inputs} {command}").exit_code == 0
     expect_refusal("{command} --housing -100", "red at -100 °C gives no visible light")

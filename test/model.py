@@ -466,7 +466,11 @@ def random_lamp(rng):
         max_celsius=rng.uniform(60, 100), cool_celsius=rng.uniform(15, 30),
         hot_celsius=rng.uniform(85, 105), channels=rng.sample(channels, 5),
         max_level=rng.choice([255, 255, 255, 1000, 4095, 65535, 2**24]))))
-    return Lamp(folder)
+
+    # The program refuses a lamp that doesn't dim with heat.
+    lamp = Lamp(folder)
+    cool_lumens, hot_lumens = (sum(channel[1] for channel in channels) for channels in lamp.measured)
+    return lamp if hot_lumens < cool_lumens else random_lamp(rng)
 
 
 def check_lamp(lamp, rng, seen):
