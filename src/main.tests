@@ -607,3 +607,12 @@ test "there's a table exactly when the channels lose more light to heat than the
     }
   })
 }
+
+test "a limited row that's far too bright is flagged" with scenarios {
+  with_example(() => {
+    expect rows_on(8, 255, 9, "--white 3600K --lumens 5 --housing 83 --foldback 60") == [
+      "3600K,83,5.000,heat_limited+off_color+off_brightness,8,0,8,0,0,"
+        + "37.991,0.308,0.197,0.24647,0.54791,0.04076,,",
+    ]
+  })
+}
