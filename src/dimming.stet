@@ -234,6 +234,12 @@ pub fn Row.flags(self, tolerances: Tolerances) -> List<Flag> {
       and result.has(:drift) == (step.midway_error is some(error) and error > tolerances.color)
   }
 
+  // A row that's too bright is always flagged, whatever else is true of it.
+  claim if @step is some(step)
+      and step.setting.lumens() - @wanted_lumens > tolerances.brightness * @wanted_lumens {
+    result.has(:off_brightness)
+  }
+
   // A row with no flags hides no limit, no color error and no jump.
   claim if result.is_empty() and @step is some(step) {
     step.limit is none
