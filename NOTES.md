@@ -31,6 +31,8 @@ None.
    times temperatures times brightnesses, before repeats are dropped.
 10. A row is flagged `drift` exactly when its `midway_error` is above `--max-error`, even if it's off.
 11. A lamp without `min_level` gets the same answers as with it at 1, where no level is ruled out.
+12. A row that's above the asked brightness by more than `--max-lumens-error` is `off_brightness`, limited
+    or not. A limited row that's too dim never is.
 
 ## Other rules
 - The driver is linear: light and power are proportional to the level, at each one that it accepts.
@@ -89,7 +91,6 @@ None.
   the color, its levels and flags stay.
 - A row that would be dimmer than the row before it repeats that row's levels, even if they're
   `off_color`.
-- A row that's limited is never `off_brightness`.
 - Whites are listed in the order given, temperatures from the coldest up, and brightnesses from the
   dimmest up. One that's asked for twice is listed once. `wanted_lumens` has three decimals, or more if
   it takes more to tell the rows apart.

@@ -71,7 +71,7 @@ of the step, up or down, while the housing is still at its old temperature. More
 | `heat_limited` | The lamp was dimmed because of heat, or took other levels so that heat wouldn't cost it its color. It keeps its color, unless the row is also `off_color` |
 | `drive_limited` | The lamp was dimmed because a channel is at full drive |
 | `off_color` | Whole levels leave an error above `--max-error` |
-| `off_brightness` | Whole levels miss the brightness by more than `--max-lumens-error` |
+| `off_brightness` | Whole levels miss the brightness by more than `--max-lumens-error`. A limited row has this only if it's too bright |
 | `jump` | A shift is above `--max-jump` |
 | `drift` | `midway_error` is above `--max-error`. Only with `--housing` |
 
@@ -150,6 +150,7 @@ temperature, and to overheat is to pass the allowance:
 - It has shifts exactly when it and the last row with levels before it are both lit, and they're
   measured between those two. It's flagged `jump` exactly when the color moves by more than
   `--max-jump`, once settled or at the moment of the step up or down.
+- It's flagged `off_brightness` if it's too bright by more than `--max-lumens-error`, limited or not.
 - Each other flag is there exactly when the row's figures, or the limit that the solver found, call
   for it.
 

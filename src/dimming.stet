@@ -207,8 +207,12 @@ pub fn Row.has(self, flag: Flag, tolerances: Tolerances) -> Bool {
     :heat_limited => step.limit == :heat
     :drive_limited => step.limit == :drive
     :off_color => step.color_error is some(error) and error > tolerances.color
-    :off_brightness =>
-      step.limit is none and not tolerances.allows_lumens(step.setting.lumens(), @wanted_lumens)
+    :off_brightness => {
+      // A limit explains only a row that's too dim.
+      lumens = step.setting.lumens()
+      (step.limit is none or lumens > @wanted_lumens)
+        and not tolerances.allows_lumens(lumens, @wanted_lumens)
+    }
     :jump => step.shift is some(shift) and shift.largest() > tolerances.jump
     :drift => step.midway_error is some(error) and error > tolerances.color
   }
@@ -228,7 +232,7 @@ pub fn Row.flags(self, tolerances: Tolerances) -> List<Flag> {
       and result.has(:drive_limited) == (step.limit is some(:drive))
       and result.has(:off_color) == (step.color_error is some(error) and error > tolerances.color)
       and result.has(:off_brightness)
-        == (step.limit is none
+        == ((step.limit is none or step.setting.lumens() > @wanted_lumens)
           and not ((step.setting.lumens() - @wanted_lumens).abs()
             <= tolerances.brightness * @wanted_lumens))
       and result.has(:drift) == (step.midway_error is some(error) and error > tolerances.color)
@@ -236,6 +240,7 @@ pub fn Row.flags(self, tolerances: Tolerances) -> List<Flag> {
 
   // A row that's too bright is always flagged, whatever else is true of it.
   claim if @step is some(step)
+      and step.setting.lumens() > @wanted_lumens
       and step.setting.lumens() - @wanted_lumens > tolerances.brightness * @wanted_lumens {
     result.has(:off_brightness)
   }

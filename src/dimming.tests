@@ -221,3 +221,10 @@ test "if the row before keeps the color, a row misses it only where more heat wo
     }
   }
 }
+
+test "a limited row is off_brightness only if it's too bright" {
+  setting = Setting.of(example_lamp(), [9, 0, 9, 0, 2]) else panic("it's cool")
+  step = Step { setting, limit: each(Limit.all), color_error: 0.0, shift: none }
+  rows = [0.1, 0.94, 1.04, 1.06].map(share => Row { wanted_lumens: setting.lumens() / share, step })
+  expect rows.map(row => row.has(:off_brightness, Tolerances {})) == [false, false, false, true]
+}

@@ -29,6 +29,7 @@ test "a jump across unreachable rows starts at the last lit one" {
   expect summary([Section { white: "edge", rows }], Tolerances {}).lines() == [
     "edge: unreachable: 3.000 to 4.000 lm",
     "edge: dimmed by the driver's range: 1.000 to 2.000 lm, 5.000 to 6.000 lm",
+    "edge: brightness is off after rounding: 1.000 to 2.000 lm, 5.000 to 6.000 lm",
     "edge: visible color jumps: 1.000 to 2.000 lm, 2.000 to 5.000 lm",
   ]
 }

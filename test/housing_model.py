@@ -112,8 +112,9 @@ def check_figures(lamp, rows, colder_rows, brightnesses, tolerances, seen):
         old_color, old_lumens = color, lumens
 
         limits = [flag for flag in flags if flag.endswith("_limited")][:1]
+        excess = 100 * (lumens / wanted - 1)
         faults = dict(off_color=(error or 0) > tolerances.color,
-                      off_brightness=not limits and abs(lumens / wanted - 1) > tolerances.percent / 100,
+                      off_brightness=excess > tolerances.percent or not limits and -excess > tolerances.percent,
                       jump=(shift or 0) > tolerances.jump, drift=(midway or 0) > tolerances.color)
         assert flags == (limits + [flag for flag in faults if faults[flag]] or ["ok"]), row
 

@@ -274,7 +274,7 @@ def check_curve(lamp, rows, brightnesses, tolerances, seen):
         assert ("off_color" in flags) == (error > tolerances.color), row
         is_limited = "heat_limited" in flags or "drive_limited" in flags
         misses = abs(lumens - wanted) > wanted * tolerances.percent / 100
-        assert ("off_brightness" in flags) == (misses and not is_limited), row
+        assert ("off_brightness" in flags) == (misses and (lumens > wanted or not is_limited)), row
         expected = dict(celsius=celsius, lumens=lumens, watts=watts, color_error=error,
                         u_prime=color[0], v_prime=color[1], wanted_lumens=wanted)
 
