@@ -616,3 +616,29 @@ test "a limited row that's far too bright is flagged" with scenarios {
     ]
   })
 }
+
+fn in_swedish(sheet: [u8]) -> Text { sheet.utf8_lossy().replace(",", ";").replace(".", ",") }
+
+fn expect_example_row() {
+  result = run_command("{inputs} --white 2700K --lumens 800")
+  expect result.stderr == ""
+  expect result.stdout.lines()[1..]
+    == ["2700K,800.000,ok,683,0,597,0,88,799.798,6.411,60.38,0.26247,0.52738,0.00002,,"]
+}
+
+test "an observer with semicolons may have commas in its headings" with scenarios {
+  header = "Våglängd, nm;x, 2°;y, 2°;z, 2°"
+  with_example(() => {
+    write_file("observer.csv", in_swedish(samples.observer_csv).replace("nm;x;y;z", header))
+    expect_example_row()
+  })
+}
+
+test "spectra may have lines of empty cells" with scenarios {
+  with_example(() => {
+    write_file("cool.csv", samples.cool_csv.utf8_lossy() + ",,,,,\n")
+    hot = in_swedish(samples.hot_csv).replace("blue\n", "blue\n;;;;;\n")
+    write_file("hot.csv", hot + ";;;;;\n;;;;;\n")
+    expect_example_row()
+  })
+}
