@@ -103,3 +103,67 @@ test "areas that are just 5% apart share one scale" {
     expect check_scale(observer) fails Problem { .. }
   }
 }
+
+table Piece | text: Str {
+  comma     | ","
+  semicolon | ";"
+  digit     | "2"
+  space     | " "
+  letter    | "å"
+  quote     | "\""
+  newline   | "\n"
+}
+
+// A spreadsheet has to quote a cell that holds the separator, a quote or a line break.
+fn saved_row(cells: [Text], separator: Str, quotes_all: Bool) -> Text {
+  cells
+      .map(cell => {
+        needs_quotes = quotes_all or [separator, "\"", "\n"].any(part => cell.contains(part))
+        if needs_quotes { "\"" + cell.replace("\"", "\"\"") + "\"" } else { cell }
+      })
+      .join(separator)
+    + "\n"
+}
+
+// `gaps` says before which lines there are empty ones, and `hole` which number is then left out.
+test "a sheet's numbers are read the same, whatever its headings and empty lines" (
+  pieces: [List<Piece>; 4],
+  gaps: [Bool; 5],
+  quotes_all: Bool,
+  hole: u8,
+) {
+  (separator, mark) = each((",", "."), (";", "."), (";", ","), ("\t", ","), ("|", "."))
+  empty_line = each(separator, ",", " ;").repeat(3) + "\n"
+  var header = pieces[..].map(own => own.map(piece => piece.text).join(""))
+  header[0].add("nm")
+  numbers = [[399.5, 0.25, 1.0, -0.5], [550.0, 0.0, 0.0, 0.0], [700.5, 2.5, 0.125, 7.5]]
+  (hole_row, hole_column) = (Int(hole) % 3, Int(hole) / 3 % 4)
+
+  var whole = (if gaps[3] { empty_line } else { "" }) + saved_row(header, separator, quotes_all)
+  var holed = copy whole, hole_line = 0
+  for i, row in numbers {
+    if gaps[i] { (whole, holed) = (whole + empty_line, holed + empty_line) }
+    var cells = row[..].map(number => "{number}".replace(".", mark))
+    whole.add(saved_row(cells, separator, quotes_all))
+    if i == hole_row {
+      (cells[hole_column], hole_line) = ("", holed.count("\n") + 1)
+    }
+
+    holed.add(saved_row(cells, separator, quotes_all))
+  }
+
+  if gaps[4] { whole.add(empty_line) }
+  sheet = read_sheet(whole)
+  expect sheet.headings == header[1..].map(heading => Text(heading.trim()))
+  expect sheet.columns == [1, 2, 3].map(column => Curve {
+    samples: numbers[..].map(row => Sample { nanometers: row[0], value: row[column] }),
+  })
+
+  expect refusal(holed) == "line {hole_line}: \"\" isn't a number"
+}
+
+test "space around a number is ignored, even if it's a tab" {
+  space = each(" ", "\t")
+  text = "nm,red,blue\n400,1,3\n700,3,1\n".replace(",", each(",", ";") + space)
+  expect read_spectra(text, ["red"])[0].area() == 600.0
+}
