@@ -52,6 +52,10 @@ None.
   with `NaN`. Like `max_level`, it's written without a point, so `8.0` is refused.
 - An observer's areas are taken by the trapezoid rule, over the whole file. They're checked last
   but for the spectra's totals, so any other mistake in the files or the request is reported first.
+- A file's separator is the comma, semicolon, tab or bar at which the most lines start with two numbers.
+  A heading that holds the file's own separator has to be quoted, as a spreadsheet does. Otherwise it
+  counts as two, and the file is refused.
+- A line of just commas and semicolons is skipped, whichever separator the file has.
 - Where the highest value in an observer's column repeats, the first is its peak.
 - A white in kelvins is always a black body. Give a daylight white, such as D65, as x:y.
 - A color just outside the gamut is unreachable, even if it's within `--max-error` of the edge.

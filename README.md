@@ -41,6 +41,8 @@ A request for more than 1000000 rows is refused. That's the whites times any tem
 brightnesses, over all the options, before repeats are dropped.
 
 The CSV files are UTF-8, may use semicolons and decimal commas, and needn't share their wavelengths.
+Commas and semicolons within headings don't change how the numbers are read. A line whose cells are all
+empty is skipped, but an empty cell among numbers is refused.
 Each has to start at 400 nm or less and end at 700 nm or more, or it's refused. Light past a file's ends
 counts as none, so measure further if a channel gives light there.
 

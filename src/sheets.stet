@@ -7,6 +7,11 @@ import ./spectrum { Curve, Observer, Sample }
 const first_needed_nm = 400.0
 const last_needed_nm = 700.0
 
+const separators: List<csv.Separator> = [',', ';', '\t', '|']
+
+// A spreadsheet saves an empty row as just its separators.
+const filler = ascii_set(",; \t")
+
 // `columns` and `headings` leave out the wavelength. There are no headings if the first row is
 // data.
 type Sheet { headings: List<Text>, columns: List<Curve> }
@@ -16,7 +21,9 @@ type Line { number: Int, cells: List<Text> }
 fn read_lines(text: Str, separator: csv.Separator) -> List<Line> {
   var reader = csv.reader(text, separator), lines = List<Line>()
   while reader.next() {
-    lines.push(Line { number: reader.line, cells: reader.row.map(cell => Text(cell.trim())) })
+    cells = reader.row.map(cell => Text(cell.trim()))
+    if cells.all(cell => cell.trim_chars(filler).is_empty()) { continue }
+    lines.push(Line { number: reader.line, cells })
   }
 
   lines
@@ -25,6 +32,25 @@ fn read_lines(text: Str, separator: csv.Separator) -> List<Line> {
 // A spreadsheet with Swedish settings puts semicolons between cells, and writes 0.5 as 0,5.
 fn parse_number(cell: Str, separator: csv.Separator) -> F64? {
   if separator == ',' { cell.to_float() } else { cell.replace(",", ".").to_float() }
+}
+
+// How many lines start with two numbers, before any that can't be split at this separator.
+fn count_number_lines(text: Str, separator: csv.Separator) -> Int {
+  var reader = csv.reader(text, separator), count = 0
+  while reader.next() catch _ { false } {
+    [first, second, ..] = reader.row else continue
+    if [first, second].all(cell => parse_number(cell.trim(), separator) is not none) { count += 1 }
+  }
+
+  count
+}
+
+// The numbers decide, since a heading can hold anything. A file with none is going to be refused,
+// and the guess only words that.
+fn find_separator(text: Str) -> csv.Separator {
+  counts = separators.map(separator => count_number_lines(text, separator))
+  best = counts.find_max_by(count => count) else panic("there are separators")
+  if counts[best] > 0 { separators[best] } else { csv.guess_separator(text) }
 }
 
 fn Line.problem(self, message: Str) -> Problem { Problem { message: "line {@number}: {message}" } }
@@ -44,7 +70,7 @@ fn read_sheet(text: Str) -> Sheet {
     every curve in result.columns { curve.covers_visible_light() }
   }
 
-  separator = csv.guess_separator(text)
+  separator = find_separator(text)
   lines = read_lines(text, separator) catch e { fail Problem { message: "{e}" } }
   first = lines.first() else fail Problem { message: "the file is empty" }
   has_header = parse_number(first.cells[0], separator) is none

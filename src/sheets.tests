@@ -47,6 +47,9 @@ test "a mistake in a sheet is named" {
   expect refusal("nm,red\n400,1\n") == "at least two wavelengths are needed"
   expect refusal("nm,red\n400,1\n\n410\n") == "line 4: expected 2 cells, but found 1"
   expect refusal("nm,red\n400,1\n410,nan\n") == "line 3: \"nan\" isn't a number"
+  expect refusal("nm;red\n400;x\n410;y\n") == "line 2: \"x\" isn't a number"
+  expect refusal("nm;red\n400;1\n550;1\n700,5\n") == "line 4: expected 2 cells, but found 1"
+  expect refusal(",,\n;;\n") == "the file is empty"
   expect refusal("nm,red\n400,1\n400,1\n") == "line 3: wavelengths must be above 0, and rising"
   expect refusal("nm,red\n0,1\n400,1\n") == "line 2: wavelengths must be above 0, and rising"
   expect refusal("nm,rod\n400,1\n700,1\n") == "no column is named red"
