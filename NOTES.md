@@ -21,7 +21,7 @@ None.
    loses the color or never settles, the row has the mix that comes closest to the brightness from below,
    at any temperature that's allowed, and of those the one that draws the least. With `--housing`, it has
    the lowest-power mix within the allowance that gives the brightness, or else the brightest.
-6. Asking for more light never gives less. With `--housing`, that holds at each temperature.
+6. Within one run, asking for more light never gives less. With `--housing`, that holds at each temperature.
 7. Every dimming step with a visible color jump is marked, and no other is.
 8. No table comes from an observer or a spectra file that doesn't cover 400 to 700 nm, or from an
    observer whose peaks are out of order: z̄'s has to come before ȳ's, and ȳ's before x̄'s. Nor does one

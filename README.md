@@ -46,6 +46,9 @@ empty is skipped, but an empty cell among numbers is refused.
 Each has to start at 400 nm or less and end at 700 nm or more, or it's refused. Light past a file's ends
 counts as none, so measure further if a channel gives light there.
 
+The checks on the files catch only the mistakes that they name. They don't notice wavelengths that are
+missing from the middle of a file, where the curve is taken to be straight.
+
 The example's spectra are made up, and its observer is a coarse 10 nm table of CIE 1931, so use your
 own for real work.
 
@@ -115,7 +118,12 @@ For the firmware:
   up. With a `min_level` of 8, 3.9 becomes 0, and 4 becomes 8.
 - **Include `max_celsius` in the table, and stay off above it.** That row is off, so the blend fades to
   nothing. `--housing` takes whole degrees, so if `max_celsius` isn't one, add a row of zeros for it
-  yourself.
+  yourself. Do the same for a color that's `unreachable` at `max_celsius`.
+- **Include the temperature where the foldback starts,** which is `max_celsius` less `--foldback`. A
+  blend's brightness isn't judged, so without that row, the lamp fades too early and nothing flags it.
+
+Each temperature is solved alone, so the light can rise from one temperature to the next. Asking for more
+light never gives less among the brightnesses of one run, but that doesn't hold between runs.
 
 The allowance is kept by the rows. A blend of two can make slightly more heat than the formula gives.
 Moving a level up to `min_level` adds more, by as much as half of `min_level` in each channel.
@@ -158,7 +166,8 @@ temperature, and to overheat is to pass the allowance:
 
 Here the heat limit changed a row if its best rounding would overheat the lamp, or if the search says that
 heat changed its exact mix. That the search says so at the right times is only tested, against a lamp that
-may get hotter.
+may get hotter. Without `--housing`, a rounding that would overheat is judged at `max_celsius`, so one
+that would be the best only at a higher temperature doesn't count.
 
 Proved as well, with `--housing`:
 - A row's figures are what the model gives for its levels at its own temperature.
@@ -196,4 +205,5 @@ edge, its rows are also compared with every mix that holds the lamp at one of 24
 test/housing_model.py does the same for tables by temperature, with varied foldbacks. It works out each
 row's figures and flags again, and compares the exact mixes with every extreme mix within the allowance.
 
-test/min_level_model.py runs both comparisons on drivers whose `min_level` is above 1.
+test/min_level_model.py runs both comparisons on drivers whose `min_level` is above 1, and on brightnesses
+just below the heat limit.
