@@ -92,7 +92,8 @@ None.
   channels within a level of its own, which may light more channels and draw a little more. Here 0 and
   `min_level` are one level apart. The row takes the brightest levels of the first try that keeps the
   color, and is then `heat_limited`, even if they give all the light that was asked for. If no try keeps
-  the color, its levels and flags stay.
+  the color, its levels and flags stay. That comes before the next rule, so a row whose own levels miss
+  the color and are dimmer than the row before is `heat_limited` too, if it keeps the color by repeating.
 - A row that would be dimmer than the row before it repeats that row's levels, even if they're
   `off_color`.
 - Whites are listed in the order given, temperatures from the coldest up, and brightnesses from the
