@@ -1,6 +1,6 @@
 // These tests run the real main on a simulated machine that holds the example's files.
 import server/scenarios { CommandResult, check_all_or_nothing, read_file, run_command, write_file }
-import ./samples
+import ./samples { Description, example }
 
 const inputs = "--lamp lamp.json --cool cool.csv --hot hot.csv --observer observer.csv"
 
@@ -12,6 +12,15 @@ fn with_example(scene: fn()) {
     write_file("observer.csv", samples.observer_csv)
     scene()
   })
+}
+
+fn use_lamp(description: Description) { write_file("lamp.json", description.json()) }
+
+// The table's lines, without its headings.
+fn rows(options: Str) -> List<Text> {
+  result = run_command("{inputs} {options}")
+  expect result.exit_code == 0
+  result.stdout.lines()[1..].map(line => "{line}")
 }
 
 fn refused(message: Str) -> CommandResult {
@@ -104,7 +113,7 @@ test "a file that stops short is refused" with scenarios {
 test "an observer from just 400 to 700 nm is enough" with scenarios {
   with_example(() => {
     write_file("observer.csv", rows_between(samples.observer_csv, 400, 700))
-    expect run_command("{inputs} --white 2700K --lumens 800").stdout.lines()[1..]
+    expect rows("--white 2700K --lumens 800")
       == ["2700K,800.000,ok,680,0,599,0,88,800.988,6.411,60.38,0.26194,0.52746,0.00005,,"]
   })
 }
@@ -159,10 +168,7 @@ test "the summary shows where the jumps and other faults are" with scenarios {
 
 test "a lamp that overheats on its lowest levels is off, and has no color" with scenarios {
   with_example(() => {
-    write_file(
-      "lamp.json",
-      samples.lamp_json.utf8_lossy().replace("1023", "1").replace(": 9,", ": 100,"),
-    )
+    use_lamp(Description { ..example(), max_level: 1, kelvins_per_watt: 100 })
     result = run_command("{inputs} --white 4000K --lumens 100 --lumens 200")
     expect result.stdout.lines()[1..] == [
       "4000K,100.000,heat_limited,0,0,0,0,0,0.000,0.000,25.00,,,,,",
@@ -174,19 +180,15 @@ test "a lamp that overheats on its lowest levels is off, and has no color" with 
 
 test "at the heat limit, the brightest levels that keep the color are taken" with scenarios {
   with_example(() => {
-    write_file(
-      "lamp.json",
-      samples.lamp_json.utf8_lossy().replace("1023", "255").replace(": 9,", ": 60,"),
-    )
-    expect run_command("{inputs} --white 2960K --lumens 2000 --max-error 0.001").stdout.lines()[1..]
+    use_lamp(Description { ..example(), max_level: 255, kelvins_per_watt: 60 })
+    expect rows("--white 2960K --lumens 2000 --max-error 0.001")
       == ["2960K,2000.000,heat_limited,41,1,36,0,7,177.889,1.565,84.68,0.25141,0.52150,0.00094,,"]
   })
 }
 
 // The white and the brightness of each row.
 fn keys_for(options: Str) -> List<Text> {
-  lines = run_command("{inputs} {options}").stdout.lines()
-  lines[1..].map(line => line.split(',').list()[..2].join(" "))
+  rows(options).map(line => line.split(',').list()[..2].join(" "))
 }
 
 test "a white or a brightness that's asked for twice has one row" with scenarios {
@@ -235,7 +237,7 @@ test "the lamp fades near its limit, and a temperature that's asked for twice ha
   with_example(() => {
     options =
       "--white 2700K --lumens 2000 --lumens 400 --housing 84 --housing 81..82+1 --housing 82"
-    expect run_command("{inputs} {options}").stdout.lines()[1..] == [
+    expect rows(options) == [
       "2700K,81,400.000,ok,412,0,315,0,45,399.836,3.534,2.236,0.26249,0.52741,0.00002,,",
       "2700K,81,2000.000,heat_limited,982,0,751,0,107,"
         + "953.186,8.424,5.329,0.26247,0.52746,0.00007,0.00005,",
@@ -253,7 +255,7 @@ test "the lamp fades near its limit, and a temperature that's asked for twice ha
 test "--foldback sets where the fading starts" with scenarios {
   with_example(() => {
     options = "--white 4000K --lumens 400 --lumens 2000 --housing 60..75+15 --foldback 20"
-    expect run_command("{inputs} {options}").stdout.lines()[1..] == [
+    expect rows(options) == [
       "4000K,60,400.000,ok,204,0,333,0,118,400.877,3.069,1.863,0.22504,0.50157,0.00010,,",
       "4000K,60,2000.000,heat_limited,485,286,1023,0,415,"
         + "1375.256,10.657,6.666,0.22511,0.50166,0.00002,0.00012,",
@@ -267,7 +269,7 @@ test "--foldback sets where the fading starts" with scenarios {
 test "a color is unreachable at just the temperatures that can't mix it" with scenarios {
   with_example(() => {
     options = "--white 0.512:0.206 --white 0.612:0.386 --lumens 150 --housing -20..40+30"
-    expect run_command("{inputs} {options}").stdout.lines()[1..] == [
+    expect rows(options) == [
       "0.512:0.206,-20,150.000,unreachable,,,,,,,,,,,,,",
       "0.512:0.206,10,150.000,ok,349,0,0,0,111,149.524,1.778,0.915,0.46110,0.41651,0.00073,,",
       "0.512:0.206,40,150.000,ok,426,0,2,0,116,"
@@ -283,7 +285,7 @@ test "a color is unreachable at just the temperatures that can't mix it" with sc
 test "drift comes after the other flags" with scenarios {
   with_example(() => {
     options = "--white 2700K --lumens 5..20/3 --housing 30 --housing 60"
-    expect run_command("{inputs} {options}").stdout.lines()[1..] == [
+    expect rows(options) == [
       "2700K,30,5.000,off_color+off_brightness,4,0,4,0,1,"
         + "5.800,0.043,0.025,0.26216,0.51594,0.01145,,",
       "2700K,30,10.000,jump,7,0,7,0,1,10.113,0.072,0.043,0.26373,0.52851,0.00168,0.01266,",
@@ -299,9 +301,9 @@ test "drift comes after the other flags" with scenarios {
 
 test "a held lamp that doesn't use up its allowance is limited by the driver" with scenarios {
   with_example(() => {
-    write_file("lamp.json", samples.lamp_json.utf8_lossy().replace(": 9,", ": 2,"))
+    use_lamp(Description { ..example(), kelvins_per_watt: 2 })
     options = "--white 6500K --lumens 5000 --housing 40..70+30"
-    expect run_command("{inputs} {options}").stdout.lines()[1..] == [
+    expect rows(options) == [
       "6500K,40,5000.000,drive_limited,787,0,1023,916,1023,"
         + "1823.758,16.102,10.049,0.20043,0.46568,0.00002,,",
       "6500K,70,5000.000,drive_limited,956,0,1023,942,1023,"
@@ -325,7 +327,9 @@ test "a channel that radiates all that it draws at one of the temperatures is re
   with_example(() => {
     command = "--white 2700K --lumens 800 --housing 25"
     expect run_command("{inputs} {command} --housing -273").exit_code == 0
-    write_file("lamp.json", samples.lamp_json.utf8_lossy().replace("4.2", "2.5"))
+    var description = example()
+    description.channels[0].cool_watts = 2.5
+    use_lamp(description)
     expect run_command("{inputs} {command}").exit_code == 0
     expect_refusal(
       "{command} --housing -20",
@@ -368,9 +372,9 @@ test "--foldback has to be a number above 0, and needs --housing" with scenarios
 }
 
 test "a min_level outside the driver's range is refused" with scenarios {
-  description = samples.with_min_level(each("0", "-8", "1024", "4294967296"))
+  min_level = each(0, -8, 1024, 4_294_967_296)
   with_example(() => {
-    write_file("lamp.json", description)
+    use_lamp(Description { ..example(), min_level })
     expect_refusal(
       "--white 2700K --lumens 800",
       "lamp.json: min_level must be from 1 to max_level, which is 1023",
@@ -378,16 +382,21 @@ test "a min_level outside the driver's range is refused" with scenarios {
   })
 }
 
+// The example's lamp.json, with a `min_level` that a Description can't hold.
+fn with_min_level(value: Str) -> Text {
+  samples.lamp_json.utf8_lossy().replace(`"max_level"`, `"min_level": ` + value + `, "max_level"`)
+}
+
 test "a min_level that isn't a whole number is refused by name" with scenarios {
   with_example(() => {
     for value in ["8.5", `"8"`, "null", "true", "[8]", "1e400", "99999999999999999999"] {
-      write_file("lamp.json", samples.with_min_level(value))
+      write_file("lamp.json", with_min_level(value))
       result = run_command("{inputs} --white 2700K --lumens 800")
       expect result.exit_code == 2 and result.stdout == "" and result.stderr.contains("min_level")
     }
 
     // This isn't JSON at all, so it has no fields to name.
-    write_file("lamp.json", samples.with_min_level("NaN"))
+    write_file("lamp.json", with_min_level("NaN"))
     expect_refusal(
       "--white 2700K --lumens 800",
       "lamp.json: must be JSON, which doesn't allow NaN or Infinity (send null or a string), "
@@ -396,19 +405,17 @@ test "a min_level that isn't a whole number is refused by name" with scenarios {
   })
 }
 
-// The rows of a table for the example lamp with this `min_level`.
-fn rows_with(min_level: Int, options: Str) -> List<Text> { rows_on(min_level, 1023, 9, options) }
-
 test "a level below min_level becomes 0 or min_level, whichever rounding is better" with scenarios {
   with_example(() => {
-    expect rows_with(8, "--white 2700K --lumens 20 --lumens 45 --lumens 200") == [
+    use_lamp(Description { ..example(), min_level: 8 })
+    expect rows("--white 2700K --lumens 20 --lumens 45 --lumens 200") == [
       "2700K,20.000,off_color,13,0,14,0,0,20.046,0.135,25.72,0.26196,0.54682,0.01944,,",
       "2700K,45.000,off_color+jump,31,0,32,0,8,"
         + "46.523,0.338,26.77,0.26096,0.51601,0.01149,0.03083,0.03085",
       "2700K,200.000,jump,139,0,140,0,21,"
         + "200.167,1.446,32.68,0.26232,0.52764,0.00030,0.01171,0.01219",
     ]
-    expect rows_with(8, "--white 6500K --lumens 2 --lumens 20 --lumens 45") == [
+    expect rows("--white 6500K --lumens 2 --lumens 20 --lumens 45") == [
       "6500K,2.000,off_color+off_brightness,0,0,8,0,8,9.087,0.070,25.36,0.17861,0.42463,0.04648,,",
       "6500K,20.000,off_color+off_brightness+jump,8,0,17,0,11,"
         + "21.971,0.165,25.85,0.21985,0.46910,0.01972,0.06065,0.06073",
@@ -419,7 +426,8 @@ test "a level below min_level becomes 0 or min_level, whichever rounding is bett
 
 test "a channel that joins a bright mix skips the levels below min_level too" with scenarios {
   with_example(() => {
-    expect rows_with(16, "--white 6500K --lumens 1123 --lumens 1126 --lumens 1130") == [
+    use_lamp(Description { ..example(), min_level: 16 })
+    expect rows("--white 6500K --lumens 1123 --lumens 1126 --lumens 1130") == [
       "6500K,1123.000,ok,329,0,1023,0,651,1121.397,8.992,73.94,0.20033,0.46558,0.00013,,",
       "6500K,1126.000,ok,323,16,1023,0,654,"
         + "1128.229,9.066,74.46,0.20059,0.46580,0.00021,0.00034,0.00042",
@@ -431,7 +439,8 @@ test "a channel that joins a bright mix skips the levels below min_level too" wi
 
 test "min_level holds with --housing" with scenarios {
   with_example(() => {
-    expect rows_with(8, "--white 2700K --lumens 30 --lumens 100 --housing 20 --housing 60") == [
+    use_lamp(Description { ..example(), min_level: 8 })
+    expect rows("--white 2700K --lumens 30 --lumens 100 --housing 20 --housing 60") == [
       "2700K,20,30.000,off_color,19,0,20,0,0,29.329,0.196,0.115,0.26517,0.54654,0.01933,,",
       "2700K,20,100.000,jump,64,0,68,0,10,99.962,0.693,0.402,0.26233,0.52822,0.00084,0.01854,",
       "2700K,60,30.000,off_color+drift,26,0,23,0,0,"
@@ -444,7 +453,8 @@ test "min_level holds with --housing" with scenarios {
 
 test "a channel that's lit at only one of two temperatures is at min_level midway" with scenarios {
   with_example(() => {
-    expect rows_with(16, "--white 6500K --lumens 1140 --housing 65 --housing 70") == [
+    use_lamp(Description { ..example(), min_level: 16 })
+    expect rows("--white 6500K --lumens 1140 --housing 65 --housing 70") == [
       "6500K,65,1140.000,ok,310,0,1019,0,651,1139.043,8.943,5.358,0.20041,0.46566,0.00002,,",
       "6500K,70,1140.000,ok,310,18,1023,0,657,"
         + "1139.724,9.059,5.467,0.20046,0.46570,0.00004,,0.00045",
@@ -456,7 +466,8 @@ test "a min_level of 1 changes nothing" with scenarios {
   with_example(() => {
     command = "{inputs} --white 2700K --lumens 0.1..2000/20{each("", " --housing 25..85+30")}"
     without = run_command(command)
-    expect rows_with(1, "--white 2700K --lumens 20 --lumens 45 --lumens 200") == [
+    use_lamp(Description { ..example(), min_level: 1 })
+    expect rows("--white 2700K --lumens 20 --lumens 45 --lumens 200") == [
       "2700K,20.000,ok,13,0,13,0,2,19.055,0.135,25.71,0.26484,0.52723,0.00236,,",
       "2700K,45.000,jump,31,0,32,0,5,46.384,0.329,26.73,0.26230,0.52699,0.00044,0.00255,0.00226",
       "2700K,200.000,ok,139,0,140,0,21,200.167,1.446,32.68,0.26232,0.52764,0.00030,0.00065,0.00193",
@@ -465,35 +476,26 @@ test "a min_level of 1 changes nothing" with scenarios {
   })
 }
 
-// The rows of a table for the example lamp, with this driver and thermal resistance.
-fn rows_on(min_level: Int, max_level: Int, kelvins_per_watt: Int, options: Str) -> List<Text> {
-  description = samples.with_min_level("{min_level}")
-    .replace("1023", "{max_level}")
-    .replace(": 9,", ": {kelvins_per_watt},")
-  write_file("lamp.json", description)
-  result = run_command("{inputs} {options}")
-  expect result.exit_code == 0
-  result.stdout.lines()[1..].map(line => "{line}")
-}
-
 test "just below the allowance, a row keeps its color" with scenarios {
   with_example(() => {
     faded = "--housing 84 --foldback 20"
-    expect rows_on(8, 1023, 9, "--white 4100K --lumens 58 --lumens 60 {faded}") == [
+    use_lamp(Description { ..example(), min_level: 8 })
+    expect rows("--white 4100K --lumens 58 --lumens 60 {faded}") == [
       "4100K,84,58.000,ok,0,40,34,0,20,57.366,0.477,0.322,0.22350,0.49935,0.00049,,",
       "4100K,84,60.000,heat_limited+jump,32,8,51,0,19,"
         + "61.752,0.514,0.327,0.22502,0.50197,0.00273,0.00303,",
     ]
 
     kept = "0,16,3,0,2,49.782,0.455,0.327,0.26874,0.52701,0.00280"
-    expect rows_on(2, 255, 9, "--white 2600K --lumens 51 --lumens 52 --lumens 800 {faded}") == [
+    use_lamp(Description { ..example(), min_level: 2, max_level: 255 })
+    expect rows("--white 2600K --lumens 51 --lumens 52 --lumens 800 {faded}") == [
       "2600K,84,51.000,ok,{kept},,",
       "2600K,84,52.000,heat_limited,{kept},0.00000,",
       "2600K,84,800.000,heat_limited,{kept},0.00000,",
     ]
 
     warm = "8,31,3,0,2,92.396,0.923,0.662,0.30460,0.53604,0.00262"
-    expect rows_on(2, 255, 9, "--white 2000K --lumens 92 --lumens 93 --housing 83 --foldback 20")
+    expect rows("--white 2000K --lumens 92 --lumens 93 --housing 83 --foldback 20")
       == ["2000K,83,92.000,ok,{warm},,", "2000K,83,93.000,heat_limited,{warm},0.00000,"]
   })
 }
@@ -501,7 +503,8 @@ test "just below the allowance, a row keeps its color" with scenarios {
 test "just below the temperature limit, a row keeps its color" with scenarios {
   with_example(() => {
     kept = "255,38,105,0,0,724.313,7.270,81.71,0.31379,0.54249,0.00291"
-    expect rows_on(8, 255, 12, "--white 1900K --lumens 722 --lumens 733 --lumens 800") == [
+    use_lamp(Description { ..example(), min_level: 8, max_level: 255, kelvins_per_watt: 12 })
+    expect rows("--white 1900K --lumens 722 --lumens 733 --lumens 800") == [
       "1900K,722.000,ok,{kept},,",
       "1900K,733.000,heat_limited,{kept},0.00000,0.00000",
       "1900K,800.000,heat_limited,{kept},0.00000,0.00000",
@@ -610,7 +613,8 @@ test "there's a table exactly when the channels lose more light to heat than the
 
 test "a limited row that's far too bright is flagged" with scenarios {
   with_example(() => {
-    expect rows_on(8, 255, 9, "--white 3600K --lumens 5 --housing 83 --foldback 60") == [
+    use_lamp(Description { ..example(), min_level: 8, max_level: 255 })
+    expect rows("--white 3600K --lumens 5 --housing 83 --foldback 60") == [
       "3600K,83,5.000,heat_limited+off_color+off_brightness,8,0,8,0,0,"
         + "37.991,0.308,0.197,0.24647,0.54791,0.04076,,",
     ]

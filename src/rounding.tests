@@ -93,9 +93,9 @@ test "making room for rounding costs under half a percent of the light" {
 }
 
 test "the search ends even if a channel's heat explodes with temperature" {
-  description = samples.lamp_json.utf8_lossy()
-    .replace(`"cool_watts": 4.2, "hot_watts": 4.0`, `"cool_watts": 30, "hot_watts": 1e12`)
-  lamp = samples.lamp_from(description)
+  var description = samples.example()
+  (description.channels[0].cool_watts, description.channels[0].hot_watts) = (30.0, 1e12)
+  lamp = description.lamp()
   target = Target.of(lamp, white(each(500, 4000))) else return
   rounded = solve(lamp, target, each(1e-30, 1.0, 10_000.0), Tolerances {}) else return
   expect rounded.setting.celsius <= 85.0

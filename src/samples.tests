@@ -1,4 +1,5 @@
 // The example lamp, for the tests of every module.
+import json { Json }
 import ./color { Color }
 import ./lamp { Lamp }
 import ./lamp_file
@@ -12,20 +13,35 @@ pub const observer_csv: [u8] = embed "../example/observer.csv"
 
 pub fn observer() -> Observer { sheets.read_observer(observer_csv.utf8_lossy()) }
 
-// Joins a description with the example's spectra.
-pub fn lamp_from(description: Str) -> Lamp {
-  file = lamp_file.parse(description)
+// What lamp.json holds, without the rules, so that a test can change a field to anything.
+pub data Description {
+  kelvins_per_watt: Int,
+  ambient_celsius: Int,
+  max_celsius: Int,
+  cool_celsius: Int,
+  hot_celsius: Int,
+  min_level: Int? = none,
+  max_level: Int,
+  channels: List<ChannelDescription>,
+}
+
+pub data ChannelDescription { name: Text, cool_watts: F64, hot_watts: F64 }
+
+Description is Json
+
+pub fn example() -> Description { json.decode_strict<Description>(lamp_json) }
+
+pub fn Description.json(self) -> Text { json.encode(self) }
+
+// Joins the description with the example's spectra.
+pub fn Description.lamp(self) -> Lamp {
+  file = lamp_file.parse(@json())
   cool = sheets.read_spectra(cool_csv.utf8_lossy(), file.names())
   hot = sheets.read_spectra(hot_csv.utf8_lossy(), file.names())
   file.lamp(observer(), cool, hot)
 }
 
-// The example's description, with this JSON as its `min_level`.
-pub fn with_min_level(value: Str) -> Text {
-  lamp_json.utf8_lossy().replace(`"max_level"`, `"min_level": ` + value + `, "max_level"`)
-}
-
-pub fn example_lamp() -> Lamp { lamp_from(lamp_json.utf8_lossy()) }
+pub fn example_lamp() -> Lamp { example().lamp() }
 
 pub fn held_lamp(celsius: Int) -> Lamp { example_lamp().held_at(F64(celsius), 5.0) }
 
