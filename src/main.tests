@@ -57,7 +57,16 @@ test "--out saves the table, but never over an input" with scenarios {
     expect run_command("{command} --out table.csv").stdout == ""
     expect read_file("table.csv") == run_command(command).stdout
     expect run_command("{command} --out ./hot.csv") == refused("--out is one of the input files")
-    expect run_command("{command} --out missing/table.csv").exit_code == 3
+    expect read_file("hot.csv") == samples.hot_csv.utf8_lossy()
+  })
+}
+
+test "a table that can't be saved exits with 3, and leaves no file" with scenarios {
+  with_example(() => {
+    result = run_command("{inputs} --white 2700K --lumens 800 --out missing/table.csv")
+    expect result.exit_code == 3 and result.stdout == ""
+    expect result.stderr.starts_with("lampmix: the table wasn't written")
+    expect read_file("missing/table.csv") is none
   })
 }
 
@@ -174,6 +183,7 @@ test "a lamp that overheats on its lowest levels is off, and has no color" with 
       "4000K,100.000,heat_limited,0,0,0,0,0,0.000,0.000,25.00,,,,,",
       "4000K,200.000,heat_limited,0,0,0,0,0,0.000,0.000,25.00,,,,,",
     ]
+    expect result.exit_code == 0
     expect result.stderr == "4000K: dimmed by heat: 100.000 to 200.000 lm\n"
   })
 }
@@ -197,6 +207,69 @@ test "a white or a brightness that's asked for twice has one row" with scenarios
       == ["2700K 5.000", "2700K 50.000", "2700K 500.000"]
     expect keys_for("--white 4000K --white 3000K..4000K+1000 --lumens 5")
       == ["4000K 5.000", "3000K 5.000"]
+  })
+}
+
+test "each white has its own rows, in the order given and from the dimmest up" with scenarios {
+  with_example(() => {
+    whites = "--white 4000K --white 3000K..4000K+1000 --white 0.05:0.4"
+    result = run_command("{inputs} {whites} --lumens 5..500/3 --lumens 50")
+    expect result.exit_code == 0 and result.stderr.contains("0.05:0.4: unreachable")
+    expect result.stdout.lines()[1..] == [
+      "4000K,5.000,off_color+off_brightness,2,0,3,0,1,4.058,0.029,25.15,0.23780,0.50572,0.01334,,",
+      "4000K,50.000,jump,20,0,39,0,14,50.342,0.352,26.85,0.22443,0.50194,0.00072,0.01389,0.01356",
+      "4000K,500.000,jump,227,0,402,0,144,"
+        + "500.797,3.667,44.68,0.22508,0.50158,0.00008,0.00074,0.00444",
+      "3000K,5.000,off_color+off_brightness,3,0,4,0,1,5.519,0.039,25.20,0.24519,0.51586,0.00774,,",
+      "3000K,50.000,jump,29,0,35,0,7,48.985,0.344,26.81,0.25139,0.52189,0.00096,0.00866,0.00899",
+      "3000K,500.000,jump,332,0,373,0,75,"
+        + "499.962,3.722,45.08,0.25062,0.52137,0.00009,0.00093,0.00458",
+      "0.05:0.4,5.000,unreachable,,,,,,,,,,,,,",
+      "0.05:0.4,50.000,unreachable,,,,,,,,,,,,,",
+      "0.05:0.4,500.000,unreachable,,,,,,,,,,,,,",
+    ]
+  })
+}
+
+test "--max-jump and --max-lumens-error each decide their own flag" with scenarios {
+  with_example(() => {
+    options = "--white 0.3127:0.3290 --lumens 20 --lumens 30 --lumens 300 --lumens 1100"
+    result = run_command("{inputs} {options} --max-jump 0.004 --max-lumens-error 1")
+    expect result.exit_code == 0 and result.stderr.contains("visible color jumps")
+    expect result.stdout.lines()[1..] == [
+      "0.3127:0.3290,20.000,off_brightness,4,0,16,0,10,"
+        + "19.358,0.140,25.73,0.20053,0.46851,0.00271,,",
+      "0.3127:0.3290,30.000,ok,6,0,25,0,16,"
+        + "30.145,0.218,26.13,0.19959,0.46668,0.00241,0.00206,0.00203",
+      "0.3127:0.3290,300.000,ok,59,0,255,0,158,"
+        + "299.341,2.186,36.49,0.19777,0.46838,0.00009,0.00249,0.00232",
+      "0.3127:0.3290,1100.000,jump,285,0,1009,0,615,"
+        + "1100.533,8.646,72.03,0.19782,0.46834,0.00002,0.00007,0.00488",
+    ]
+  })
+}
+
+test "a lamp in a large housing is limited by the driver" with scenarios {
+  with_example(() => {
+    use_lamp(Description { ..example(), kelvins_per_watt: 2 })
+    result = run_command("{inputs} --white 4000K --lumens 5000")
+    expect result.exit_code == 0
+    expect result.stderr == "4000K: dimmed by the driver's range: 5000.000 lm\n"
+    expect result.stdout.lines()[1..] == [
+      "4000K,5000.000,drive_limited,918,1023,1023,1023,789,"
+        + "2485.583,22.161,54.53,0.22509,0.50167,0.00001,,",
+    ]
+  })
+}
+
+test "a fine driver has other levels for each of its dimmest steps" with scenarios {
+  with_example(() => {
+    use_lamp(Description { ..example(), max_level: 16_777_216 })
+    expect rows("--white 2700K --lumens 0.01..0.0104/3") == [
+      "2700K,0.0100,ok,108,0,112,0,17,0.010,0.000,25.00,0.26254,0.52755,0.00017,,",
+      "2700K,0.0102,ok,111,0,115,0,18,0.010,0.000,25.00,0.26254,0.52698,0.00041,0.00057,0.00057",
+      "2700K,0.0104,ok,113,0,117,0,18,0.010,0.000,25.00,0.26262,0.52730,0.00017,0.00033,0.00033",
+    ]
   })
 }
 
@@ -550,9 +623,11 @@ test "there's a table exactly when x and z are within 5% of their true scale" wi
   })
 }
 
-test "any other mistake is reported before an observer's scale" with scenarios {
+test "any other mistake is reported before an observer's scale or swapped spectra" with scenarios {
+  is_swapped = each(false, true)
   with_example(() => {
     write_file("observer.csv", observer_over(1.0, 2.0))
+    if is_swapped { swap_spectra([0, 1, 2, 3, 4]) }
     expect_refusal(
       "--white 2700K --lumens 800 --housing 86",
       "--housing: 86 °C is outside -273 °C to max_celsius, which is 85 °C",
