@@ -4,7 +4,7 @@ import ./lamp { Lamp }
 import ./mix { lowest_power }
 import ./rounding { Rounded, Tolerances, is_in_color }
 import ./setting { Levels, Setting, duties_of }
-import ./settle { Limit, Target }
+import ./settle { Outcome, Target }
 
 // How far the color moves between two steps. The housing warms slowly, so the eye first sees the
 // new levels at the old temperature. `instant` is that move, in the worse of the two directions.
@@ -14,7 +14,7 @@ pub data Shift { settled: F64, instant: F64 }
 // none unless both are lit. Only a table by the housing's temperature has a `midway_error`.
 pub data Step {
   setting: Setting,
-  limit: Limit?,
+  outcome: Outcome,
   color_error: F64?,
   shift: Shift?,
   midway_error: F64? = none,
@@ -69,7 +69,7 @@ fn next_step(lamp: Lamp, color: Color, before: Setting?, rounded: Rounded) -> St
   }
 
   claim result.is_measured_from(lamp, before)
-  claim result.limit == rounded.limit and result.midway_error is none
+  claim result.outcome == rounded.outcome and result.midway_error is none
   claim if before is some(dimmer) and not (rounded.setting.lumens() >= dimmer.lumens()) {
     identical(result.setting, dimmer)
   } else {
@@ -82,7 +82,7 @@ fn next_step(lamp: Lamp, color: Color, before: Setting?, rounded: Rounded) -> St
     shift = shift_between(lamp, dimmer, setting)
   }
 
-  Step { setting, limit: rounded.limit, color_error: setting.color()?.distance(color), shift }
+  Step { setting, outcome: rounded.outcome, color_error: setting.color()?.distance(color), shift }
 }
 
 // `brightnesses` are in lumens, from the dimmest to the brightest.
@@ -116,7 +116,7 @@ pub fn solve(lamp: Lamp, color: Color, brightnesses: [F64], tolerances: Toleranc
     every i, row in result {
       if row.step is some(step)
           and rounding.solve(lamp, reachable, brightnesses[i], tolerances) is some(rounded)
-          and rounded.is_changed_by_heat()
+          and rounded.outcome.is_changed_by_heat()
           and last_setting(result[..i]) is some(last) {
         if is_in_color(last, color, tolerances) { is_in_color(step.setting, color, tolerances) }
       }
@@ -124,7 +124,9 @@ pub fn solve(lamp: Lamp, color: Color, brightnesses: [F64], tolerances: Toleranc
   }
 
   claim every i, row in result {
-    if row.step is some(step) and step.limit == :heat and last_setting(result[..i]) is some(last) {
+    if row.step is some(step)
+        and step.outcome == :heat_limited
+        and last_setting(result[..i]) is some(last) {
       if is_in_color(last, color, tolerances) { is_in_color(step.setting, color, tolerances) }
     }
   }
@@ -204,13 +206,13 @@ pub fn Row.has(self, flag: Flag, tolerances: Tolerances) -> Bool {
   step = @step else return flag == :unreachable
   match flag {
     :unreachable => false
-    :heat_limited => step.limit == :heat
-    :drive_limited => step.limit == :drive
+    :heat_limited => step.outcome == :heat_limited
+    :drive_limited => step.outcome == :drive_limited
     :off_color => step.color_error is some(error) and error > tolerances.color
     :off_brightness => {
       // A limit explains only a row that's too dim.
       lumens = step.setting.lumens()
-      (step.limit is none or lumens > @wanted_lumens)
+      (not step.outcome.is_limited() or lumens > @wanted_lumens)
         and not tolerances.allows_lumens(lumens, @wanted_lumens)
     }
     :jump => step.shift is some(shift) and shift.largest() > tolerances.jump
@@ -228,11 +230,11 @@ pub fn Row.flags(self, tolerances: Tolerances) -> List<Flag> {
 
   // Each of a lit row's flags is there exactly when its figures call for it.
   claim if @step is some(step) {
-    result.has(:heat_limited) == (step.limit is some(:heat))
-      and result.has(:drive_limited) == (step.limit is some(:drive))
+    result.has(:heat_limited) == (step.outcome is :heat_limited)
+      and result.has(:drive_limited) == (step.outcome is :drive_limited)
       and result.has(:off_color) == (step.color_error is some(error) and error > tolerances.color)
       and result.has(:off_brightness)
-        == ((step.limit is none or step.setting.lumens() > @wanted_lumens)
+        == (((step.outcome is :unchanged | :cooled) or step.setting.lumens() > @wanted_lumens)
           and not ((step.setting.lumens() - @wanted_lumens).abs()
             <= tolerances.brightness * @wanted_lumens))
       and result.has(:drift) == (step.midway_error is some(error) and error > tolerances.color)
@@ -247,7 +249,7 @@ pub fn Row.flags(self, tolerances: Tolerances) -> List<Flag> {
 
   // A row with no flags hides no limit, no color error and no jump.
   claim if result.is_empty() and @step is some(step) {
-    step.limit is none
+    (step.outcome is :unchanged | :cooled)
       and not (step.color_error is some(error) and error > tolerances.color)
       and not (step.shift is some(shift) and shift.largest() > tolerances.jump)
   }
@@ -273,9 +275,9 @@ spec fn Step.comes_from(
   is_repeat = before is some(last)
     and identical(@setting, last)
     and not (rounded.setting.lumens() >= last.lumens())
-  (@limit == rounded.limit and (identical(@setting, rounded.setting) or is_repeat))
-    or (@limit == :heat
-      and rounded.is_changed_by_heat()
+  (@outcome == rounded.outcome and (identical(@setting, rounded.setting) or is_repeat))
+    or (@outcome == :heat_limited
+      and rounded.outcome.is_changed_by_heat()
       and not is_in_color(rounded.setting, color, tolerances)
       and is_in_color(@setting, color, tolerances))
 }

@@ -18,7 +18,7 @@ test "a step that rounding left dimmer repeats the one before" {
   lamp = example_lamp()
   before = Setting.of(lamp, [9, 0, 9, 0, 2]) else panic("it's cool")
   dimmer = Setting.of(lamp, [8, 0, 9, 0, 2]) else panic("it's cool")
-  step = next_step(lamp, white(3000), before, Rounded { setting: dimmer, limit: none })
+  step = next_step(lamp, white(3000), before, Rounded { setting: dimmer, outcome: :unchanged })
   expect step.setting.levels == before.levels and step.shift == Shift { settled: 0.0, instant: 0.0 }
   expect step.color_error == before.color()?.distance(white(3000))
 }
@@ -124,7 +124,8 @@ test "turning the lamp on isn't a jump" {
   lamp = example_lamp()
   off = Setting.of(lamp, [0; 5]) else panic("it's cool")
   lit = Setting.of(lamp, [9, 0, 9, 0, 2]) else panic("it's cool")
-  expect next_step(lamp, white(3000), off, Rounded { setting: lit, limit: none }).shift is none
+  expect next_step(lamp, white(3000), off, Rounded { setting: lit, outcome: :unchanged }).shift
+    is none
 }
 
 type Share = u8 where it > 0
@@ -142,7 +143,7 @@ test "a color that a cold lamp can mix is lit at every brightness" (
   color = lamp.output(duties, lamp.ambient_celsius).light.color() else panic("it's lit")
   rows = solve(lamp, color, [0.001, 30.0, 300.0, 30_000.0], Tolerances {})
   expect rows.all(row => row.step is some(step) and step.setting.lumens() > 0.0)
-  expect rows[0].lit().limit is none and rows[3].lit().limit is not none
+  expect not rows[0].lit().outcome.is_limited() and rows[3].lit().outcome.is_limited()
 }
 
 test "at a held temperature, asking for more light never gives less" {
@@ -224,7 +225,8 @@ test "if the row before keeps the color, a row misses it only where more heat wo
 
 test "a limited row is off_brightness only if it's too bright" {
   setting = Setting.of(example_lamp(), [9, 0, 9, 0, 2]) else panic("it's cool")
-  step = Step { setting, limit: each(Limit.all), color_error: 0.0, shift: none }
+  outcome = each(Outcome.heat_limited, Outcome.drive_limited)
+  step = Step { setting, outcome, color_error: 0.0, shift: none }
   rows = [0.1, 0.94, 1.04, 1.06].map(share => Row { wanted_lumens: setting.lumens() / share, step })
   expect rows.map(row => row.has(:off_brightness, Tolerances {})) == [false, false, false, true]
 }

@@ -7,7 +7,7 @@ fn lit(wanted_lumens: F64, shift: F64) -> Row {
   setting = Setting.of(example_lamp(), [9, 0, 9, 0, 2]) else panic("it's cool")
   step = Step {
     setting,
-    limit: :drive,
+    outcome: :drive_limited,
     color_error: 0.0,
     shift: Shift { settled: shift, instant: 0.0 },
   }

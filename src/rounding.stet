@@ -1,9 +1,9 @@
 // Turns an exact mix into whole-number drive levels.
 import ./color { Color, Light }
-import ./lamp { Lamp, channel_count, per_channel }
+import ./lamp { Duties, Lamp, channel_count, per_channel }
 import ./mix { balanced, lowest_power }
 import ./setting { Levels, Setting, duties_of }
-import ./settle { Limit, Mix, Target }
+import ./settle { Mix, Outcome, Target }
 
 pub const off_levels: Levels = [0; channel_count]
 
@@ -14,10 +14,7 @@ const warming_rounds = 4
 // `color` and `jump` are distances in u′v′, and `brightness` is a share of what was asked for.
 pub data Tolerances { color: F64 = 0.003, jump: F64 = 0.002, brightness: F64 = 0.05 }
 
-// It `is_cooled` if the heat limit changed its mix or its levels, even with no loss of light.
-pub data Rounded { setting: Setting, limit: Limit?, is_cooled: Bool = false }
-
-pub fn Rounded.is_changed_by_heat(self) -> Bool { @limit == :heat or @is_cooled }
+pub data Rounded { setting: Setting, outcome: Outcome }
 
 pub fn Tolerances.allows_lumens(self, lumens: F64, wanted: F64) -> Bool {
   (lumens - wanted).abs() <= @brightness * wanted
@@ -48,16 +45,16 @@ fn levels_around(lamp: Lamp, duty: F64) -> (Int, Int) {
 }
 
 // Every way to round each channel up or down.
-fn roundings(lamp: Lamp, mix: Mix) -> List<Levels> {
-  claim every levels: Levels { result.has(levels) == is_rounding(lamp, mix, levels) }
+fn roundings(lamp: Lamp, duties: Duties) -> List<Levels> {
+  claim every levels: Levels { result.has(levels) == is_rounding(lamp, duties, levels) }
   claim every levels in result { is_accepted(lamp, levels) }
 
   var found: List<Levels> = [off_levels]
-  for channel, duty in mix.duties {
+  for channel, duty in duties {
     invariant every levels in found { is_accepted(lamp, levels) }
     invariant every levels: Levels {
       found.has(levels) == every i in 0..channel_count {
-        if i < channel { is_rounded(lamp, mix.duties[i], levels[i]) } else { levels[i] == 0 }
+        if i < channel { is_rounded(lamp, duties[i], levels[i]) } else { levels[i] == 0 }
       }
     }
 
@@ -95,22 +92,22 @@ fn rank(lamp: Lamp, color: Color, mix: Mix, tolerances: Tolerances, levels: Leve
 // any. Overheating doesn't count against one, so that heat can never be the reason for a worse
 // color.
 fn best_rounding(lamp: Lamp, color: Color, mix: Mix, tolerances: Tolerances) -> Levels {
-  claim is_rounding(lamp, mix, result) and result != off_levels
+  claim is_rounding(lamp, mix.duties, result) and result != off_levels
   claim is_accepted(lamp, result)
   claim every rival: Levels {
-    if is_rounding(lamp, mix, rival) and rival != off_levels {
+    if is_rounding(lamp, mix.duties, rival) and rival != off_levels {
       not is_better(lamp, color, mix, tolerances, rival, result)
     }
   }
 
-  candidates = roundings(lamp, mix).filter(levels => levels != off_levels)
+  candidates = roundings(lamp, mix.duties).filter(levels => levels != off_levels)
   candidates.min_by(levels => rank(lamp, color, mix, tolerances, levels))
     else panic("a mix lights some channel")
 }
 
 fn kept_off(lamp: Lamp) -> Rounded {
   off = Setting.of(lamp, off_levels) else panic("a lamp that's off makes no heat")
-  Rounded { setting: off, limit: :heat }
+  Rounded { setting: off, outcome: :heat_limited }
 }
 
 // Finds the levels for one brightness. If the best rounding would overheat the lamp, it settles
@@ -128,25 +125,23 @@ pub fn solve(lamp: Lamp, target: Target, lumens: F64, tolerances: Tolerances) ->
       and result is some(rounded) {
     levels = best_rounding(lamp, target.color, exact, tolerances)
     if lamp.steady_celsius(duties_of(lamp, levels)) is not none {
-      rounded.setting.levels == levels
-        and rounded.limit == exact.limit
-        and rounded.is_cooled == exact.is_cooled
+      rounded.setting.levels == levels and rounded.outcome == exact.outcome
     } else {
-      rounded.is_changed_by_heat()
+      rounded.outcome.is_changed_by_heat()
     }
   }
 
   claim if result is some(rounded) and rounded.setting.levels == off_levels {
-    rounded.limit == :heat and may_stay_off(lamp)
+    rounded.outcome == :heat_limited and may_stay_off(lamp)
   }
 
   var mix = try target.settle(lamp, lumens)
   if lamp.is_cut_off() { return kept_off(lamp) }
 
-  var limit = mix.limit, is_cooled = mix.is_cooled, levels_to_drop = 0.5, heat = F64.infinity()
+  var outcome = mix.outcome, levels_to_drop = 0.5, heat = F64.infinity()
   loop {
     levels = best_rounding(lamp, target.color, mix, tolerances)
-    if Setting.of(lamp, levels) is some(setting) { return Rounded { setting, limit, is_cooled } }
+    if Setting.of(lamp, levels) is some(setting) { return Rounded { setting, outcome } }
 
     // This doesn't stop at `min_level`, since a cooler mix may use other channels, or round better.
     if mix.duties.all(duty => duty * F64(lamp.max_level) < 1.0) {
@@ -164,8 +159,7 @@ pub fn solve(lamp: Lamp, target: Target, lumens: F64, tolerances: Tolerances) ->
 
     // A cooler lamp may have the color just out of reach, and then the last mix is the nearest.
     mix = cooler else mix.dimmed(lamp, share)
-    limit = if mix.limit is none { none } else { :heat }
-    is_cooled = true
+    outcome = if mix.outcome.is_limited() { :heat_limited } else { :cooled }
     levels_to_drop *= 2.0
   }
 
@@ -175,14 +169,14 @@ pub fn solve(lamp: Lamp, target: Target, lumens: F64, tolerances: Tolerances) ->
 
 // Holds two channels at their levels, and lets the other three make up the color and brightness.
 // The result is only rounded and then measured, so it needn't settle exactly.
-fn mix_around(lamp: Lamp, color: Color, lumens: F64, levels: Levels, held: [Int; 2]) -> Mix? {
-  var duties = duties_of(lamp, levels), celsius = lamp.hottest_celsius()
+fn mix_around(lamp: Lamp, color: Color, lumens: F64, levels: Levels, held: [Int; 2]) -> Duties? {
+  var duties = duties_of(lamp, levels)
   for _ in 0..warming_rounds {
     celsius = lamp.steady_celsius(duties) else lamp.hottest_celsius()
     duties = try balanced(lamp, celsius, color, lumens, duties, held)
   }
 
-  Mix { duties, celsius, lumens, limit: :heat }
+  duties
 }
 
 // For the driver, 0 and `min_level` are beside each other.
@@ -206,8 +200,8 @@ fn settings_around(lamp: Lamp, color: Color, lumens: F64, center: Setting) -> Li
       for level_a in levels_beside(lamp, center.levels[a]) {
         for level_b in levels_beside(lamp, center.levels[b]) {
           levels = with_level(with_level(center.levels, a, level_a), b, level_b)
-          mix = mix_around(lamp, color, lumens, levels, [a, b]) else continue
-          found += roundings(lamp, mix)
+          duties = mix_around(lamp, color, lumens, levels, [a, b]) else continue
+          found += roundings(lamp, duties)
         }
       }
     }
@@ -277,11 +271,11 @@ pub fn keep_color(
   // Only levels that heat has changed and that miss the color are replaced, and only by some that
   // keep it.
   claim identical(result, rounded)
-    or (rounded.is_changed_by_heat()
-      and result.limit == :heat
+    or (rounded.outcome.is_changed_by_heat()
+      and result.outcome == :heat_limited
       and not is_in_color(rounded.setting, target.color, tolerances)
       and is_in_color(result.setting, target.color, tolerances))
-  claim if rounded.is_changed_by_heat()
+  claim if rounded.outcome.is_changed_by_heat()
       and before is some(last)
       and is_in_color(last, target.color, tolerances) {
     is_in_color(result.setting, target.color, tolerances)
@@ -289,7 +283,7 @@ pub fn keep_color(
 
   // The first try that keeps the color wins, of those that are brighter than the step before.
   spec least = before?.lumens() else 0.0
-  claim if rounded.is_changed_by_heat()
+  claim if rounded.outcome.is_changed_by_heat()
       and not is_in_color(rounded.setting, target.color, tolerances) {
     every i in 0..32 {
       if (every j in 0..=i { lumens_to_try(rounded, j) > least })
@@ -303,7 +297,8 @@ pub fn keep_color(
     }
   }
 
-  if not rounded.is_changed_by_heat() or tolerances.allows_color(rounded.setting, target.color) {
+  if not rounded.outcome.is_changed_by_heat()
+      or tolerances.allows_color(rounded.setting, target.color) {
     return rounded
   }
 
@@ -312,12 +307,12 @@ pub fn keep_color(
     lumens = rounded.setting.lumens() * (1.0 - (F64(i) / F64(dimming_tries)).powi(2))
     if not (lumens > least_lumens) { break }
     if brightest_in_color(lamp, target, lumens, least_lumens, tolerances) is some(setting) {
-      return Rounded { setting, limit: :heat }
+      return Rounded { setting, outcome: :heat_limited }
     }
   }
 
   if before is some(last) and tolerances.allows_color(last, target.color) {
-    return Rounded { setting: last, limit: :heat }
+    return Rounded { setting: last, outcome: :heat_limited }
   }
 
   rounded
@@ -355,8 +350,8 @@ spec fn is_rounded(lamp: Lamp, duty: F64, level: Int) -> Bool {
     or exact.ceil().to_int(0, lamp.max_level) == level
 }
 
-spec fn is_rounding(lamp: Lamp, mix: Mix, levels: Levels) -> Bool {
-  every i in 0..channel_count { is_rounded(lamp, mix.duties[i], levels[i]) }
+spec fn is_rounding(lamp: Lamp, duties: Duties, levels: Levels) -> Bool {
+  every i in 0..channel_count { is_rounded(lamp, duties[i], levels[i]) }
 }
 
 // Levels that would overheat the lamp are judged at its limit, unless its housing is held.

@@ -13,8 +13,8 @@ fn Rounded.error(self, kelvin: Int) -> F64 {
 }
 
 test "a channel that's off or at full drive has one rounding, and the others have two" {
-  mix = Mix { duties: [0.0, 1.0, 0.25, 0.0, 0.01], celsius: 25.0, lumens: 1.0, limit: none }
-  expect roundings(Lamp { ..example_lamp(), max_level: 10 }, mix).sorted()
+  duties = [0.0, 1.0, 0.25, 0.0, 0.01]
+  expect roundings(Lamp { ..example_lamp(), max_level: 10 }, duties).sorted()
     == [[0, 10, 2, 0, 0], [0, 10, 2, 0, 1], [0, 10, 3, 0, 0], [0, 10, 3, 0, 1]]
 }
 
@@ -28,8 +28,8 @@ test "an exact level above 0 and below min_level rounds to one of those, and no 
     (8.0, [8, 8]),
     (8.5, [8, 9]),
   )
-  mix = Mix { duties: [exact / 16.0, 1.0, 0.0, 0.0, 0.0], celsius: 25.0, lumens: 1.0, limit: none }
-  found = roundings(Lamp { ..example_lamp(), min_level: 8, max_level: 16 }, mix)
+  duties = [exact / 16.0, 1.0, 0.0, 0.0, 0.0]
+  found = roundings(Lamp { ..example_lamp(), min_level: 8, max_level: 16 }, duties)
   expect Set.of(found) == Set.of(levels.map(level => [level, 16, 0, 0, 0]))
 }
 
@@ -48,7 +48,7 @@ test "any driver gets levels in its range that don't overheat the lamp" (
 
 test "at the heat limit, the lamp is dimmed a little and keeps its color" (kelvin: Kelvin) {
   rounded = solved(Lamp { ..example_lamp(), kelvins_per_watt: 12.0 }, kelvin, 5000.0)
-  expect rounded.limit == :heat and 84.0 < rounded.setting.celsius <= 85.0
+  expect rounded.outcome == :heat_limited and 84.0 < rounded.setting.celsius <= 85.0
   expect rounded.error(kelvin) < 0.001
 }
 
@@ -56,7 +56,7 @@ test "a finer driver has less error" {
   coarse = solved(Lamp { ..example_lamp(), max_level: 255 }, 4000, 20.0)
   fine = solved(Lamp { ..example_lamp(), max_level: 65_535 }, 4000, 20.0)
   expect coarse.error(4000) > 0.001 and fine.error(4000) < 0.0001
-  expect fine.limit is none and fine.setting.lumens().is_near(20.0, 0.05)
+  expect not fine.outcome.is_limited() and fine.setting.lumens().is_near(20.0, 0.05)
 }
 
 test "less light than one level gives still lights the lamp" {
@@ -65,7 +65,7 @@ test "less light than one level gives still lights the lamp" {
 
 test "a lamp that overheats on its lowest levels stays off" {
   rounded = solved(Lamp { ..example_lamp(), max_level: 1, kelvins_per_watt: 100.0 }, 4000, 100.0)
-  expect rounded.setting.levels == [0; 5] and rounded.limit == :heat
+  expect rounded.setting.levels == [0; 5] and rounded.outcome == :heat_limited
 }
 
 test "a lamp is lit if it can bear min_level, and off if it can't" {
@@ -75,7 +75,7 @@ test "a lamp is lit if it can bear min_level, and off if it can't" {
   expect lit.lumens() > 0.0 and lit.levels.all(level => level == 0 or level >= 40)
 
   off = solved(Lamp { ..lamp, min_level: each(200, 1023) }, 4000, lumens)
-  expect off.setting.levels == [0; 5] and off.limit == :heat
+  expect off.setting.levels == [0; 5] and off.outcome == :heat_limited
 }
 
 // The mix that draws the least has amber here, and a cooler one has red in its place.
@@ -107,7 +107,7 @@ test "a color that needs all of the lamp's heat is lit, even if rounding overhea
   color = lamp.output([1.0, 0.0, 0.0, 0.0, 0.05], 84.9).light.color() else panic("it's lit")
   target = Target.of(lamp, color) else panic("it's mixed at the limit")
   rounded = solve(lamp, target, 5000.0, Tolerances {}) else panic("it's mixed at the limit")
-  expect rounded.limit == :heat and rounded.setting.celsius > 84.0
+  expect rounded.outcome == :heat_limited and rounded.setting.celsius > 84.0
   expect (rounded.setting.color() else panic("it's lit")).distance(color) <= Tolerances {}.color
 }
 
@@ -131,14 +131,14 @@ test "in the foldback, the lamp uses nearly all of its allowance and keeps its c
   kelvin: Kelvin,
 ) {
   rounded = solved(held_lamp(82), kelvin, 5000.0)
-  expect rounded.limit == :heat and 3.95 < rounded.setting.output.heat <= 4.0
+  expect rounded.outcome == :heat_limited and 3.95 < rounded.setting.output.heat <= 4.0
   expect rounded.error(kelvin) < 0.001
 }
 
 test "a held lamp is off at its limit, and wherever it's allowed less than a level's heat" {
   (celsius, foldback) = each((85.0, 5.0), (84.0, 1e4), (84.0, 1e308), (84.999_999_999_999, 1e308))
   rounded = solved(example_lamp().held_at(celsius, foldback), 4000, each(3e-308, 100.0, 1e308))
-  expect rounded.setting.levels == [0; 5] and rounded.limit == :heat
+  expect rounded.setting.levels == [0; 5] and rounded.outcome == :heat_limited
 }
 
 fn determinant(a: Light, b: Light, c: Light) -> F64 {

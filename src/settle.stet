@@ -16,12 +16,23 @@ const max_rounds = 1000
 const search_parts = 1024
 const halvings = 32
 
-// What keeps a setting from being as bright as was asked.
-pub type Limit = heat | drive
+// The repetition and the search only close in on a bound, to within a few times `noise`. So a mix
+// that's within this much wider share of one counts as being at it. That's far too little to see.
+const bound_margin = 1e-6
 
-// An exact mix, at the temperature that it keeps the lamp at. It `is_cooled` if it stands in for
-// one that would overheat the lamp, which it may do with no loss of light.
-pub data Mix { duties: Duties, celsius: F64, lumens: F64, limit: Limit?, is_cooled: Bool = false }
+// What the lamp's limits did to a mix, or to the levels that come from it.
+pub type Outcome =
+  | unchanged
+  | cooled         // Heat changed the mix or its levels, but the row isn't flagged for it.
+  | heat_limited   // Heat dimmed it, or made it take other levels to keep its color.
+  | drive_limited  // It falls short with a channel at full drive, and more heat wouldn't help.
+
+pub fn Outcome.is_limited(self) -> Bool { self is :heat_limited | :drive_limited }
+
+pub fn Outcome.is_changed_by_heat(self) -> Bool { self is :cooled | :heat_limited }
+
+// An exact mix, at the temperature that it keeps the lamp at.
+pub data Mix { duties: Duties, celsius: F64, lumens: F64, outcome: Outcome }
 
 type Repetition = settled(Mix) | overheated | unsettled
 
@@ -37,7 +48,12 @@ pub type Target { pub readonly color: Color, max_heat: F64, survey: Frozen<List<
 pub fn Mix.dimmed(self, lamp: Lamp, share: F64) -> Mix {
   duties = per_channel(i => @duties[i] * share)
   celsius = lamp.steady_celsius(duties) else @celsius
-  Mix { duties, celsius, lumens: lamp.output(duties, celsius).light.lumens(), limit: :heat }
+  Mix {
+    duties,
+    celsius,
+    lumens: lamp.output(duties, celsius).light.lumens(),
+    outcome: :heat_limited,
+  }
 }
 
 // The most heat that the housing can shed, or that the channels can make if that's less.
@@ -50,7 +66,13 @@ fn most_heat(lamp: Lamp) -> F64 {
 // `heat` is within `most_heat`, so only floating-point rounding could pass the limit.
 fn celsius_for(lamp: Lamp, heat: F64) -> F64 { min(lamp.warmed_by(heat), lamp.max_celsius) }
 
-fn is_enough(lumens: F64, wanted_lumens: F64) -> Bool { lumens >= wanted_lumens * (1.0 - 1e-6) }
+fn reaches(amount: F64, bound: F64) -> Bool { amount >= bound * (1.0 - bound_margin) }
+
+fn is_at_full_drive(duties: Duties) -> Bool { duties.any(duty => duty > 1.0 - bound_margin) }
+
+fn has_headroom(lamp: Lamp, celsius: F64) -> Bool {
+  lamp.max_celsius - celsius > bound_margin * (lamp.max_celsius - lamp.ambient_celsius)
+}
 
 fn Trial.of(lamp: Lamp, color: Color, lumens: F64, heat: F64) -> Trial {
   celsius = celsius_for(lamp, heat)
@@ -74,19 +96,17 @@ fn Trial.beats(self, other: Trial, wanted_lumens: F64) -> Bool {
   if is_tie { @watts < other.watts } else { @lumens > other.lumens }
 }
 
-fn Trial.mix(self, lamp: Lamp, wanted_lumens: F64) -> Mix {
+// If the repetition overheated the lamp, this mix stands in for that hotter one.
+fn Trial.mix(self, lamp: Lamp, wanted_lumens: F64, repetition: Repetition) -> Mix {
   celsius = celsius_for(lamp, @heat)
-  has_headroom = lamp.max_celsius - celsius > 1e-6 * (lamp.max_celsius - lamp.ambient_celsius)
-  is_at_full_drive = @duties.any(duty => duty > 1.0 - 1e-6)
-  limit: Limit? = if is_enough(@lumens, wanted_lumens) {
-    none
-  } else if is_at_full_drive and has_headroom {
-    :drive
+  is_at_limit = not has_headroom(lamp, celsius)
+  outcome: Outcome = if reaches(@lumens, wanted_lumens) {
+    if is_at_limit or repetition is :overheated { :cooled } else { :unchanged }
   } else {
-    :heat
+    if is_at_limit or not is_at_full_drive(@duties) { :heat_limited } else { :drive_limited }
   }
 
-  Mix { duties: @duties, celsius, lumens: @lumens, limit, is_cooled: not has_headroom }
+  Mix { duties: @duties, celsius, lumens: @lumens, outcome }
 }
 
 // The last lit trial on the way from a lit one to a dark one.
@@ -147,13 +167,13 @@ fn Target.repeat(self, lamp: Lamp, lumens: F64) -> Repetition {
   for _ in 0..max_rounds {
     duties = lowest_power(lamp, celsius, @color, lumens) else return :unsettled
     output = lamp.output(duties, celsius)
-    if not is_enough(output.light.lumens(), lumens) { return :unsettled }
+    if not reaches(output.light.lumens(), lumens) { return :unsettled }
     if not (output.heat <= @max_heat) { return :overheated }
 
     next = celsius_for(lamp, output.heat)
     if next.is_near(celsius, noise * (lamp.max_celsius - lamp.ambient_celsius))
         and every i in 0..channel_count { duties[i].is_near(previous[i], noise * duties.sum()) } {
-      return :settled(Mix { duties, celsius, lumens: output.light.lumens(), limit: none })
+      return :settled(Mix { duties, celsius, lumens: output.light.lumens(), outcome: :unchanged })
     }
 
     (celsius, previous) = (next, duties)
@@ -179,7 +199,7 @@ fn Target.climb(self, lamp: Lamp, lumens: F64, start: Trial, low: F64, high: F64
 
 // Of the mixes that hold the lamp at any temperature, finds those that come closest to `lumens`
 // from below, and returns the one that draws the least power.
-fn Target.search(self, lamp: Lamp, lumens: F64) -> Mix? {
+fn Target.search(self, lamp: Lamp, lumens: F64) -> Trial? {
   var trials = @survey[..@survey.partition_point(trial => trial.heat < @max_heat)].map(
     trial => if trial.lumens <= lumens { trial } else { Trial.of(lamp, @color, lumens, trial.heat) }
   )
@@ -194,7 +214,7 @@ fn Target.search(self, lamp: Lamp, lumens: F64) -> Mix? {
     }
   }
 
-  if best.is_lit() { best.mix(lamp, lumens) } else { none }
+  if best.is_lit() { best } else { none }
 }
 
 // The brightest mix, turned down until it's within `lumens` and `max_heat`.
@@ -211,16 +231,14 @@ fn Target.mix_at(self, lamp: Lamp, celsius: F64, lumens: F64) -> Mix? {
   duties = lowest_power(lamp, celsius, @color, lumens, max_heat: @max_heat)
     else try @turned_down(lamp, celsius, lumens)
   output = lamp.output(duties, celsius)
-  uses_all_heat = output.heat >= @max_heat * (1.0 - 1e-6)
-  limit: Limit? = if is_enough(output.light.lumens(), lumens) {
-    none
-  } else if uses_all_heat {
-    :heat
+  uses_all_heat = reaches(output.heat, @max_heat)
+  outcome: Outcome = if reaches(output.light.lumens(), lumens) {
+    if uses_all_heat { :cooled } else { :unchanged }
   } else {
-    :drive
+    if uses_all_heat { :heat_limited } else { :drive_limited }
   }
 
-  Mix { duties, celsius, lumens: output.light.lumens(), limit, is_cooled: uses_all_heat }
+  Mix { duties, celsius, lumens: output.light.lumens(), outcome }
 }
 
 // Returns none if only a warm lamp can mix the color, and this brightness leaves it too cold.
@@ -230,14 +248,7 @@ pub fn Target.settle(self, lamp: Lamp, lumens: F64) -> Mix? {
   }
 
   if lamp.hold is some(hold) { return @mix_at(lamp, hold.celsius, lumens) }
-  match @repeat(lamp, lumens) {
-    :settled(mix) => mix
-    :unsettled => @search(lamp, lumens)
-    :overheated => {
-      found = try @search(lamp, lumens)
-
-      // More heat wouldn't help a mix that the driver limits.
-      Mix { ..found, is_cooled: found.limit != :drive }
-    }
-  }
+  repetition = @repeat(lamp, lumens)
+  if repetition is :settled(mix) { return mix }
+  @search(lamp, lumens)?.mix(lamp, lumens, repetition)
 }

@@ -15,7 +15,7 @@ fn checked(lamp: Lamp, color: Color, lumens: F64) -> Mix {
   expect lamp.warmed_by(output.heat).is_near(found.celsius, 1e-5)
   expect found.celsius <= lamp.max_celsius
   expect (output.light.color() else panic("it's lit")).distance(color) < 1e-7
-  expect (found.limit is none) == (output.light.lumens() / lumens).is_near(1.0, 1e-6)
+  expect (not found.outcome.is_limited()) == (output.light.lumens() / lumens).is_near(1.0, 1e-6)
   found
 }
 
@@ -31,7 +31,7 @@ test "every white settles on the lowest-power mix for its temperature" (
 ) {
   lamp = Lamp { ..example_lamp(), kelvins_per_watt: 0.1 + F64(resistance) / 8.0 }
   found = checked(lamp, white(kelvin), 0.01 + 10.0 * F64(brightness))
-  if found.limit is none {
+  if not found.outcome.is_limited() {
     best = lowest_power(lamp, found.celsius, white(kelvin), found.lumens) else panic("it was mixed")
     (own, rival) = (lamp.output(found.duties, found.celsius), lamp.output(best, found.celsius))
 
@@ -61,7 +61,7 @@ test "any light that the lamp can give is found, and more is never unreachable" 
   lumens = lamp.output(duties, celsius).light.lumens()
   color = edge_color(lamp, celsius, duties)
 
-  expect checked(lamp, color, lumens).limit is none
+  expect not checked(lamp, color, lumens).outcome.is_limited()
   for factor in [1.01, 1.1, 1.3, 2.0, 100.0] {
     expect checked(lamp, color, lumens * factor).lumens >= lumens * (1.0 - 1e-6)
   }
@@ -69,10 +69,10 @@ test "any light that the lamp can give is found, and more is never unreachable" 
 
 test "a small housing is limited by heat, and a large one by the driver" {
   small = checked(example_lamp(), white(3000), 5000.0)
-  expect small.limit == :heat and small.celsius.is_near(85.0, 1e-5)
+  expect small.outcome == :heat_limited and small.celsius.is_near(85.0, 1e-5)
 
   large = checked(Lamp { ..example_lamp(), kelvins_per_watt: 1.0 }, white(3000), 5000.0)
-  expect large.limit == :drive and large.lumens > small.lumens
+  expect large.outcome == :drive_limited and large.lumens > small.lumens
 }
 
 test "a lamp isn't driven past the point where more power gives less light" {
@@ -83,7 +83,7 @@ test "a lamp isn't driven past the point where more power gives less light" {
 
   // The light is in proportion to rise * (1 - 0.75 * rise / 60), which peaks at a rise of 40.
   found = checked(lamp, white(3000), 5000.0)
-  expect found.limit == :heat and found.celsius.is_near(65.0, 0.001)
+  expect found.outcome == :heat_limited and found.celsius.is_near(65.0, 0.001)
   expect checked(lamp, white(3000), found.lumens * 0.9999).celsius < 65.0
 }
 
@@ -91,7 +91,7 @@ test "a color that heat puts out of reach is dimmed" {
   lamp = example_lamp()
   color = edge_color(lamp, 40.0, [0.0, 0.0, 0.0, 1.0, 0.1])
   found = checked(lamp, color, 5000.0)
-  expect found.limit == :heat and found.celsius <= 40.001
+  expect found.outcome == :heat_limited and found.celsius <= 40.001
 }
 
 test "a color that needs a warm lamp is reachable only when it's bright" {
@@ -114,7 +114,7 @@ test "a mix that flips with the temperature gives way to the lowest-power one th
   lamp.channels[3] = cooler
 
   found = checked(lamp, white(4000), 800.0)
-  expect found.limit is none and found.duties[2] == 0.0 and found.duties[3] > 0.0
+  expect not found.outcome.is_limited() and found.duties[2] == 0.0 and found.duties[3] > 0.0
 
   // A blend of the two would hold the lamp at 50 °C.
   blend = lowest_power(lamp, 50.0, white(4000), 800.0, 25.0 / 9.0) else panic("it's a white")
@@ -129,16 +129,16 @@ fn held_mix(lamp: Lamp, color: Color, lumens: F64) -> Mix {
 }
 
 test "a held lamp is limited by heat only if it uses up its allowance" {
-  expect held_mix(held_lamp(25), white(2700), 800.0).limit is none
+  expect not held_mix(held_lamp(25), white(2700), 800.0).outcome.is_limited()
 
   // This has a channel at full drive as well.
   small = held_mix(held_lamp(60), white(4000), 5000.0)
-  expect small.limit == :heat and small.duties.has(1.0)
+  expect small.outcome == :heat_limited and small.duties.has(1.0)
   expect example_lamp().output(small.duties, 60.0).heat.is_near(60.0 / 9.0, 1e-9)
 
   roomy = Lamp { ..example_lamp(), kelvins_per_watt: 1.0 }.held_at(60.0, 5.0)
   large = held_mix(roomy, white(4000), 5000.0)
-  expect large.limit == :drive and large.lumens > small.lumens
+  expect large.outcome == :drive_limited and large.lumens > small.lumens
 }
 
 test "a held lamp reaches a color by its temperature, whatever the brightness or the allowance" {
@@ -148,7 +148,7 @@ test "a held lamp reaches a color by its temperature, whatever the brightness or
   expect held_mix(held_lamp(41), color, lumens).lumens > 0.0
 
   dark = settled(held_lamp(85), color, lumens) else panic("it's mixed at the limit")
-  expect dark.duties == [0.0; 5] and dark.limit == :heat
+  expect dark.duties == [0.0; 5] and dark.outcome == :heat_limited
 }
 
 // This closes in on the last color that floating-point rounding lets in.
@@ -166,7 +166,10 @@ test "a held lamp finds a color at the gamut's very edge at every brightness" (
     if Target.of(lamp, further) is not none { color = further }
   }
 
-  for lumens in [1e-307, 0.3, 7.0, 10.0] { expect held_mix(lamp, color, lumens).limit is none }
+  for lumens in [1e-307, 0.3, 7.0, 10.0] {
+    expect not held_mix(lamp, color, lumens).outcome.is_limited()
+  }
+
   expect held_mix(lamp, color, 5000.0).lumens > 10.0
 }
 
@@ -254,7 +257,7 @@ test "a color that's out of reach only between cold and hot is dimmed to below t
 
   color = Color.from_xy(0.1947, 0.3098) else panic("it's a color")
   in_gap = checked(lamp, color, 200.0)
-  expect in_gap.limit == :heat and 12.0 < in_gap.celsius < 15.0
+  expect in_gap.outcome == :heat_limited and 12.0 < in_gap.celsius < 15.0
   expect checked(lamp, color, 1000.0).celsius > 80.0
 }
 
@@ -296,7 +299,7 @@ test "a mix that settles slowly isn't passed over for a hotter one" {
   }
 
   found = checked(lamp, Color.from_xy(0.51168, 0.36330) else panic("it's a color"), 324.04)
-  expect found.limit is none and found.celsius.is_near(69.2, 0.1)
+  expect not found.outcome.is_limited() and found.celsius.is_near(69.2, 0.1)
 }
 
 // This white is brightest at 57 °C. A little dimmer, its lowest-power mix runs hotter than that.
@@ -338,7 +341,8 @@ test "the lowest-power mix may run hotter than the brightest one" {
 
   color = Color.from_xy(0.31373, 0.32461) else panic("it's a color")
   found = checked(lamp, color, 757.0)
-  expect found.limit is none and found.celsius > checked(lamp, color, 5000.0).celsius + 0.1
+  expect not found.outcome.is_limited()
+    and found.celsius > checked(lamp, color, 5000.0).celsius + 0.1
   expect lamp.output(found.duties, found.celsius).watts.is_near(6.936, 0.005)
 }
 
@@ -389,13 +393,13 @@ test "a color that's lit at one brightness is never unreachable at a higher one"
   lamp = Lamp { ..example_lamp(), kelvins_per_watt: 30.0, max_celsius: 110.0 }
   color = Color.from_xy(0.2689, 0.0826) else panic("it's a color")
   found = checked(lamp, color, F64(each(105..140)))
-  expect found.limit == :heat and found.lumens.is_near(104.785, 0.001)
+  expect found.outcome == :heat_limited and found.lumens.is_near(104.785, 0.001)
 }
 
 test "a color that's mixed only in a narrow band of temperatures is found" {
   lamp = Lamp { ..example_lamp(), kelvins_per_watt: 20.0, max_celsius: 110.0 }
   found = checked(lamp, Color.from_xy(0.1607, 0.7545) else panic("it's a color"), 5000.0)
-  expect found.limit == :heat and found.lumens > 404.0
+  expect found.outcome == :heat_limited and found.lumens > 404.0
 }
 
 // This color is out of reach from 50 °C, where the lamp gives 109 lm, to 80 °C.
@@ -438,7 +442,7 @@ test "a lamp isn't dimmed to below a gap if it gives the light above it" {
   }
 
   color = Color.from_xy(0.6049, 0.3431) else panic("it's a color")
-  expect checked(lamp, color, F64(each(284..300))).limit is none
+  expect not checked(lamp, color, F64(each(284..300))).outcome.is_limited()
 }
 
 // Amber draws less than red at every temperature, but once it has settled it gives at most 476 lm.
@@ -482,7 +486,7 @@ test "the lamp isn't run at its limit if a cooler mix gives the same light for l
   }
 
   found = checked(lamp, white(2700), 490.0)
-  expect found.limit is none and found.celsius.is_near(93.3, 0.1)
+  expect not found.outcome.is_limited() and found.celsius.is_near(93.3, 0.1)
   expect lamp.output(found.duties, found.celsius).watts < 4.9
 }
 
@@ -528,7 +532,7 @@ test "of two mixes that give the light, the search takes the one that draws less
 
   color = Color.from_xy(0.124, 0.3962) else panic("it's a color")
   found = checked(lamp, color, 103.0 + F64(each(0..25)) / 4.0)
-  expect found.limit is none and found.celsius < 60.0
+  expect not found.outcome.is_limited() and found.celsius < 60.0
 }
 
 // Near the limit, these whites take red in place of amber, which draws more but makes less heat.
@@ -543,6 +547,6 @@ test "a mix is cooled exactly when a lamp that may get hotter would have another
     own = settled(lamp, color, lumens) else panic("it's a white")
     other = settled(roomy, color, lumens) else panic("it's a white")
     is_same = every i in 0..channel_count { own.duties[i].is_near(other.duties[i], 1e-6) }
-    expect own.is_cooled == not is_same
+    expect own.outcome.is_changed_by_heat() == not is_same
   }
 }
