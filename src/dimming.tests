@@ -1,5 +1,7 @@
 import ./lamp { per_channel }
-import ./samples { example_lamp, held_lamp, white }
+import ./samples {
+  Bits, Kelvin, Share, color_of, example_lamp, example_setting, held_lamp, white, xy,
+}
 
 fn flags_for(lamp: Lamp, color: Color, brightnesses: [F64]) -> List<List<Flag>> {
   solve(lamp, color, brightnesses, Tolerances {}).map(row => row.flags(Tolerances {}))
@@ -16,8 +18,8 @@ test "asking for more light never gives less" {
 
 test "a step that rounding left dimmer repeats the one before" {
   lamp = example_lamp()
-  before = Setting.of(lamp, [9, 0, 9, 0, 2]) else panic("it's cool")
-  dimmer = Setting.of(lamp, [8, 0, 9, 0, 2]) else panic("it's cool")
+  before = example_setting([9, 0, 9, 0, 2])
+  dimmer = example_setting([8, 0, 9, 0, 2])
   step = next_step(lamp, white(3000), before, Rounded { setting: dimmer, outcome: :unchanged })
   expect step.setting.levels == before.levels and step.shift == Shift { settled: 0.0, instant: 0.0 }
   expect step.color_error == before.color()?.distance(white(3000))
@@ -49,7 +51,7 @@ test "limits and unreachable colors are flagged" {
     == [[:heat_limited], [:heat_limited]]
   expect flags_for(Lamp { ..example_lamp(), kelvins_per_watt: 1.0 }, white(2700), [5000.0])
     == [[:drive_limited]]
-  cyan = Color.from_xy(0.05, 0.4) else panic("it's a color")
+  cyan = xy(0.05, 0.4)
   expect flags_for(example_lamp(), cyan, [1.0, 5000.0]) == [[:unreachable], [:unreachable]]
   expect flags_for(example_lamp(), white(2700), []) == []
 }
@@ -114,7 +116,7 @@ test "at the heat limit, the row before is repeated if nothing brighter keeps th
 test "the first row that has levels has no shift" {
   // Only a warm lamp mixes this color, so its dimmest row is unreachable.
   lamp = example_lamp()
-  color = lamp.output([1.0, 0.0, 0.0, 0.0, 0.05], 40.0).light.color() else panic("it's lit")
+  color = color_of(lamp, 40.0, [1.0, 0.0, 0.0, 0.0, 0.05])
   rows = solve(lamp, color, [150.0, 250.0, 300.0], Tolerances {})
   expect rows.map(row => row.step is not none) == [false, true, true]
   expect rows.map(row => row.step?.shift is not none) == [false, false, true]
@@ -122,25 +124,24 @@ test "the first row that has levels has no shift" {
 
 test "turning the lamp on isn't a jump" {
   lamp = example_lamp()
-  off = Setting.of(lamp, [0; 5]) else panic("it's cool")
-  lit = Setting.of(lamp, [9, 0, 9, 0, 2]) else panic("it's cool")
+  off = example_setting([0; 5])
+  lit = example_setting([9, 0, 9, 0, 2])
   expect next_step(lamp, white(3000), off, Rounded { setting: lit, outcome: :unchanged }).shift
     is none
 }
 
-type Share = u8 where it > 0
-type Bits = Int where 8 <= it <= 16
+type UsualBits = Int where 8 <= it <= 16
 
 // The claims leave it to the search to find a mix. Any mix of all five shows that there is one.
 test "a color that a cold lamp can mix is lit at every brightness" (
   shares: [Share; 5],
-  bits: Bits,
+  bits: UsualBits,
   resistance: u8,
 ) {
   kelvins_per_watt = 0.1 + F64(resistance) / 4.0
   lamp = Lamp { ..example_lamp(), max_level: (1 << bits) - 1, kelvins_per_watt }
   duties = per_channel(i => F64(shares[i]) / 255.0)
-  color = lamp.output(duties, lamp.ambient_celsius).light.color() else panic("it's lit")
+  color = color_of(lamp, lamp.ambient_celsius, duties)
   rows = solve(lamp, color, [0.001, 30.0, 300.0, 30_000.0], Tolerances {})
   expect rows.all(row => row.step is some(step) and step.setting.lumens() > 0.0)
   expect not rows[0].lit().outcome.is_limited() and rows[3].lit().outcome.is_limited()
@@ -167,12 +168,9 @@ test "a small allowance doesn't cost a warm white its color" {
   }
 }
 
-type Kelvin = Int where 1800 <= it <= 10_000
-type AnyBits = Int where 1 <= it <= 32
-
 test "whatever min_level is, the levels skip what's below it, and the light never falls" (
   kelvin: Kelvin,
-  bits: AnyBits,
+  bits: Bits,
   share: u8,
   resistance: u8,
 ) {
@@ -224,7 +222,7 @@ test "if the row before keeps the color, a row misses it only where more heat wo
 }
 
 test "a limited row is off_brightness only if it's too bright" {
-  setting = Setting.of(example_lamp(), [9, 0, 9, 0, 2]) else panic("it's cool")
+  setting = example_setting([9, 0, 9, 0, 2])
   outcome = each(Outcome.heat_limited, Outcome.drive_limited)
   step = Step { setting, outcome, color_error: 0.0, shift: none }
   rows = [0.1, 0.94, 1.04, 1.06].map(share => Row { wanted_lumens: setting.lumens() / share, step })

@@ -1,4 +1,4 @@
-import ./samples { example_lamp, held_lamp, white }
+import ./samples { color_of, example_lamp, held_lamp, white, xy }
 
 fn held(celsius: Int, levels: [Int; 5]) -> Setting {
   Setting.of(held_lamp(celsius), levels) else panic("it's within the allowance")
@@ -6,13 +6,13 @@ fn held(celsius: Int, levels: [Int; 5]) -> Setting {
 
 test "the midway levels round halves up, and are judged halfway between the temperatures" {
   lamp = example_lamp()
-  color = lamp.output(duties_of(lamp, [9, 1, 8, 0, 2]), 32.5).light.color() else panic("it's lit")
+  color = color_of(lamp, 32.5, duties_of(lamp, [9, 1, 8, 0, 2]))
   expect midway_error(lamp, color, held(20, [8, 1, 7, 0, 1]), held(45, [9, 0, 9, 0, 2])) == 0.0
 }
 
 test "a midway level above 0 and below min_level counts as min_level" {
   lamp = Lamp { ..example_lamp(), min_level: 8 }
-  color = lamp.output(duties_of(lamp, [9, 8, 8, 0, 8]), 32.5).light.color() else panic("it's lit")
+  color = color_of(lamp, 32.5, duties_of(lamp, [9, 8, 8, 0, 8]))
   expect midway_error(lamp, color, held(20, [17, 8, 0, 0, 8]), held(45, [0, 0, 14, 0, 8])) == 0.0
 }
 
@@ -28,7 +28,7 @@ test "there's a midway error unless both rows are off" {
 // This color is out of reach from 68 °C to 100 °C.
 test "rows aren't blended across a temperature that can't mix the color" {
   lamp = Lamp { ..example_lamp(), max_celsius: 110.0 }
-  color = Color.from_xy(0.2689, 0.0826) else panic("it's a color")
+  color = xy(0.2689, 0.0826)
   curves = solve(lamp, [40, 60, 80, 104, 105], 5.0, color, [50.0], Tolerances {})
   expect curves.map(rows => rows[0].step is not none) == [true, true, false, true, true]
   expect curves.map(rows => rows[0].step?.midway_error is not none)

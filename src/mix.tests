@@ -1,4 +1,4 @@
-import ./samples { example_lamp, white }
+import ./samples { example_lamp, white, xy }
 
 // Any mix is a rival for the one that's found for its own color, brightness and heat.
 test "no mix gives the same light for less power" (levels: [u8; 5], warmth: u8, fixes_heat: Bool) {
@@ -59,7 +59,7 @@ test "a limit on heat or drive costs brightness, and not color" {
 }
 
 test "a color outside the channels' gamut has no mix" {
-  cyan = Color.from_xy(0.05, 0.4) else panic("it's a color")
+  cyan = xy(0.05, 0.4)
   expect lowest_power(example_lamp(), 25.0, cyan, 100.0) is none
 }
 

@@ -1,10 +1,9 @@
 import ./dimming { Shift, Step }
 import ./request
-import ./samples { example_lamp, observer }
-import ./setting { Setting }
+import ./samples { example_lamp, example_setting, observer }
 
 fn lit(wanted_lumens: F64, shift: F64) -> Row {
-  setting = Setting.of(example_lamp(), [9, 0, 9, 0, 2]) else panic("it's cool")
+  setting = example_setting([9, 0, 9, 0, 2])
   step = Step {
     setting,
     outcome: :drive_limited,

@@ -1,7 +1,4 @@
-import ./samples { example_lamp, held_lamp, white }
-
-type Kelvin = Int where 1800 <= it <= 10_000
-type Bits = Int where 1 <= it <= 32
+import ./samples { Bits, Kelvin, color_of, example_lamp, held_lamp, white }
 
 fn solved(lamp: Lamp, kelvin: Int, lumens: F64) -> Rounded {
   target = Target.of(lamp, white(kelvin)) else panic("it's a white")
@@ -104,7 +101,7 @@ test "the search ends even if a channel's heat explodes with temperature" {
 // Red and a little blue mix this color only above 84.9 °C, which leaves no room to cool the mix.
 test "a color that needs all of the lamp's heat is lit, even if rounding overheats it" {
   lamp = Lamp { ..example_lamp(), kelvins_per_watt: 40.0, max_level: each(255, 256, 1000, 1023) }
-  color = lamp.output([1.0, 0.0, 0.0, 0.0, 0.05], 84.9).light.color() else panic("it's lit")
+  color = color_of(lamp, 84.9, [1.0, 0.0, 0.0, 0.0, 0.05])
   target = Target.of(lamp, color) else panic("it's mixed at the limit")
   rounded = solve(lamp, target, 5000.0, Tolerances {}) else panic("it's mixed at the limit")
   expect rounded.outcome == :heat_limited and rounded.setting.celsius > 84.0

@@ -1,8 +1,9 @@
-// The example lamp, for the tests of every module.
+// The example lamp, and what else the tests of several modules share.
 import json { Json }
 import ./color { Color }
-import ./lamp { Lamp }
+import ./lamp { Duties, Lamp }
 import ./lamp_file
+import ./setting { Levels, Setting }
 import ./sheets
 import ./spectrum { Observer }
 
@@ -10,6 +11,11 @@ pub const lamp_json: [u8] = embed "../example/lamp.json"
 pub const cool_csv: [u8] = embed "../example/cool.csv"
 pub const hot_csv: [u8] = embed "../example/hot.csv"
 pub const observer_csv: [u8] = embed "../example/observer.csv"
+
+// Ranges for generated inputs. A driver of n bits has a `max_level` of 2ⁿ - 1.
+pub type Kelvin = Int where 1800 <= it <= 10_000
+pub type Bits = Int where 1 <= it <= 32
+pub type Share = u8 where it > 0
 
 pub fn observer() -> Observer { sheets.read_observer(observer_csv.utf8_lossy()) }
 
@@ -45,6 +51,17 @@ pub fn example_lamp() -> Lamp { example().lamp() }
 
 pub fn held_lamp(celsius: Int) -> Lamp { example_lamp().held_at(F64(celsius), 5.0) }
 
+pub fn example_setting(levels: Levels) -> Setting {
+  Setting.of(example_lamp(), levels) else panic("it's cool")
+}
+
 pub fn white(kelvin: Int) -> Color {
   observer().black_body(F64(kelvin)) else panic("it's hot enough to glow")
+}
+
+pub fn xy(x: F64, y: F64) -> Color { Color.from_xy(x, y) else panic("it's a color") }
+
+// With just two neighboring channels lit, this is on the edge of the gamut at that temperature.
+pub fn color_of(lamp: Lamp, celsius: F64, duties: Duties) -> Color {
+  lamp.output(duties, celsius).light.color() else panic("it's lit")
 }

@@ -1,8 +1,6 @@
 import ./color { Light }
 import ./lamp { Channel, Output }
-import ./samples { example_lamp, held_lamp, white }
-
-type Kelvin = Int where 1800 <= it <= 10_000
+import ./samples { Kelvin, Share, color_of, example_lamp, held_lamp, white, xy }
 
 fn settled(lamp: Lamp, color: Color, lumens: F64) -> Mix? {
   (try Target.of(lamp, color)).settle(lamp, lumens)
@@ -17,11 +15,6 @@ fn checked(lamp: Lamp, color: Color, lumens: F64) -> Mix {
   expect (output.light.color() else panic("it's lit")).distance(color) < 1e-7
   expect (not found.outcome.is_limited()) == (output.light.lumens() / lumens).is_near(1.0, 1e-6)
   found
-}
-
-// Two neighboring channels make a color on the edge of the gamut at this temperature.
-fn edge_color(lamp: Lamp, celsius: F64, duties: Duties) -> Color {
-  lamp.output(duties, celsius).light.color() else panic("it's lit")
 }
 
 test "every white settles on the lowest-power mix for its temperature" (
@@ -44,7 +37,6 @@ test "every white settles on the lowest-power mix for its temperature" (
 }
 
 type Channels = (Int, Int) where 0 <= it.0 < it.1 < channel_count
-type Share = u8 where it > 0
 
 // Two channels and a trace of the others make a color that a few degrees can put out of reach.
 test "any light that the lamp can give is found, and more is never unreachable" (
@@ -59,7 +51,7 @@ test "any light that the lamp can give is found, and more is never unreachable" 
   (duties[pair.0], duties[pair.1]) = (F64(shares.0) / 256.0, F64(shares.1) / 256.0)
   celsius = lamp.steady_celsius(duties) else return
   lumens = lamp.output(duties, celsius).light.lumens()
-  color = edge_color(lamp, celsius, duties)
+  color = color_of(lamp, celsius, duties)
 
   expect not checked(lamp, color, lumens).outcome.is_limited()
   for factor in [1.01, 1.1, 1.3, 2.0, 100.0] {
@@ -89,20 +81,20 @@ test "a lamp isn't driven past the point where more power gives less light" {
 
 test "a color that heat puts out of reach is dimmed" {
   lamp = example_lamp()
-  color = edge_color(lamp, 40.0, [0.0, 0.0, 0.0, 1.0, 0.1])
+  color = color_of(lamp, 40.0, [0.0, 0.0, 0.0, 1.0, 0.1])
   found = checked(lamp, color, 5000.0)
   expect found.outcome == :heat_limited and found.celsius <= 40.001
 }
 
 test "a color that needs a warm lamp is reachable only when it's bright" {
   lamp = example_lamp()
-  color = edge_color(lamp, 40.0, [1.0, 0.0, 0.0, 0.0, 0.05])
+  color = color_of(lamp, 40.0, [1.0, 0.0, 0.0, 0.0, 0.05])
   expect settled(lamp, color, 150.0) is none  // This warms the lamp to only 35 °C.
   expect checked(lamp, color, 250.0).celsius > 40.0
 }
 
 test "a color that's always out of reach has no target" {
-  expect Target.of(example_lamp(), Color.from_xy(0.05, 0.4) else panic("it's a color")) is none
+  expect Target.of(example_lamp(), xy(0.05, 0.4)) is none
 }
 
 test "a mix that flips with the temperature gives way to the lowest-power one that settles" {
@@ -124,7 +116,7 @@ test "a mix that flips with the temperature gives way to the lowest-power one th
 fn held_mix(lamp: Lamp, color: Color, lumens: F64) -> Mix {
   found = settled(lamp, color, lumens) else panic("the color should be reachable")
   expect lamp.hold?.celsius == found.celsius
-  expect edge_color(lamp, found.celsius, found.duties).distance(color) < 1e-7
+  expect color_of(lamp, found.celsius, found.duties).distance(color) < 1e-7
   found
 }
 
@@ -142,7 +134,7 @@ test "a held lamp is limited by heat only if it uses up its allowance" {
 }
 
 test "a held lamp reaches a color by its temperature, whatever the brightness or the allowance" {
-  color = edge_color(example_lamp(), 40.0, [1.0, 0.0, 0.0, 0.0, 0.05])
+  color = color_of(example_lamp(), 40.0, [1.0, 0.0, 0.0, 0.0, 0.05])
   lumens = each(1e-300, 1.0, 1e300)
   expect settled(held_lamp(39), color, lumens) is none
   expect held_mix(held_lamp(41), color, lumens).lumens > 0.0
@@ -159,7 +151,7 @@ test "a held lamp finds a color at the gamut's very edge at every brightness" (
   lamp = held_lamp(40)
   var duties = [0.0; channel_count]
   (duties[pair.0], duties[pair.1]) = (F64(shares.0) / 256.0, F64(shares.1) / 256.0)
-  var color = edge_color(lamp, 40.0, duties)
+  var color = color_of(lamp, 40.0, duties)
   outward = if color.u < 0.2 { -1.0 } else { 1.0 }
   for halving in 1..60 {
     further = Color { ..color, u: color.u + outward * 0.5.powi(halving) }
@@ -215,8 +207,7 @@ test "a dimmed setting is the brighter of two that would settle" {
     max_celsius: 95.7,
   }
 
-  expect checked(lamp, Color.from_xy(0.5253, 0.4221) else panic("it's a color"), 400.0).lumens
-    > 315.0
+  expect checked(lamp, xy(0.5253, 0.4221), 400.0).lumens > 315.0
 }
 
 test "a color that's out of reach only between cold and hot is dimmed to below the gap" {
@@ -255,7 +246,7 @@ test "a color that's out of reach only between cold and hot is dimmed to below t
     max_celsius: 88.7,
   }
 
-  color = Color.from_xy(0.1947, 0.3098) else panic("it's a color")
+  color = xy(0.1947, 0.3098)
   in_gap = checked(lamp, color, 200.0)
   expect in_gap.outcome == :heat_limited and 12.0 < in_gap.celsius < 15.0
   expect checked(lamp, color, 1000.0).celsius > 80.0
@@ -298,7 +289,7 @@ test "a mix that settles slowly isn't passed over for a hotter one" {
     max_celsius: 87.43,
   }
 
-  found = checked(lamp, Color.from_xy(0.51168, 0.36330) else panic("it's a color"), 324.04)
+  found = checked(lamp, xy(0.51168, 0.36330), 324.04)
   expect not found.outcome.is_limited() and found.celsius.is_near(69.2, 0.1)
 }
 
@@ -339,7 +330,7 @@ test "the lowest-power mix may run hotter than the brightest one" {
     max_celsius: 67.67,
   }
 
-  color = Color.from_xy(0.31373, 0.32461) else panic("it's a color")
+  color = xy(0.31373, 0.32461)
   found = checked(lamp, color, 757.0)
   expect not found.outcome.is_limited()
     and found.celsius > checked(lamp, color, 5000.0).celsius + 0.1
@@ -384,21 +375,20 @@ test "a dimmed setting is the brighter of two, even if that settles below the ce
     max_celsius: 74.12,
   }
 
-  expect checked(lamp, Color.from_xy(0.50488, 0.41577) else panic("it's a color"), 1900.0).lumens
-    > 1850.0
+  expect checked(lamp, xy(0.50488, 0.41577), 1900.0).lumens > 1850.0
 }
 
 // Red and blue mix this color below 67.4 °C, where they give 104.8 lm, and again above 100 °C.
 test "a color that's lit at one brightness is never unreachable at a higher one" {
   lamp = Lamp { ..example_lamp(), kelvins_per_watt: 30.0, max_celsius: 110.0 }
-  color = Color.from_xy(0.2689, 0.0826) else panic("it's a color")
+  color = xy(0.2689, 0.0826)
   found = checked(lamp, color, F64(each(105..140)))
   expect found.outcome == :heat_limited and found.lumens.is_near(104.785, 0.001)
 }
 
 test "a color that's mixed only in a narrow band of temperatures is found" {
   lamp = Lamp { ..example_lamp(), kelvins_per_watt: 20.0, max_celsius: 110.0 }
-  found = checked(lamp, Color.from_xy(0.1607, 0.7545) else panic("it's a color"), 5000.0)
+  found = checked(lamp, xy(0.1607, 0.7545), 5000.0)
   expect found.outcome == :heat_limited and found.lumens > 404.0
 }
 
@@ -441,7 +431,7 @@ test "a lamp isn't dimmed to below a gap if it gives the light above it" {
     hot_celsius: 102.24,
   }
 
-  color = Color.from_xy(0.6049, 0.3431) else panic("it's a color")
+  color = xy(0.6049, 0.3431)
   expect not checked(lamp, color, F64(each(284..300))).outcome.is_limited()
 }
 
@@ -530,7 +520,7 @@ test "of two mixes that give the light, the search takes the one that draws less
     hot_celsius: 89.97,
   }
 
-  color = Color.from_xy(0.124, 0.3962) else panic("it's a color")
+  color = xy(0.124, 0.3962)
   found = checked(lamp, color, 103.0 + F64(each(0..25)) / 4.0)
   expect not found.outcome.is_limited() and found.celsius < 60.0
 }

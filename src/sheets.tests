@@ -1,5 +1,4 @@
-import ./color { Color }
-import ./samples
+import ./samples { xy }
 
 fn refusal(text: Str) -> Text {
   _ = read_spectra(text, ["red"]) catch problem { return problem.message }
@@ -15,7 +14,7 @@ test "black bodies have their published colors" {
   (kelvin, x, y) =
     each((2856.0, 0.4476, 0.4074), (4000.0, 0.3805, 0.3768), (6500.0, 0.3135, 0.3237))
   found = samples.observer().black_body(kelvin) else panic("it glows")
-  expect found.distance(Color.from_xy(x, y) else panic("it's a color")) < 0.0002
+  expect found.distance(xy(x, y)) < 0.0002
 }
 
 test "spectra are found by name" {
