@@ -1,10 +1,12 @@
 // Solves all the brightness steps of one white, and judges each.
 import ./color { Color }
+import ./color_search
 import ./lamp { Lamp }
 import ./mix { lowest_power }
-import ./rounding { Rounded, Tolerances, is_in_color }
-import ./setting { Levels, Setting, duties_of }
+import ./rounding { Rounded }
+import ./setting { Levels, Setting, duties_of, off_levels }
 import ./settle { Outcome, Target }
+import ./tolerance { Tolerances, is_in_color }
 
 // How far the color moves between two steps. The housing warms slowly, so the eye first sees the
 // new levels at the old temperature. `instant` is that move, in the worse of the two directions.
@@ -137,7 +139,7 @@ pub fn solve(lamp: Lamp, color: Color, brightnesses: [F64], tolerances: Toleranc
       if row.step is some(step)
           and rounding.solve(lamp, reachable, brightnesses[i], tolerances) is some(rounded) {
         earlier = last_setting(result[..i])
-        kept = rounding.keep_color(lamp, reachable, earlier, rounded, tolerances).setting
+        kept = color_search.keep_color(lamp, reachable, earlier, rounded, tolerances).setting
         identical(step.setting, kept)
           or (earlier is some(last) and not (kept.lumens() >= last.lumens()))
       }
@@ -146,9 +148,7 @@ pub fn solve(lamp: Lamp, color: Color, brightnesses: [F64], tolerances: Toleranc
 
   // A lamp that can bear its lowest levels is never off, unless it's allowed no heat.
   claim every row in result {
-    if row.step is some(step) and step.setting.levels == rounding.off_levels {
-      rounding.may_stay_off(lamp)
-    }
+    if row.step is some(step) and step.setting.levels == off_levels { rounding.may_stay_off(lamp) }
   }
 
   claim every i, row in result {
@@ -173,9 +173,7 @@ pub fn solve(lamp: Lamp, color: Color, brightnesses: [F64], tolerances: Toleranc
   target = Target.of(lamp, color)
   var rows = List<Row>(), before: Setting? = none
   for wanted_lumens in brightnesses {
-    invariant if before is some(last) and last.levels == rounding.off_levels {
-      rounding.may_stay_off(lamp)
-    }
+    invariant if before is some(last) and last.levels == off_levels { rounding.may_stay_off(lamp) }
 
     invariant identical(before, last_setting(rows))
     invariant if before is some(last) { last.is_sound(lamp) }
@@ -188,7 +186,7 @@ pub fn solve(lamp: Lamp, color: Color, brightnesses: [F64], tolerances: Toleranc
     var step: Step? = none
     if target is some(reachable)
         and rounding.solve(lamp, reachable, wanted_lumens, tolerances) is some(rounded) {
-      kept = rounding.keep_color(lamp, reachable, before, rounded, tolerances)
+      kept = color_search.keep_color(lamp, reachable, before, rounded, tolerances)
       next = next_step(lamp, color, before, kept)
       before = next.setting
       step = next

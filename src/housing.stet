@@ -7,8 +7,8 @@ import ./lamp { Lamp, per_channel }
 import ./lamp_file
 import ./mix { lowest_power }
 import ./problem { Problem }
-import ./rounding { Tolerances, off_levels }
-import ./setting { Levels, Setting, duties_of }
+import ./setting { Levels, Setting, duties_of, off_levels }
+import ./tolerance { Tolerances }
 
 const coldest_celsius = -273
 

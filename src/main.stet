@@ -10,9 +10,9 @@ import ./lamp_file
 import ./problem { Problem }
 import ./report { Section }
 import ./request { Request, White }
-import ./rounding { Tolerances }
 import ./sheets
 import ./spectrum { Observer }
+import ./tolerance { Tolerances }
 
 const defaults = Tolerances {}
 

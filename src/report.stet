@@ -2,7 +2,7 @@
 import csv
 import ./dimming { Flag, Row }
 import ./lamp { Lamp }
-import ./rounding { Tolerances }
+import ./tolerance { Tolerances }
 
 // The dimming curve of one white. `celsius` is the housing's, and is none for a warmed-up lamp.
 pub data Section { white: Text, celsius: Int? = none, rows: List<Row> }

@@ -1,33 +1,12 @@
 // Turns an exact mix into whole-number drive levels.
 import ./color { Color, Light }
 import ./lamp { Duties, Lamp, channel_count, per_channel }
-import ./mix { balanced, lowest_power }
-import ./setting { Levels, Setting, duties_of }
+import ./mix { lowest_power }
+import ./setting { Levels, Setting, duties_of, is_accepted, off_levels, with_level }
 import ./settle { Mix, Outcome, Target }
-
-pub const off_levels: Levels = [0; channel_count]
-
-// The search for levels that keep the color gives up i² 1024ths of the light on its i-th try.
-const dimming_tries = 32
-const warming_rounds = 4
-
-// `color` and `jump` are distances in u′v′, and `brightness` is a share of what was asked for.
-pub data Tolerances { color: F64 = 0.003, jump: F64 = 0.002, brightness: F64 = 0.05 }
+import ./tolerance { Tolerances }
 
 pub data Rounded { setting: Setting, outcome: Outcome }
-
-pub fn Tolerances.allows_lumens(self, lumens: F64, wanted: F64) -> Bool {
-  (lumens - wanted).abs() <= @brightness * wanted
-}
-
-// A lamp that's off doesn't show the color.
-pub fn Tolerances.allows_color(self, setting: Setting, wanted: Color) -> Bool {
-  setting.color() is some(color) and color.distance(wanted) <= @color
-}
-
-fn with_level(levels: Levels, channel: Int, level: Int) -> Levels {
-  per_channel(i => if i == channel { level } else { levels[i] })
-}
 
 // The duty's exact level, rounded down and up to levels that the driver accepts.
 fn levels_around(lamp: Lamp, duty: F64) -> (Int, Int) {
@@ -45,7 +24,7 @@ fn levels_around(lamp: Lamp, duty: F64) -> (Int, Int) {
 }
 
 // Every way to round each channel up or down.
-fn roundings(lamp: Lamp, duties: Duties) -> List<Levels> {
+pub fn roundings(lamp: Lamp, duties: Duties) -> List<Levels> {
   claim every levels: Levels { result.has(levels) == is_rounding(lamp, duties, levels) }
   claim every levels in result { is_accepted(lamp, levels) }
 
@@ -167,165 +146,6 @@ pub fn solve(lamp: Lamp, target: Target, lumens: F64, tolerances: Tolerances) ->
   kept_off(lamp)
 }
 
-// Holds two channels at their levels, and lets the other three make up the color and brightness.
-// The result is only rounded and then measured, so it needn't settle exactly.
-fn mix_around(lamp: Lamp, color: Color, lumens: F64, levels: Levels, held: [Int; 2]) -> Duties? {
-  var duties = duties_of(lamp, levels)
-  for _ in 0..warming_rounds {
-    celsius = lamp.steady_celsius(duties) else lamp.hottest_celsius()
-    duties = try balanced(lamp, celsius, color, lumens, duties, held)
-  }
-
-  duties
-}
-
-// For the driver, 0 and `min_level` are beside each other.
-fn levels_beside(lamp: Lamp, level: Int) -> List<Int> {
-  [lamp.level_down(level - 1), level, lamp.level_up(level + 1)].filter(other => lamp.accepts(other))
-}
-
-// `center`, and other settings with about this color and brightness. A white may need half a level
-// of one channel, which no rounding gives. But with a whole level of that channel, a different mix
-// of the others can make up the color, for a little more power.
-fn settings_around(lamp: Lamp, color: Color, lumens: F64, center: Setting) -> List<Setting> {
-  claim every setting in result {
-    identical(setting, center) or (setting.is_sound(lamp) and setting.levels != off_levels)
-  }
-
-  var found = List<Levels>()
-  for a in 0..channel_count {
-    invariant every levels in found { is_accepted(lamp, levels) }
-
-    for b in 0..a {
-      for level_a in levels_beside(lamp, center.levels[a]) {
-        for level_b in levels_beside(lamp, center.levels[b]) {
-          levels = with_level(with_level(center.levels, a, level_a), b, level_b)
-          duties = mix_around(lamp, color, lumens, levels, [a, b]) else continue
-          found += roundings(lamp, duties)
-        }
-      }
-    }
-  }
-
-  var settings: List<Setting> = [center]
-  for levels in found {
-    if levels != off_levels and Setting.of(lamp, levels) is some(setting) { settings.push(setting) }
-  }
-
-  settings
-}
-
-// One try at keeping the color. Returns none if no setting around this brightness keeps it and
-// gives at least `least_lumens`.
-fn brightest_in_color(
-  lamp: Lamp,
-  target: Target,
-  lumens: F64,
-  least_lumens: F64,
-  tolerances: Tolerances,
-) -> Setting? {
-  claim if result is some(best) {
-    best.is_sound(lamp)
-      and is_in_color(best, target.color, tolerances)
-      and best.lumens() >= least_lumens
-      and if best.levels == off_levels { may_stay_off(lamp) }
-  }
-
-  // No brighter setting that keeps the color is passed over.
-  claim if solve(lamp, target, lumens, tolerances) is some(dimmer) {
-    every rival in settings_around(lamp, target.color, lumens, dimmer.setting) {
-      if is_in_color(rival, target.color, tolerances) and rival.lumens() >= least_lumens {
-        result is some(best) and best.lumens() >= rival.lumens()
-      }
-    }
-  }
-
-  dimmer = try solve(lamp, target, lumens, tolerances)
-  kept = settings_around(lamp, target.color, lumens, dimmer.setting).filter(
-    setting => tolerances.allows_color(setting, target.color) and setting.lumens() >= least_lumens
-  )
-  kept.max_by(setting => setting.lumens())
-}
-
-// Heat costs brightness before color. If levels that the heat limit has changed miss the color,
-// this looks for others that don't, down to those of the step before.
-pub fn keep_color(
-  lamp: Lamp,
-  target: Target,
-  before: Setting?,
-  rounded: Rounded,
-  tolerances: Tolerances,
-) -> Rounded {
-  claim if rounded.setting.is_sound(lamp) and (if before is some(last) { last.is_sound(lamp) }) {
-    result.setting.is_sound(lamp)
-  }
-
-  claim identical(result, rounded)
-    or (if before is some(last) { result.setting.lumens() >= last.lumens() })
-  claim if result.setting.levels == off_levels {
-    rounded.setting.levels == off_levels
-      or (before is some(last) and last.levels == off_levels)
-      or may_stay_off(lamp)
-  }
-
-  // Only levels that heat has changed and that miss the color are replaced, and only by some that
-  // keep it.
-  claim identical(result, rounded)
-    or (rounded.outcome.is_changed_by_heat()
-      and result.outcome == :heat_limited
-      and not is_in_color(rounded.setting, target.color, tolerances)
-      and is_in_color(result.setting, target.color, tolerances))
-  claim if rounded.outcome.is_changed_by_heat()
-      and before is some(last)
-      and is_in_color(last, target.color, tolerances) {
-    is_in_color(result.setting, target.color, tolerances)
-  }
-
-  // The first try that keeps the color wins, of those that are brighter than the step before.
-  spec least = before?.lumens() else 0.0
-  claim if rounded.outcome.is_changed_by_heat()
-      and not is_in_color(rounded.setting, target.color, tolerances) {
-    every i in 0..32 {
-      if (every j in 0..=i { lumens_to_try(rounded, j) > least })
-          and (every j in 0..i {
-            brightest_in_color(lamp, target, lumens_to_try(rounded, j), least, tolerances) is none
-          })
-          and brightest_in_color(lamp, target, lumens_to_try(rounded, i), least, tolerances)
-            is some(best) {
-        identical(result.setting, best)
-      }
-    }
-  }
-
-  if not rounded.outcome.is_changed_by_heat()
-      or tolerances.allows_color(rounded.setting, target.color) {
-    return rounded
-  }
-
-  least_lumens = before?.lumens() else 0.0
-  for i in 0..dimming_tries {
-    lumens = rounded.setting.lumens() * (1.0 - (F64(i) / F64(dimming_tries)).powi(2))
-    if not (lumens > least_lumens) { break }
-    if brightest_in_color(lamp, target, lumens, least_lumens, tolerances) is some(setting) {
-      return Rounded { setting, outcome: :heat_limited }
-    }
-  }
-
-  if before is some(last) and tolerances.allows_color(last, target.color) {
-    return Rounded { setting: last, outcome: :heat_limited }
-  }
-
-  rounded
-}
-
-pub spec fn is_in_color(setting: Setting, wanted: Color, tolerances: Tolerances) -> Bool {
-  setting.color() is some(color) and color.distance(wanted) <= tolerances.color
-}
-
-spec fn lumens_to_try(rounded: Rounded, i: Int) -> F64 {
-  rounded.setting.lumens() * (1.0 - (F64(i) / 32.0).powi(2))
-}
-
 pub spec fn may_stay_off(lamp: Lamp) -> Bool {
   lamp.is_cut_off() or overheats_on_lowest_levels(lamp)
 }
@@ -336,10 +156,6 @@ spec fn overheats_on_lowest_levels(lamp: Lamp) -> Bool {
     (every level in levels { level == 0 or level == lamp.min_level })
       and lamp.steady_celsius(duties_of(lamp, levels)) is none
   }
-}
-
-spec fn is_accepted(lamp: Lamp, levels: Levels) -> Bool {
-  every level in levels { lamp.accepts(level) }
 }
 
 // The level is the duty's exact level, rounded down or up.

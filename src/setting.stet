@@ -4,6 +4,8 @@ import ./lamp { Duties, Lamp, Output, channel_count, per_channel }
 
 pub type Levels = [Int; channel_count]
 
+pub const off_levels: Levels = [0; channel_count]
+
 // Only `Setting.of` makes one, so its figures always belong to its levels.
 pub type Setting {
   pub readonly levels: Levels,
@@ -13,6 +15,14 @@ pub type Setting {
 
 pub fn duties_of(lamp: Lamp, levels: Levels) -> Duties {
   per_channel(i => F64(levels[i]) / F64(lamp.max_level))
+}
+
+pub fn with_level(levels: Levels, channel: Int, level: Int) -> Levels {
+  per_channel(i => if i == channel { level } else { levels[i] })
+}
+
+pub spec fn is_accepted(lamp: Lamp, levels: Levels) -> Bool {
+  every level in levels { lamp.accepts(level) }
 }
 
 // The driver accepts the levels, they don't overheat the lamp, and the figures are theirs.
