@@ -1,8 +1,9 @@
 // Searches for levels that keep the color, for a row whose color the heat limit would cost it.
 import ./color { Color }
+import ./cooling { Rounded, may_stay_off }
 import ./lamp { Duties, Lamp, channel_count }
 import ./mix { balanced }
-import ./rounding { Rounded, may_stay_off, roundings }
+import ./rounding { roundings }
 import ./setting { Levels, Setting, duties_of, is_accepted, off_levels, with_level }
 import ./settle { Target }
 import ./tolerance { Tolerances, is_in_color }
@@ -78,7 +79,7 @@ fn brightest_in_color(
   }
 
   // No brighter setting that keeps the color is passed over.
-  claim if rounding.solve(lamp, target, lumens, tolerances) is some(dimmer) {
+  claim if cooling.solve(lamp, target, lumens, tolerances) is some(dimmer) {
     every rival in settings_around(lamp, target.color, lumens, dimmer.setting) {
       if is_in_color(rival, target.color, tolerances) and rival.lumens() >= least_lumens {
         result is some(best) and best.lumens() >= rival.lumens()
@@ -86,7 +87,7 @@ fn brightest_in_color(
     }
   }
 
-  dimmer = try rounding.solve(lamp, target, lumens, tolerances)
+  dimmer = try cooling.solve(lamp, target, lumens, tolerances)
   kept = settings_around(lamp, target.color, lumens, dimmer.setting).filter(
     setting => tolerances.allows_color(setting, target.color) and setting.lumens() >= least_lumens
   )

@@ -89,7 +89,7 @@ test "a try includes every mix that holds two channels within a level" (
   target = Target.of(lamp, white(kelvin)) else panic("it's a white")
   brightest = target.settle(lamp, 5000.0) else panic("it's a white")
   lumens = brightest.lumens * (1.0 - F64(dimming) / 256.0)
-  center = rounding.solve(lamp, target, lumens, Tolerances {})?.setting else panic("it's a white")
+  center = cooling.solve(lamp, target, lumens, Tolerances {})?.setting else panic("it's a white")
   tried = settings_around(lamp, white(kelvin), lumens, center).map(setting => setting.levels)
   if lamp.hold is none {
     expect Set.of(tried) == plain_try(lamp, white(kelvin), lumens, center.levels)

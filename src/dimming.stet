@@ -1,9 +1,9 @@
 // Solves all the brightness steps of one white, and judges each.
 import ./color { Color }
 import ./color_search
+import ./cooling { Rounded }
 import ./lamp { Lamp }
 import ./mix { lowest_power }
-import ./rounding { Rounded }
 import ./setting { Levels, Setting, duties_of, off_levels }
 import ./settle { Outcome, Target }
 import ./tolerance { Tolerances, is_in_color }
@@ -105,7 +105,7 @@ pub fn solve(lamp: Lamp, color: Color, brightnesses: [F64], tolerances: Toleranc
     every i, row in result {
       (row.step is none) == (reachable.settle(lamp, brightnesses[i]) is none)
         and if row.step is some(step) {
-          rounding.solve(lamp, reachable, brightnesses[i], tolerances) is some(rounded)
+          cooling.solve(lamp, reachable, brightnesses[i], tolerances) is some(rounded)
             and step.comes_from(rounded, last_setting(result[..i]), color, tolerances)
         }
     }
@@ -117,7 +117,7 @@ pub fn solve(lamp: Lamp, color: Color, brightnesses: [F64], tolerances: Toleranc
   claim if Target.of(lamp, color) is some(reachable) {
     every i, row in result {
       if row.step is some(step)
-          and rounding.solve(lamp, reachable, brightnesses[i], tolerances) is some(rounded)
+          and cooling.solve(lamp, reachable, brightnesses[i], tolerances) is some(rounded)
           and rounded.outcome.is_changed_by_heat()
           and last_setting(result[..i]) is some(last) {
         if is_in_color(last, color, tolerances) { is_in_color(step.setting, color, tolerances) }
@@ -137,7 +137,7 @@ pub fn solve(lamp: Lamp, color: Color, brightnesses: [F64], tolerances: Toleranc
   claim if Target.of(lamp, color) is some(reachable) {
     every i, row in result {
       if row.step is some(step)
-          and rounding.solve(lamp, reachable, brightnesses[i], tolerances) is some(rounded) {
+          and cooling.solve(lamp, reachable, brightnesses[i], tolerances) is some(rounded) {
         earlier = last_setting(result[..i])
         kept = color_search.keep_color(lamp, reachable, earlier, rounded, tolerances).setting
         identical(step.setting, kept)
@@ -148,7 +148,7 @@ pub fn solve(lamp: Lamp, color: Color, brightnesses: [F64], tolerances: Toleranc
 
   // A lamp that can bear its lowest levels is never off, unless it's allowed no heat.
   claim every row in result {
-    if row.step is some(step) and step.setting.levels == off_levels { rounding.may_stay_off(lamp) }
+    if row.step is some(step) and step.setting.levels == off_levels { cooling.may_stay_off(lamp) }
   }
 
   claim every i, row in result {
@@ -173,7 +173,7 @@ pub fn solve(lamp: Lamp, color: Color, brightnesses: [F64], tolerances: Toleranc
   target = Target.of(lamp, color)
   var rows = List<Row>(), before: Setting? = none
   for wanted_lumens in brightnesses {
-    invariant if before is some(last) and last.levels == off_levels { rounding.may_stay_off(lamp) }
+    invariant if before is some(last) and last.levels == off_levels { cooling.may_stay_off(lamp) }
 
     invariant identical(before, last_setting(rows))
     invariant if before is some(last) { last.is_sound(lamp) }
@@ -185,7 +185,7 @@ pub fn solve(lamp: Lamp, color: Color, brightnesses: [F64], tolerances: Toleranc
 
     var step: Step? = none
     if target is some(reachable)
-        and rounding.solve(lamp, reachable, wanted_lumens, tolerances) is some(rounded) {
+        and cooling.solve(lamp, reachable, wanted_lumens, tolerances) is some(rounded) {
       kept = color_search.keep_color(lamp, reachable, before, rounded, tolerances)
       next = next_step(lamp, color, before, kept)
       before = next.setting

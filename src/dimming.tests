@@ -214,7 +214,7 @@ test "if the row before keeps the color, a row misses it only where more heat wo
     rows = solve(lamp, color, brightnesses, Tolerances {})
     for i in 1..rows.size {
       if rows[i].has(:off_color, Tolerances {}) and not rows[i - 1].has(:off_color, Tolerances {}) {
-        unlimited = rounding.solve(roomy, target, brightnesses[i], Tolerances {})
+        unlimited = cooling.solve(roomy, target, brightnesses[i], Tolerances {})
         expect unlimited is some(rounded) and not Tolerances {}.allows_color(rounded.setting, color)
       }
     }

@@ -1,12 +1,9 @@
 // Turns an exact mix into whole-number drive levels.
 import ./color { Color, Light }
 import ./lamp { Duties, Lamp, channel_count, per_channel }
-import ./mix { lowest_power }
 import ./setting { Levels, Setting, duties_of, is_accepted, off_levels, with_level }
-import ./settle { Mix, Outcome, Target }
+import ./settle { Mix }
 import ./tolerance { Tolerances }
-
-pub data Rounded { setting: Setting, outcome: Outcome }
 
 // The duty's exact level, rounded down and up to levels that the driver accepts.
 fn levels_around(lamp: Lamp, duty: F64) -> (Int, Int) {
@@ -70,7 +67,7 @@ fn rank(lamp: Lamp, color: Color, mix: Mix, tolerances: Tolerances, levels: Leve
 // Picks the rounding with the least color error, from those within both tolerances if there are
 // any. Overheating doesn't count against one, so that heat can never be the reason for a worse
 // color.
-fn best_rounding(lamp: Lamp, color: Color, mix: Mix, tolerances: Tolerances) -> Levels {
+pub fn best_rounding(lamp: Lamp, color: Color, mix: Mix, tolerances: Tolerances) -> Levels {
   claim is_rounding(lamp, mix.duties, result) and result != off_levels
   claim is_accepted(lamp, result)
   claim every rival: Levels {
@@ -84,82 +81,8 @@ fn best_rounding(lamp: Lamp, color: Color, mix: Mix, tolerances: Tolerances) -> 
     else panic("a mix lights some channel")
 }
 
-fn kept_off(lamp: Lamp) -> Rounded {
-  off = Setting.of(lamp, off_levels) else panic("a lamp that's off makes no heat")
-  Rounded { setting: off, outcome: :heat_limited }
-}
-
-// Finds the levels for one brightness. If the best rounding would overheat the lamp, it settles
-// again with less heat to spend. Returns none if the color can't be mixed at this brightness.
-pub fn solve(lamp: Lamp, target: Target, lumens: F64, tolerances: Tolerances) -> Rounded? {
-  claim if result is some(rounded) { rounded.setting.is_sound(lamp) }
-  claim (result is none) == (target.settle(lamp, lumens) is none)
-  claim if lamp.hold is some(hold) and result is none {
-    lowest_power(lamp, hold.celsius, target.color, F64.infinity()) is none
-  }
-
-  // The exact mix's best rounding is the answer, unless it's too hot.
-  claim if not lamp.is_cut_off()
-      and target.settle(lamp, lumens) is some(exact)
-      and result is some(rounded) {
-    levels = best_rounding(lamp, target.color, exact, tolerances)
-    if lamp.steady_celsius(duties_of(lamp, levels)) is not none {
-      rounded.setting.levels == levels and rounded.outcome == exact.outcome
-    } else {
-      rounded.outcome.is_changed_by_heat()
-    }
-  }
-
-  claim if result is some(rounded) and rounded.setting.levels == off_levels {
-    rounded.outcome == :heat_limited and may_stay_off(lamp)
-  }
-
-  var mix = try target.settle(lamp, lumens)
-  if lamp.is_cut_off() { return kept_off(lamp) }
-
-  var outcome = mix.outcome, levels_to_drop = 0.5, heat = F64.infinity()
-  loop {
-    levels = best_rounding(lamp, target.color, mix, tolerances)
-    if Setting.of(lamp, levels) is some(setting) { return Rounded { setting, outcome } }
-
-    // This doesn't stop at `min_level`, since a cooler mix may use other channels, or round better.
-    if mix.duties.all(duty => duty * F64(lamp.max_level) < 1.0) {
-      prove every i in 0..channel_count { levels[i] == 0 or levels[i] == lamp.min_level } by {
-        rounds_to_lowest_level(lamp, mix.duties[i], levels[i])
-      }
-
-      break
-    }
-
-    top_level = (mix.duties.max() else panic("there are channels")) * F64(lamp.max_level)
-    share = max(1.0 - levels_to_drop / top_level, 0.5)
-    heat = min(heat, lamp.output(mix.duties, mix.celsius).heat) * share
-    cooler = target.with_heat_up_to(heat).settle(lamp, lumens)
-
-    // A cooler lamp may have the color just out of reach, and then the last mix is the nearest.
-    mix = cooler else mix.dimmed(lamp, share)
-    outcome = if mix.outcome.is_limited() { :heat_limited } else { :cooled }
-    levels_to_drop *= 2.0
-  }
-
-  // Even the lowest levels that show the color are too hot, so the lamp stays off.
-  kept_off(lamp)
-}
-
-pub spec fn may_stay_off(lamp: Lamp) -> Bool {
-  lamp.is_cut_off() or overheats_on_lowest_levels(lamp)
-}
-
-// The lamp can overheat with each channel off or at `min_level`.
-spec fn overheats_on_lowest_levels(lamp: Lamp) -> Bool {
-  any levels: Levels {
-    (every level in levels { level == 0 or level == lamp.min_level })
-      and lamp.steady_celsius(duties_of(lamp, levels)) is none
-  }
-}
-
 // The level is the duty's exact level, rounded down or up.
-spec fn is_rounded(lamp: Lamp, duty: F64, level: Int) -> Bool {
+pub spec fn is_rounded(lamp: Lamp, duty: F64, level: Int) -> Bool {
   exact = duty * F64(lamp.max_level)
   if 0.0 < exact < F64(lamp.min_level) { return level == 0 or level == lamp.min_level }
   exact.floor().to_int(0, lamp.max_level) == level
@@ -220,7 +143,7 @@ proof fn floor_keeps_order(exact: F64, floor: Int, level: Int) {
   claim (exact < F64(level)) == (floor < level)
 }
 
-proof fn rounds_to_lowest_level(lamp: Lamp, duty: F64, level: Int) {
+pub proof fn rounds_to_lowest_level(lamp: Lamp, duty: F64, level: Int) {
   require is_rounded(lamp, duty, level), duty * F64(lamp.max_level) < 1.0
   claim level == 0 or level == lamp.min_level
 }
