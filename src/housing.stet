@@ -4,33 +4,11 @@ import parallel
 import ./color { Color }
 import ./dimming { Row, Step }
 import ./lamp { Lamp, per_channel }
-import ./lamp_file
 import ./mix { lowest_power }
-import ./problem { Problem }
 import ./setting { Levels, Setting, duties_of, off_levels }
 import ./tolerance { Tolerances }
 
-const coldest_celsius = -273
-
 pub const default_foldback = 5.0  // in kelvins
-
-// Refuses a temperature that the lamp can't be at, or where its measurements make no sense.
-pub fn check(lamp: Lamp, temperatures: [Int]) {
-  claim if succeeds {
-    every celsius in temperatures { -273 <= celsius and F64(celsius) <= lamp.max_celsius }
-  }
-
-  for celsius in temperatures {
-    if not (celsius >= coldest_celsius and F64(celsius) <= lamp.max_celsius) {
-      fail Problem {
-        message: "--housing: {celsius} °C is outside {coldest_celsius} °C to max_celsius, which is "
-          + "{lamp.max_celsius} °C",
-      }
-    }
-
-    lamp_file.check_channels(lamp, F64(celsius))
-  }
-}
 
 // The color error of the two settings' average levels, halfway between their temperatures. Firmware
 // raises an average that's too short for the driver, which is never nearer to 0. If a blend that's

@@ -67,6 +67,11 @@ pub fn Lamp.output(self, duties: Duties, celsius: F64) -> Output {
   total
 }
 
+// All the channels together at full drive, as they were measured.
+pub fn Lamp.cool_lumens(self) -> F64 { @channels.sum(channel => channel.cool.light.lumens()) }
+
+pub fn Lamp.hot_lumens(self) -> F64 { @channels.sum(channel => channel.hot.light.lumens()) }
+
 // The temperature that the housing reaches if it has to shed this many watts.
 pub fn Lamp.warmed_by(self, heat: F64) -> F64 { @ambient_celsius + @kelvins_per_watt * heat }
 

@@ -2,7 +2,7 @@
 import server/scenarios { CommandResult, check_all_or_nothing, read_file, run_command, write_file }
 import ./samples { Description, example }
 
-const inputs = "--lamp lamp.json --cool cool.csv --hot hot.csv --observer observer.csv"
+const sources = "--lamp lamp.json --cool cool.csv --hot hot.csv --observer observer.csv"
 
 fn with_example(scene: fn()) {
   scenarios.run(main, autostart: false, () => {
@@ -18,7 +18,7 @@ fn use_lamp(description: Description) { write_file("lamp.json", description.json
 
 // The table's lines, without its headings.
 fn rows(options: Str) -> List<Text> {
-  result = run_command("{inputs} {options}")
+  result = run_command("{sources} {options}")
   expect result.exit_code == 0
   result.stdout.lines()[1..].map(line => "{line}")
 }
@@ -29,7 +29,7 @@ fn refused(message: Str) -> CommandResult {
 
 test "the table has a row for each white and brightness" with scenarios {
   with_example(() => {
-    result = run_command("{inputs} --white 2700K --white 0.05:0.4 --lumens 1500 --lumens 2")
+    result = run_command("{sources} --white 2700K --white 0.05:0.4 --lumens 1500 --lumens 2")
     expect result.exit_code == 0
     expect result.stdout.lines() == [
       "white,wanted_lumens,status,level_red,level_amber,level_lime,level_green,level_blue,"
@@ -46,14 +46,14 @@ test "the table has a row for each white and brightness" with scenarios {
 test "the tolerances decide what's flagged" with scenarios {
   with_example(() => {
     loose = "--max-error 0.1 --max-jump 0.1 --max-lumens-error 60"
-    table_text = run_command("{inputs} --white 2700K --lumens 2..1000/4 {loose}").stdout
+    table_text = run_command("{sources} --white 2700K --lumens 2..1000/4 {loose}").stdout
     expect table_text.count(",ok,") == 4
   })
 }
 
 test "--out saves the table, but never over an input" with scenarios {
   with_example(() => {
-    command = "{inputs} --white 4000K --lumens 500"
+    command = "{sources} --white 4000K --lumens 500"
     expect run_command("{command} --out table.csv").stdout == ""
     expect read_file("table.csv") == run_command(command).stdout
     expect run_command("{command} --out ./hot.csv") == refused("--out is one of the input files")
@@ -63,7 +63,7 @@ test "--out saves the table, but never over an input" with scenarios {
 
 test "a table that can't be saved exits with 3, and leaves no file" with scenarios {
   with_example(() => {
-    result = run_command("{inputs} --white 2700K --lumens 800 --out missing/table.csv")
+    result = run_command("{sources} --white 2700K --lumens 800 --out missing/table.csv")
     expect result.exit_code == 3 and result.stdout == ""
     expect result.stderr.starts_with("lampmix: the table wasn't written")
     expect read_file("missing/table.csv") is none
@@ -73,13 +73,13 @@ test "a table that can't be saved exits with 3, and leaves no file" with scenari
 test "a crash leaves the old table or the new one" with scenarios {
   with_example(() => {
     write_file("table.csv", "old")
-    check_all_or_nothing("{inputs} --white 4000K --lumens 500 --out table.csv")
+    check_all_or_nothing("{sources} --white 4000K --lumens 500 --out table.csv")
   })
 }
 
 test "a mistake in a file is reported with the file's name" with scenarios {
   with_example(() => {
-    command = "{inputs} --white 4000K --lumens 500"
+    command = "{sources} --white 4000K --lumens 500"
     expect run_command(command.replace("hot.csv", "x.csv"))
       == refused("x.csv: no such file or folder")
     write_file("hot.csv", "nm,red\n400,1\n410,x\n")
@@ -98,8 +98,8 @@ fn rows_between(sheet: [u8], first: Int, last: Int) -> Text {
 // The request is refused with this message, whether it's printed or saved.
 fn expect_refusal(options: Str, message: Str) {
   write_file("table.csv", "old")
-  expect run_command("{inputs} {options}") == refused(message)
-  expect run_command("{inputs} {options} --out table.csv") == refused(message)
+  expect run_command("{sources} {options}") == refused(message)
+  expect run_command("{sources} {options} --out table.csv") == refused(message)
   expect read_file("table.csv") == "old"
 }
 
@@ -155,7 +155,7 @@ test "a request for more than a million rows is refused" with scenarios {
 test "a wrong command line exits with 2, and prints no table" with scenarios {
   with_example(() => {
     for options in ["--lumens 5", "--white 4000K", "--white 4000K --lumens 5 --max-jump 0"] {
-      result = run_command("{inputs} {options}")
+      result = run_command("{sources} {options}")
       expect result.exit_code == 2 and result.stdout == ""
     }
   })
@@ -163,7 +163,7 @@ test "a wrong command line exits with 2, and prints no table" with scenarios {
 
 test "the summary shows where the jumps and other faults are" with scenarios {
   with_example(() => {
-    result = run_command("{inputs} --white 2700K --white 0.05:0.4 --lumens 2..1500/24 --out t.csv")
+    result = run_command("{sources} --white 2700K --white 0.05:0.4 --lumens 2..1500/24 --out t.csv")
     expect result.stderr.lines() == [
       "2700K: dimmed by heat: 1500.000 lm",
       "2700K: color is off after rounding: 2.000 to 6.325 lm, 14.999 lm",
@@ -171,14 +171,14 @@ test "the summary shows where the jumps and other faults are" with scenarios {
       "2700K: visible color jumps: 3.557 to 26.672 lm, 474.330 to 1124.834 lm",
       "0.05:0.4: unreachable: 2.000 to 1500.000 lm",
     ]
-    expect run_command("{inputs} --white 2700K --lumens 100..200/3").stderr == ""
+    expect run_command("{sources} --white 2700K --lumens 100..200/3").stderr == ""
   })
 }
 
 test "a lamp that overheats on its lowest levels is off, and has no color" with scenarios {
   with_example(() => {
     use_lamp(Description { ..example(), max_level: 1, kelvins_per_watt: 100 })
-    result = run_command("{inputs} --white 4000K --lumens 100 --lumens 200")
+    result = run_command("{sources} --white 4000K --lumens 100 --lumens 200")
     expect result.stdout.lines()[1..] == [
       "4000K,100.000,heat_limited,0,0,0,0,0,0.000,0.000,25.00,,,,,",
       "4000K,200.000,heat_limited,0,0,0,0,0,0.000,0.000,25.00,,,,,",
@@ -213,7 +213,7 @@ test "a white or a brightness that's asked for twice has one row" with scenarios
 test "each white has its own rows, in the order given and from the dimmest up" with scenarios {
   with_example(() => {
     whites = "--white 4000K --white 3000K..4000K+1000 --white 0.05:0.4"
-    result = run_command("{inputs} {whites} --lumens 5..500/3 --lumens 50")
+    result = run_command("{sources} {whites} --lumens 5..500/3 --lumens 50")
     expect result.exit_code == 0 and result.stderr.contains("0.05:0.4: unreachable")
     expect result.stdout.lines()[1..] == [
       "4000K,5.000,off_color+off_brightness,2,0,3,0,1,4.058,0.029,25.15,0.23780,0.50572,0.01334,,",
@@ -234,7 +234,7 @@ test "each white has its own rows, in the order given and from the dimmest up" w
 test "--max-jump and --max-lumens-error each decide their own flag" with scenarios {
   with_example(() => {
     options = "--white 0.3127:0.3290 --lumens 20 --lumens 30 --lumens 300 --lumens 1100"
-    result = run_command("{inputs} {options} --max-jump 0.004 --max-lumens-error 1")
+    result = run_command("{sources} {options} --max-jump 0.004 --max-lumens-error 1")
     expect result.exit_code == 0 and result.stderr.contains("visible color jumps")
     expect result.stdout.lines()[1..] == [
       "0.3127:0.3290,20.000,off_brightness,4,0,16,0,10,"
@@ -252,7 +252,7 @@ test "--max-jump and --max-lumens-error each decide their own flag" with scenari
 test "a lamp in a large housing is limited by the driver" with scenarios {
   with_example(() => {
     use_lamp(Description { ..example(), kelvins_per_watt: 2 })
-    result = run_command("{inputs} --white 4000K --lumens 5000")
+    result = run_command("{sources} --white 4000K --lumens 5000")
     expect result.exit_code == 0
     expect result.stderr == "4000K: dimmed by the driver's range: 5000.000 lm\n"
     expect result.stdout.lines()[1..] == [
@@ -277,14 +277,14 @@ test "dim steps get the decimals that tell them apart" with scenarios {
   with_example(() => {
     expect keys_for("--white 2700K --lumens 0.01..0.0104/3")
       == ["2700K 0.0100", "2700K 0.0102", "2700K 0.0104"]
-    expect run_command("{inputs} --white 0.05:0.4 --lumens 0.0002").stderr
+    expect run_command("{sources} --white 0.05:0.4 --lumens 0.0002").stderr
       == "0.05:0.4: unreachable: 0.0002 lm\n"
   })
 }
 
 test "--housing gives a row for each white, temperature and brightness" with scenarios {
   with_example(() => {
-    result = run_command("{inputs} --white 2700K --lumens 100 --lumens 800 --housing 25..85+30")
+    result = run_command("{sources} --white 2700K --lumens 100 --lumens 800 --housing 25..85+30")
     expect result.exit_code == 0
     expect result.stdout.lines() == [
       "white,housing_celsius,wanted_lumens,status,"
@@ -399,11 +399,11 @@ test "a channel that radiates all that it draws at one of the temperatures is re
     with scenarios {
   with_example(() => {
     command = "--white 2700K --lumens 800 --housing 25"
-    expect run_command("{inputs} {command} --housing -273").exit_code == 0
+    expect run_command("{sources} {command} --housing -273").exit_code == 0
     var description = example()
     description.channels[0].cool_watts = 2.5
     use_lamp(description)
-    expect run_command("{inputs} {command}").exit_code == 0
+    expect run_command("{sources} {command}").exit_code == 0
     expect_refusal(
       "{command} --housing -20",
       "red at -20 °C must radiate a part of the power it draws; are the spectra in W/nm?",
@@ -415,7 +415,7 @@ test "a channel that gives no light at one of the temperatures is refused" with 
   with_example(() => {
     swap_spectra([0])  // Red now fades as it cools.
     command = "--white 2700K --lumens 800 --housing 25"
-    expect run_command("{inputs} {command}").exit_code == 0
+    expect run_command("{sources} {command}").exit_code == 0
     expect_refusal("{command} --housing -100", "red at -100 °C gives no visible light")
   })
 }
@@ -431,7 +431,7 @@ test "temperatures count toward the million rows" with scenarios {
 
 test "--foldback has to be a number above 0, and needs --housing" with scenarios {
   with_example(() => {
-    command = "{inputs} --white 2700K --lumens 800"
+    command = "{sources} --white 2700K --lumens 800"
     for foldback in ["0", "-5", "nan", "inf", "wide"] {
       result = run_command("{command} --housing 60 --foldback {foldback}")
       expect result.exit_code == 2 and result.stdout == ""
@@ -464,7 +464,7 @@ test "a min_level that isn't a whole number is refused by name" with scenarios {
   with_example(() => {
     for value in ["8.5", `"8"`, "null", "true", "[8]", "1e400", "99999999999999999999"] {
       write_file("lamp.json", with_min_level(value))
-      result = run_command("{inputs} --white 2700K --lumens 800")
+      result = run_command("{sources} --white 2700K --lumens 800")
       expect result.exit_code == 2 and result.stdout == "" and result.stderr.contains("min_level")
     }
 
@@ -537,7 +537,7 @@ test "a channel that's lit at only one of two temperatures is at min_level midwa
 
 test "a min_level of 1 changes nothing" with scenarios {
   with_example(() => {
-    command = "{inputs} --white 2700K --lumens 0.1..2000/20{each("", " --housing 25..85+30")}"
+    command = "{sources} --white 2700K --lumens 0.1..2000/20{each("", " --housing 25..85+30")}"
     without = run_command(command)
     use_lamp(Description { ..example(), min_level: 1 })
     expect rows("--white 2700K --lumens 20 --lumens 45 --lumens 200") == [
@@ -613,7 +613,7 @@ test "there's a table exactly when x and z are within 5% of their true scale" wi
   (x, z) = (each(10, 94, 96, 104, 106), each(94, 96, 104, 106, 1000))
   with_example(() => {
     write_file("observer.csv", observer_over(100.0 / F64(x), 100.0 / F64(z)))
-    result = run_command("{inputs} --white 4000K --lumens 800")
+    result = run_command("{sources} --white 4000K --lumens 800")
     if 95 <= x <= 105 and 95 <= z <= 105 {
       expect result.exit_code == 0 and result.stdout.lines().size == 2
     } else {
@@ -676,7 +676,7 @@ test "there's a table exactly when the channels lose more light to heat than the
   swapped = [0, 1, 2, 3, 4].filter(i => ((bits >> i) & 1) == 1)
   with_example(() => {
     swap_spectra(swapped)
-    result = run_command("{inputs} --white 4000K --lumens 800")
+    result = run_command("{sources} --white 4000K --lumens 800")
     if losses.sum() > 2 * swapped.sum(i => losses[i]) {
       expect result.exit_code == 0 and result.stdout.lines().size == 2
     } else {
@@ -699,7 +699,7 @@ test "a limited row that's far too bright is flagged" with scenarios {
 fn in_swedish(sheet: [u8]) -> Text { sheet.utf8_lossy().replace(",", ";").replace(".", ",") }
 
 fn expect_example_row() {
-  result = run_command("{inputs} --white 2700K --lumens 800")
+  result = run_command("{sources} --white 2700K --lumens 800")
   expect result.stderr == ""
   expect result.stdout.lines()[1..]
     == ["2700K,800.000,ok,683,0,597,0,88,799.798,6.411,60.38,0.26247,0.52738,0.00002,,"]

@@ -51,7 +51,7 @@ test "each white and brightness that's asked for has just one row, under a key o
     for i in 0..=decades * per_decade { exponents.add(840 * first + i * 840 / per_decade) }
   }
 
-  wanted = request.parse(kelvins.map(thousands => "{thousands + 2}000K"), texts, observer())
+  wanted = request.parse(kelvins.map(thousands => "{thousands + 2}000K"), texts, [], observer())
   rows = wanted.brightnesses.map(lumens => unreachable(lumens))
   sections = wanted.whites.map(white => Section { white: white.name, rows })
   text = lookup_table(example_lamp(), sections, Tolerances {})

@@ -177,8 +177,8 @@ fn check_size(whites: [WhiteOption], housings: [HousingOption], lumens: [LumensO
 pub fn parse(
   white_texts: [Text],
   lumens_texts: [Text],
+  housing_texts: [Text],
   observer: Observer,
-  housing_texts: [Text] = [],
 ) -> Request {
   claim if succeeds {
     every later in 0..result.brightnesses.size {

@@ -1,8 +1,8 @@
 import ./samples { observer, white }
 
-fn whites(texts: [Text], eye: Observer) -> List<White> { parse(texts, ["800"], eye).whites }
+fn whites(texts: [Text], eye: Observer) -> List<White> { parse(texts, ["800"], [], eye).whites }
 
-fn brightnesses(texts: [Text]) -> List<F64> { parse(["2700K"], texts, observer()).brightnesses }
+fn brightnesses(texts: [Text]) -> List<F64> { parse(["2700K"], texts, [], observer()).brightnesses }
 
 test "whites are temperatures, ranges or colors" {
   found = whites(["4000", "2700K..2900K+100", "0.3127:0.3290"], observer())
@@ -43,7 +43,7 @@ test "a malformed brightness is refused" {
 }
 
 fn temperatures(texts: [Text]) -> List<Int> {
-  parse(["2700K"], ["800"], observer(), texts).temperatures
+  parse(["2700K"], ["800"], texts, observer()).temperatures
 }
 
 test "temperatures are sorted, and listed once" {
@@ -77,9 +77,9 @@ test "a malformed temperature is refused" {
 
 test "temperatures count toward the limit on rows, even if they're repeats" {
   (white_texts, lumens_texts): (List<Text>, List<Text>) = (["2700K..3600K+100"], ["1..800/1000"])
-  expect parse(white_texts, lumens_texts, observer(), ["1..50+1", "1..50+1"]).temperatures.size
+  expect parse(white_texts, lumens_texts, ["1..50+1", "1..50+1"], observer()).temperatures.size
     == 50
-  expect parse(white_texts, lumens_texts, observer(), ["1..50+1", "1..50+1", "1"]) fails Problem {
+  expect parse(white_texts, lumens_texts, ["1..50+1", "1..50+1", "1"], observer()) fails Problem {
     message: "--white, --housing and --lumens ask for more than 1000000 rows",
   }
 }

@@ -109,7 +109,7 @@ pub fn read_observer(text: Str) -> Observer {
   [x, y, z] = sheet.columns
     else fail Problem { message: "expected four columns: the wavelength, x, y and z" }
 
-  // This comes before the scale, which columns in the wrong order can break as well.
+  // This comes before the height of y's peak, which columns in the wrong order can break as well.
   (x_nm, y_nm, z_nm) = (x.peak().nanometers, y.peak().nanometers, z.peak().nanometers)
   if not (z_nm < y_nm < x_nm) {
     fail Problem {
@@ -119,7 +119,7 @@ pub fn read_observer(text: Str) -> Observer {
     }
   }
 
-  // On any other scale the colors would be right, and every brightness wrong.
+  // If y were taller or shorter, every brightness would be wrong, even where the colors were right.
   peak = y.peak().value
   if not (0.9 <= peak <= 1.1) {
     fail Problem { message: "the y column must peak near 1, but peaks at {peak}" }
@@ -130,7 +130,7 @@ pub fn read_observer(text: Str) -> Observer {
 
 // White light with the same power at each wavelength has equal X, Y and Z. If the columns don't say
 // so, every color that's given as x:y is missed.
-pub fn check_scale(observer: Observer) {
+pub fn check_one_scale(observer: Observer) {
   claim succeeds == observer.has_one_scale()
 
   (x, y, z) = (observer.x.area(), observer.y.area(), observer.z.area())

@@ -31,7 +31,7 @@ test "an observer needs no header" {
   expect read_observer("\u{feff}400,0,0,1\n550,0,1,0\n700,1,0,0\n").y.area() == 150.0
 }
 
-test "an observer of the wrong shape or scale is refused" {
+test "an observer of the wrong shape or height is refused" {
   expect read_observer("400,0,1\n700,0,1\n") fails Problem {
     message: "expected four columns: the wavelength, x, y and z",
   }
@@ -82,7 +82,7 @@ test "an observer is accepted exactly when z peaks first, then y, and then x" {
   }
 }
 
-// With z in the place of y, the scale is wrong too, but that isn't the mistake.
+// With z in the place of y, y's height is wrong too, but that isn't the mistake.
 test "the example's observer is refused for its order in every other one" {
   (a, b, c) = each((1, 3, 2), (2, 1, 3), (2, 3, 1), (3, 1, 2), (3, 2, 1))
   rows = samples.observer_csv.utf8_lossy().lines().map(line => {
@@ -100,9 +100,9 @@ test "areas that are just 5% apart share one scale" {
     "300,0,0,0\n350,0,0,{z}\n500,0,0,0\n550,0,1,0\n700,0,0,0\n800,{x},0,0\n900,0,0,0\n"
   )
   if 0.95 <= x <= 1.05 and 0.95 <= z <= 1.05 {
-    check_scale(observer)
+    check_one_scale(observer)
   } else {
-    expect check_scale(observer) fails Problem { .. }
+    expect check_one_scale(observer) fails Problem { .. }
   }
 }
 
