@@ -89,9 +89,30 @@ fn next_step(lamp: Lamp, color: Color, before: Setting?, rounded: Rounded) -> St
 
 // `brightnesses` are in lumens, from the dimmest to the brightest.
 pub fn solve(lamp: Lamp, color: Color, brightnesses: [F64], tolerances: Tolerances) -> List<Row> {
+  // There's a row for each brightness, in order.
   claim result.size == brightnesses.size
+  claim every i, row in result { identical(row.wanted_lumens, brightnesses[i]) }
+
+  // A row is unreachable exactly when no exact mix is found.
+  claim every i, row in result {
+    (row.step is none) == (Target.of(lamp, color)?.settle(lamp, brightnesses[i]) is none)
+  }
+
+  // Neither the brightness nor the allowance puts a color out of a held lamp's reach.
+  claim if lamp.hold is some(hold) {
+    every row in result {
+      (row.step is none) == (lowest_power(lamp, hold.celsius, color, F64.infinity()) is none)
+    }
+  }
+
+  // The driver accepts a row's levels, they don't overheat the lamp, and its figures are theirs.
   claim every row in result {
     if row.step is some(step) { step.is_sound(lamp, color) }
+  }
+
+  // A lamp that can bear its lowest levels is never off, unless it's allowed no heat.
+  claim every row in result {
+    if row.step?.setting.levels == off_levels { cooling.may_stay_off(lamp) }
   }
 
   // Asking for more light never gives less.
@@ -99,58 +120,17 @@ pub fn solve(lamp: Lamp, color: Color, brightnesses: [F64], tolerances: Toleranc
     every earlier in 0..later { not is_dimmer(result[later].step, result[earlier].step) }
   }
 
-  // A row is unreachable only if the search finds no mix. Otherwise it has that mix's rounding.
-  claim every i, row in result { identical(row.wanted_lumens, brightnesses[i]) }
-  claim if Target.of(lamp, color) is some(reachable) {
-    every i, row in result {
-      (row.step is none) == (reachable.settle(lamp, brightnesses[i]) is none)
-        and if row.step is some(step) {
-          cooling.solve(lamp, reachable, brightnesses[i], tolerances) is some(rounded)
-            and step.comes_from(rounded, last_setting(result[..i]), color, tolerances)
-        }
-    }
-  } else {
-    every row in result { row.step is none }
+  // A row has its mix's rounding, unless it has to keep its color or the light of the row before.
+  claim every i, row in result {
+    row.is_solved_after(last_setting(result[..i]), lamp, color, tolerances)
   }
 
   // Heat never takes a white out of its color, whether or not it costs the row any light.
-  claim if Target.of(lamp, color) is some(reachable) {
-    every i, row in result {
-      if row.step is some(step)
-          and cooling.solve(lamp, reachable, brightnesses[i], tolerances) is some(rounded)
-          and rounded.outcome.is_changed_by_heat()
-          and last_setting(result[..i]) is some(last) {
-        if is_in_color(last, color, tolerances) { is_in_color(step.setting, color, tolerances) }
-      }
-    }
-  }
-
   claim every i, row in result {
-    if row.step is some(step)
-        and step.outcome == :heat_limited
-        and last_setting(result[..i]) is some(last) {
-      if is_in_color(last, color, tolerances) { is_in_color(step.setting, color, tolerances) }
-    }
+    not row.loses_color_to_heat(last_setting(result[..i]), lamp, color, tolerances)
   }
 
-  // A row has the levels that keep_color chose, unless they're dimmer than the row before.
-  claim if Target.of(lamp, color) is some(reachable) {
-    every i, row in result {
-      if row.step is some(step)
-          and cooling.solve(lamp, reachable, brightnesses[i], tolerances) is some(rounded) {
-        earlier = last_setting(result[..i])
-        kept = color_search.keep_color(lamp, reachable, earlier, rounded, tolerances).setting
-        identical(step.setting, kept)
-          or (earlier is some(last) and not (kept.lumens() >= last.lumens()))
-      }
-    }
-  }
-
-  // A lamp that can bear its lowest levels is never off, unless it's allowed no heat.
-  claim every row in result {
-    if row.step is some(step) and step.setting.levels == off_levels { cooling.may_stay_off(lamp) }
-  }
-
+  // A shift is measured from the last row that has levels.
   claim every i, row in result {
     if row.step is some(step) { step.is_measured_from(lamp, last_setting(result[..i])) }
   }
@@ -161,14 +141,8 @@ pub fn solve(lamp: Lamp, color: Color, brightnesses: [F64], tolerances: Toleranc
       == is_visible_jump(lamp, last_setting(result[..i]), row.step?.setting, tolerances.jump)
   }
 
+  // One curve has nothing to blend with, so midway errors are left to housing.stet.
   claim every row in result { row.step?.midway_error is none }
-
-  // Neither the brightness nor the allowance puts a color out of a held lamp's reach.
-  claim if lamp.hold is some(hold) {
-    every row in result {
-      (row.step is none) == (lowest_power(lamp, hold.celsius, color, F64.infinity()) is none)
-    }
-  }
 
   target = Target.of(lamp, color)
   var rows = List<Row>(), before: Setting? = none
@@ -219,37 +193,17 @@ pub fn Row.has(self, flag: Flag, tolerances: Tolerances) -> Bool {
 }
 
 pub fn Row.flags(self, tolerances: Tolerances) -> List<Flag> {
-  claim result.has(:unreachable) == (@step is none)
-  claim if @step is none {
-    every flag in result { flag == :unreachable }
-  }
-
+  // The table's status agrees with `has`, which the summary and the claim on jumps go by.
   claim every flag: Flag { result.has(flag) == @has(flag, tolerances) }
 
-  // Each of a lit row's flags is there exactly when its figures call for it.
-  claim if @step is some(step) {
-    result.has(:heat_limited) == (step.outcome is :heat_limited)
-      and result.has(:drive_limited) == (step.outcome is :drive_limited)
-      and result.has(:off_color) == (step.color_error is some(error) and error > tolerances.color)
-      and result.has(:off_brightness)
-        == (((step.outcome is :unchanged | :cooled) or step.setting.lumens() > @wanted_lumens)
-          and not ((step.setting.lumens() - @wanted_lumens).abs()
-            <= tolerances.brightness * @wanted_lumens))
-      and result.has(:drift) == (step.midway_error is some(error) and error > tolerances.color)
-  }
-
-  // A row that's too bright is always flagged, whatever else is true of it.
-  claim if @step is some(step)
-      and step.setting.lumens() > @wanted_lumens
-      and step.setting.lumens() - @wanted_lumens > tolerances.brightness * @wanted_lumens {
-    result.has(:off_brightness)
-  }
-
-  // A row with no flags hides no limit, no color error and no jump.
-  claim if result.is_empty() and @step is some(step) {
-    (step.outcome is :unchanged | :cooled)
-      and not (step.color_error is some(error) and error > tolerances.color)
-      and not (step.shift is some(shift) and shift.largest() > tolerances.jump)
+  // An unreachable row has that flag alone. Any other has just those that its figures call for.
+  claim every flag: Flag {
+    result.has(flag)
+      == if @step is some(step) {
+        step.calls_for(flag, @wanted_lumens, tolerances)
+      } else {
+        flag == :unreachable
+      }
   }
 
   Flag.all.filter(flag => @has(flag, tolerances))
@@ -259,6 +213,41 @@ pub fn Row.flags(self, tolerances: Tolerances) -> List<Flag> {
 spec fn last_setting(rows: [Row]) -> Setting? {
   last = rows.last() else return none
   if last.step is some(step) { step.setting } else { last_setting(rows[..rows.size - 1]) }
+}
+
+// If the row has levels, they're those that the search for its color leaves it with, unless those
+// are dimmer than the setting before. `comes_from` says when they differ from the rounded ones.
+spec fn Row.is_solved_after(
+  self,
+  before: Setting?,
+  lamp: Lamp,
+  color: Color,
+  tolerances: Tolerances,
+) -> Bool {
+  step = @step else return true
+  target = Target.of(lamp, color) else return false
+  rounded = cooling.solve(lamp, target, @wanted_lumens, tolerances) else return false
+  kept = color_search.keep_color(lamp, target, before, rounded, tolerances).setting
+  is_too_dim = before is some(last) and not (kept.lumens() >= last.lumens())
+  (identical(step.setting, kept) or is_too_dim)
+    and step.comes_from(rounded, before, color, tolerances)
+}
+
+// The setting before has the color, heat has changed this row, and it misses the color.
+spec fn Row.loses_color_to_heat(
+  self,
+  before: Setting?,
+  lamp: Lamp,
+  color: Color,
+  tolerances: Tolerances,
+) -> Bool {
+  before is some(last)
+    and is_in_color(last, color, tolerances)
+    and Target.of(lamp, color) is some(target)
+    and cooling.solve(lamp, target, @wanted_lumens, tolerances) is some(rounded)
+    and rounded.outcome.is_changed_by_heat()
+    and @step is some(step)
+    and not is_in_color(step.setting, color, tolerances)
 }
 
 // The step has the rounded levels, unless they're dimmer than the setting before, which it then
@@ -278,6 +267,22 @@ spec fn Step.comes_from(
       and rounded.outcome.is_changed_by_heat()
       and not is_in_color(rounded.setting, color, tolerances)
       and is_in_color(@setting, color, tolerances))
+}
+
+// README.md's table of statuses. A row that's too bright is flagged whatever its outcome.
+spec fn Step.calls_for(self, flag: Flag, wanted_lumens: F64, tolerances: Tolerances) -> Bool {
+  lumens = @setting.lumens()
+  misses_lumens = not ((lumens - wanted_lumens).abs() <= tolerances.brightness * wanted_lumens)
+  match flag {
+    :unreachable => false
+    :heat_limited => @outcome is :heat_limited
+    :drive_limited => @outcome is :drive_limited
+    :off_color => @color_error is some(error) and error > tolerances.color
+    :off_brightness =>
+      misses_lumens and (lumens > wanted_lumens or (@outcome is :unchanged | :cooled))
+    :jump => @shift is some(shift) and shift.largest() > tolerances.jump
+    :drift => @midway_error is some(error) and error > tolerances.color
+  }
 }
 
 // How far from `color` these levels are while the housing is at this temperature.

@@ -41,8 +41,11 @@ pub spec fn Setting.is_sound(self, lamp: Lamp) -> Bool {
 
 // Lets the lamp warm up on these levels, unless it's held. Returns none if it would overheat.
 pub fn Setting.of(lamp: Lamp, levels: Levels) -> Setting? {
-  require every level in levels { lamp.accepts(level) }
+  // The first refuses a caller that could pass other levels, but never runs. The second does run,
+  // so it also covers tests, and builds that haven't been proved.
   proved require every level in levels { lamp.accepts(level) }
+  require every level in levels { lamp.accepts(level) }
+
   claim if result is some(setting) { setting.levels == levels and setting.is_sound(lamp) }
   claim (result is none) == (lamp.steady_celsius(duties_of(lamp, levels)) is none)
 
