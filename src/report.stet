@@ -1,20 +1,48 @@
 // Writes the lookup table, and a summary for the engineer.
 import csv
-import ./dimming { Flag, Row }
+import ./dimming { Flag, Row, Step }
 import ./lamp { Lamp }
 import ./tolerance { Tolerances }
 
 // The dimming curve of one white. `celsius` is the housing's, and is none for a warmed-up lamp.
 pub data Section { white: Text, celsius: Int? = none, rows: List<Row> }
 
-const warmed_up_headings: List<Text> = [
-  "lumens", "watts", "celsius", "u_prime", "v_prime", "color_error", "settled_shift",
-  "instant_shift",
-]
+// A column's heading is its name. The labels come before the levels, and the figures after them.
+type Label = white | housing_celsius | wanted_lumens | status
 
-const held_headings: List<Text> = [
-  "lumens", "watts", "heat_watts", "u_prime", "v_prime", "color_error", "shift", "midway_error",
-]
+type Figure =
+  | lumens
+  | watts
+  | celsius
+  | heat_watts
+  | u_prime
+  | v_prime
+  | color_error
+  | settled_shift
+  | instant_shift
+  | shift
+  | midway_error
+
+type Layout { labels: List<Label>, figures: List<Figure> }
+
+const warmed_up_layout = Layout {
+  labels: [:white, :wanted_lumens, :status],
+  figures: [
+    :lumens,
+    :watts,
+    :celsius,
+    :u_prime,
+    :v_prime,
+    :color_error,
+    :settled_shift,
+    :instant_shift,
+  ],
+}
+
+const held_layout = Layout {
+  labels: [:white, :housing_celsius, :wanted_lumens, :status],
+  figures: [:lumens, :watts, :heat_watts, :u_prime, :v_prime, :color_error, :shift, :midway_error],
+}
 
 const least_places = 3
 const most_places = 100  // all that to_fixed has
@@ -39,48 +67,52 @@ fn status(row: Row, tolerances: Tolerances) -> Text {
   if flags.is_empty() { "ok" } else { flags.map(flag => flag.name).join("+") }
 }
 
-// The cells after the status. An unreachable row has none.
-fn step_cells(row: Row, is_held: Bool) -> List<Text> {
-  step = row.step else return []
-  setting = step.setting
-  moves: List<Text> = if is_held {
-    [uv_text(step.shift?.largest()), uv_text(step.midway_error)]
-  } else {
-    [uv_text(step.shift?.settled), uv_text(step.shift?.instant)]
+fn Label.cell(self, section: Section, row: Row, places: Int, tolerances: Tolerances) -> Text {
+  match self {
+    :white => section.white
+    :housing_celsius =>
+      "{section.celsius else panic("a table's sections are all held, or none is")}"
+    :wanted_lumens => row.wanted_lumens.to_fixed(places)
+    :status => status(row, tolerances)
   }
+}
 
-  setting.levels.map(level => "{level}")
-    + [
-      setting.lumens().to_fixed(3),
-      setting.output.watts.to_fixed(3),
-      if is_held { setting.output.heat.to_fixed(3) } else { setting.celsius.to_fixed(2) },
-      uv_text(setting.color()?.u),
-      uv_text(setting.color()?.v),
-      uv_text(step.color_error),
-    ]
-    + moves
+fn Figure.cell(self, step: Step) -> Text {
+  match self {
+    :lumens => step.setting.lumens().to_fixed(3)
+    :watts => step.setting.output.watts.to_fixed(3)
+    :celsius => step.setting.celsius.to_fixed(2)
+    :heat_watts => step.setting.output.heat.to_fixed(3)
+    :u_prime => uv_text(step.setting.color()?.u)
+    :v_prime => uv_text(step.setting.color()?.v)
+    :color_error => uv_text(step.color_error)
+    :settled_shift => uv_text(step.shift?.settled)
+    :instant_shift => uv_text(step.shift?.instant)
+    :shift => uv_text(step.shift?.largest())
+    :midway_error => uv_text(step.midway_error)
+  }
 }
 
 pub fn lookup_table(lamp: Lamp, sections: [Section], tolerances: Tolerances) -> Text {
-  var headings: List<Text> = ["white", "wanted_lumens", "status"]
   is_held = sections.any(section => section.celsius is not none)
-  if is_held { headings.insert(1, "housing_celsius") }
-  headings += lamp.channels.map(channel => "level_{channel.name}")
-  headings += if is_held { held_headings } else { warmed_up_headings }
+  layout = if is_held { held_layout } else { warmed_up_layout }
+  headings = layout.labels.map(label => Text(label.name))
+    + lamp.channels.map(channel => "level_{channel.name}")
+    + layout.figures.map(figure => Text(figure.name))
 
-  var writer = csv.Writer.for_programs(',', line_ending: :lf)
+  var writer = csv.Writer.for_programs(',', line_ending: :lf), cells = List<Text>()
   writer.write_row(headings)
   for section in sections {
     places = wanted_places(section.rows)
     for row in section.rows {
-      var cells: List<Text> = [
-        section.white,
-        row.wanted_lumens.to_fixed(places),
-        status(row, tolerances),
-      ]
-      if section.celsius is some(celsius) { cells.insert(1, "{celsius}") }
-      cells += step_cells(row, is_held)
-      cells.grow_to(headings.size, "")
+      cells.clear()
+      for label in layout.labels { cells.push(label.cell(section, row, places, tolerances)) }
+      if row.step is some(step) {
+        for level in step.setting.levels { cells.push("{level}") }
+        for figure in layout.figures { cells.push(figure.cell(step)) }
+      }
+
+      cells.grow_to(headings.size, "")  // An unreachable row has only its labels.
       writer.write_row(cells)
     }
   }

@@ -1,4 +1,4 @@
-import ./dimming { Shift, Step }
+import ./dimming { Shift }
 import ./request
 import ./samples { example_lamp, example_setting, observer }
 
