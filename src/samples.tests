@@ -19,6 +19,14 @@ pub type Share = u8 where it > 0
 
 pub fn observer() -> Observer { sheets.read_observer(observer_csv.utf8_lossy()) }
 
+// The lines of the example's observer, with these of its columns after the wavelength.
+pub fn observer_lines(a: Int, b: Int, c: Int) -> List<Text> {
+  observer_csv.utf8_lossy().lines().map(line => {
+    cells = line.split(',').list()
+    "{cells[0]},{cells[a]},{cells[b]},{cells[c]}\n"
+  })
+}
+
 // What lamp.json holds, without the rules, so that a test can change a field to anything.
 pub data Description {
   kelvins_per_watt: Int,

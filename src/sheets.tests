@@ -85,11 +85,7 @@ test "an observer is accepted exactly when z peaks first, then y, and then x" {
 // With z in the place of y, y's height is wrong too, but that isn't the mistake.
 test "the example's observer is refused for its order in every other one" {
   (a, b, c) = each((1, 3, 2), (2, 1, 3), (2, 3, 1), (3, 1, 2), (3, 2, 1))
-  rows = samples.observer_csv.utf8_lossy().lines().map(line => {
-    cells = line.split(',').list()
-    "{cells[0]},{cells[a]},{cells[b]},{cells[c]}\n"
-  })
-
+  rows = samples.observer_lines(a, b, c)
   expect observer_refusal(rows.join("")).starts_with("expected the columns in the order")
 }
 

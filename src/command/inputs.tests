@@ -49,6 +49,11 @@ fn swap_spectra(channels: [Int]) {
 
 fn in_swedish(sheet: [u8]) -> Text { sheet.utf8_lossy().replace(",", ";").replace(".", ",") }
 
+fn expect_reported(options: Str, start: Str) {
+  result = lampmix(options)
+  expect result.exit_code == 2 and result.stderr.starts_with("lampmix: {start}")
+}
+
 fn expect_example_row() {
   result = lampmix("--white 2700K --lumens 800")
   expect result.stderr == ""
@@ -127,11 +132,7 @@ test "spectra may have lines of empty cells" with scenarios {
 }
 
 test "an observer whose columns are out of order is refused" with scenarios {
-  swapped = samples.observer_csv.utf8_lossy().lines().map(line => {
-    [nm, x, y, z] = line.split(',').list() else panic("it has four columns")
-    "{nm},{y},{x},{z}\n"
-  })
-
+  swapped = samples.observer_lines(2, 1, 3)
   with_example(() => {
     write_file("observer.csv", swapped[each(0, 1)..].join(""))
     expect_refusal(
@@ -262,5 +263,35 @@ test "any other mistake is reported before an observer's scale or swapped spectr
     )
     write_file("hot.csv", "")
     expect_refusal("--white 2700K --lumens 800", "hot.csv: the file is empty")
+  })
+}
+
+// This starts with a mistake for each step of `inputs.read`, and mends one at a time.
+test "of several mistakes, the first in a fixed order is reported" with scenarios {
+  with_example(() => {
+    for name in ["observer.csv", "lamp.json", "cool.csv", "hot.csv"] { write_file(name, "") }
+    malformed = "--white a --lumens b --housing c"
+    expect_reported("{malformed} --out hot.csv", "--out is one of the input files")
+    expect_reported(malformed, "observer.csv: the file is empty")
+    write_file("observer.csv", observer_over(1.0, 2.0))
+    expect_reported(malformed, "lamp.json: ")
+    use_lamp(Description { ..example(), max_celsius: 500 })
+    expect_reported(malformed, "cool.csv: the file is empty")
+    write_file("cool.csv", samples.hot_csv)
+    expect_reported(malformed, "hot.csv: the file is empty")
+    write_file("hot.csv", samples.cool_csv)
+    expect_reported(malformed, "red at 500 °C")
+    use_lamp(example())
+
+    expect_reported(malformed, "--white a")
+    expect_reported("--white 1K --lumens b --housing c", "--lumens b")
+    expect_reported("--white 1K --lumens 1..9/600000 --housing c", "--housing c")
+    expect_reported("--white 1K --lumens 1..9/600000 --housing 86..87+1", "--white, --housing and")
+    expect_reported("--white 1K --lumens 800 --housing 86", "--white: a black body at 1K")
+    expect_reported("--white 2700K --lumens 800 --housing 86", "--housing: 86 °C is outside")
+
+    expect_reported("--white 2700K --lumens 800", "observer.csv: the columns must share one scale")
+    write_file("observer.csv", samples.observer_csv)
+    expect_reported("--white 2700K --lumens 800", "the channels together must give fewer lumens")
   })
 }
