@@ -7,9 +7,9 @@ import itertools
 import os
 import random
 
-import housing_model
-import model
-from model import DEFAULTS, EXAMPLE, FINEST, Lamp, random_lamp
+from plain import held, rounding, warmed_up
+from plain.draws import random_lamp
+from plain.lamps import DEFAULTS, EXAMPLE, FINEST, HeldLamp, Lamp
 
 
 def with_min_level(lamp, rng):
@@ -25,8 +25,8 @@ def check_small_housing(seen):
     for kelvin in range(2000, 2800, 50):
         options, brightnesses = (f"--white={kelvin}K", "--lumens=40..160/3"), [40, 80, 160]
         rows, fine_rows = lamp.run(*options), fine_lamp.run(*options)
-        model.check_curve(lamp, rows, brightnesses, DEFAULTS, seen)
-        model.check_rounding(lamp, rows, fine_lamp, fine_rows, brightnesses, DEFAULTS, seen)
+        warmed_up.check_curve(lamp, rows, brightnesses, DEFAULTS, seen)
+        rounding.check_rounding(lamp, rows, fine_lamp, fine_rows, brightnesses, DEFAULTS, seen)
 
 
 def check_just_below_limit(seen_warm, seen_held):
@@ -34,9 +34,9 @@ def check_just_below_limit(seen_warm, seen_held):
     for kelvins_per_watt, kelvin in itertools.product((12, 40), range(1800, 4400, 200)):
         lamps = [Lamp(EXAMPLE, kelvins_per_watt=kelvins_per_watt, **driver)
                  for driver in (dict(min_level=8, max_level=255), dict(max_level=FINEST))]
-        model.check_near_heat_limit(*lamps, f"{kelvin}K", seen_warm)
-        held = [housing_model.HeldLamp(lamp, 83, 5) for lamp in lamps]
-        model.check_near_heat_limit(*held, f"{kelvin}K", seen_held)
+        rounding.check_near_heat_limit(*lamps, f"{kelvin}K", seen_warm)
+        held_lamps = [HeldLamp(lamp, 83, 5) for lamp in lamps]
+        rounding.check_near_heat_limit(*held_lamps, f"{kelvin}K", seen_held)
 
 
 def main():
@@ -47,8 +47,8 @@ def main():
         rng = random.Random(f"{seed} {number}")
         try:
             lamp = with_min_level(random_lamp(rng) if number else Lamp(EXAMPLE), rng)
-            model.check_lamp(lamp, rng, seen_warm)
-            housing_model.check_lamp(lamp, rng, seen_held)
+            warmed_up.check_lamp(lamp, rng, seen_warm)
+            held.check_lamp(lamp, rng, seen_held)
         except AssertionError as failure:
             raise AssertionError(f"lamp {number} of seed {seed}") from failure
     for seen, count in ((seen_warm, 10), (seen_held, 12)):
