@@ -4,11 +4,9 @@
 SEED and LAMPS choose other lamps, and more of them.
 """
 import itertools
-import os
-import random
 
 from plain import held, rounding, warmed_up
-from plain.draws import random_lamp
+from plain.draws import check_coverage, check_each_lamp
 from plain.lamps import DEFAULTS, EXAMPLE, FINEST, HeldLamp, Lamp
 
 
@@ -40,19 +38,18 @@ def check_just_below_limit(seen_warm, seen_held):
 
 
 def main():
-    seed, seen_warm, seen_held = os.environ.get("SEED", "1"), set(), set()
+    seen_warm, seen_held = set(), set()
+
+    def check(drawn, rng):
+        lamp = with_min_level(drawn, rng)
+        warmed_up.check_lamp(lamp, rng, seen_warm)
+        held.check_lamp(lamp, rng, seen_held)
+
     check_small_housing(seen_warm)
     check_just_below_limit(seen_warm, seen_held)
-    for number in range(int(os.environ.get("LAMPS", 24))):
-        rng = random.Random(f"{seed} {number}")
-        try:
-            lamp = with_min_level(random_lamp(rng) if number else Lamp(EXAMPLE), rng)
-            warmed_up.check_lamp(lamp, rng, seen_warm)
-            held.check_lamp(lamp, rng, seen_held)
-        except AssertionError as failure:
-            raise AssertionError(f"lamp {number} of seed {seed}") from failure
-    for seen, count in ((seen_warm, 10), (seen_held, 12)):
-        assert len(seen) == count, f"some statuses or kinds of rounding were never tried: {seen}"
+    check_each_lamp(check, 24)
+    check_coverage(seen_warm, warmed_up.CASES, "warmed-up tables")
+    check_coverage(seen_held, held.CASES, "tables by temperature")
 
 
 if __name__ == "__main__":

@@ -1,10 +1,15 @@
-"""Draws random lamps."""
+"""Draws random lamps, runs a check on each, and says if the draw left something untried."""
 import csv
 import json
 import math
+import os
+import random
+import sys
 from pathlib import Path
 
 from .lamps import EXAMPLE, Lamp, read_curves, value_at
+
+SEED = os.environ.get("SEED", "1")
 
 
 def random_wavelengths(rng, start, end):
@@ -54,3 +59,21 @@ def random_lamp(rng):
     lamp = Lamp(folder)
     cool_lumens, hot_lumens = (sum(channel[1] for channel in channels) for channels in lamp.measured)
     return lamp if hot_lumens < cool_lumens else random_lamp(rng)
+
+
+def check_each_lamp(check, default_count):
+    """Calls `check` with the example, and then with random lamps. Each has a generator of its own."""
+    for number in range(int(os.environ.get("LAMPS", default_count))):
+        rng = random.Random(f"{SEED} {number}")
+        try:
+            check(random_lamp(rng) if number else Lamp(EXAMPLE), rng)
+        except AssertionError as failure:
+            raise AssertionError(f"lamp {number} of seed {SEED}") from failure
+
+
+def check_coverage(seen, cases, tables):
+    """Fails unless the checks came across each of `cases`, which maps names to what they mean."""
+    assert seen <= cases.keys(), f"{tables} can't have {sorted(seen - cases.keys())}"
+    if missing := [meaning for name, meaning in cases.items() if name not in seen]:
+        sys.exit(f"No row failed a check, but the lamps of seed {SEED} were too few to try everything, so "
+                 f"raise LAMPS or change SEED. Not seen in {tables}: {'; '.join(missing)}.")

@@ -1,8 +1,11 @@
 """Checks tables by the housing's temperature."""
 import math
 
+from . import warmed_up
 from .lamps import DEFAULTS, FINEST, HeldLamp, Lamp, Tolerances, options_for, uv
 from .rounding import check_rounding
+
+CASES = warmed_up.CASES | dict(drift="the status drift", off="a row that's off")
 
 
 def midway_error(lamp, row, colder_row, white):

@@ -5,6 +5,11 @@ import math
 
 from .lamps import DEFAULTS, FINEST, options_for, uv
 
+# The ways for a row to get its levels, as check_levels adds them to `seen`.
+ROUNDING_CASES = dict(
+    rounded="a row with its best rounding", cooled="a row whose best rounding overheats",
+    kept="a row that takes other levels to keep its color")
+
 
 def best_roundings(lamp, exact_levels, lumens, white, tolerances):
     """The rule in NOTES.md, tried on every way to round each channel up or down."""

@@ -4,7 +4,10 @@ import itertools
 import math
 
 from .lamps import DEFAULTS, FINEST, Lamp, Tolerances, options_for, uv
-from .rounding import check_rounding
+from .rounding import ROUNDING_CASES, check_rounding
+
+STATUSES = ["ok", "unreachable", "heat_limited", "drive_limited", "off_color", "off_brightness", "jump"]
+CASES = {status: f"the status {status}" for status in STATUSES} | ROUNDING_CASES
 
 
 def least_watts(survey, lumens):
